@@ -1,0 +1,3 @@
+# remeasure
+
+Reprices a quoted archaeological dig from what was really found.

@@ -1,0 +1,52 @@
+import ./amounts { Money }
+
+// The fixed costs are 1,000.00 in all, and the band runs from 32 to 48.
+const pits = Terms {
+  unit: :each,
+  quantity: 40,
+  price: Rate { rate: 85, labor: 60, fixed: 25 },
+  band: 20,
+}
+
+test "both edges of the band keep the quoted rate" {
+  expect pits.charge(32) == Charge { variance: :within_band, amount: 2720, labor: 1920, fixed: 800 }
+  expect pits.charge(48)
+    == Charge { variance: :within_band, amount: 4080, labor: 2880, fixed: 1200 }
+}
+
+test "an overrun recovers the fixed costs once" {
+  expect pits.charge(52) == Charge { variance: :overrun, amount: 4120, labor: 3120, fixed: 1000 }
+  expect pits.charge(80) == Charge { variance: :overrun, amount: 5800, labor: 4800, fixed: 1000 }
+}
+
+test "just outside the band, the amount stays at the price of its edge" {
+  expect pits.charge(49) == Charge { variance: :overrun, amount: 4080, labor: 2940, fixed: 1140 }
+  expect pits.charge(31) == Charge { variance: :underrun, amount: 2720, labor: 1860, fixed: 860 }
+}
+
+test "an underrun still recovers the fixed costs" {
+  expect pits.charge(10) == Charge { variance: :underrun, amount: 1600, labor: 600, fixed: 1000 }
+  expect pits.charge(0) == Charge { variance: :underrun, amount: 1000, labor: 0, fixed: 1000 }
+}
+
+test "the band holds whole pits, but any length of ditch" {
+  expect Terms { ..pits, quantity: 7 }.leeway() == 1
+  ditch = Terms { ..pits, unit: :m, quantity: 7 }
+  expect ditch.variance(8.4) == :within_band
+  expect ditch.variance(8.401) == :overrun
+  expect ditch.variance(5.6) == :within_band
+  expect ditch.variance(5.599) == :underrun
+}
+
+test "with no band, only the quoted quantity keeps its rate" {
+  exact = Terms { ..pits, band: 0 }
+  expect exact.charge(39).amount == 3340
+  expect exact.charge(40).amount == 3400
+  expect exact.charge(41).amount == 3460
+}
+
+test "an amount that doesn't fit is refused" {
+  most = Money.units(Int.max_value())
+  dear = Terms { ..pits, price: Rate { rate: most, labor: most, fixed: 0 } }
+  expect dear.charge(2) fails TooLarge {}
+}
