@@ -9,6 +9,8 @@ pub type Cost = Money where it >= 0
 // Three places hold a millimeter or a gram.
 pub type Measure = Decimal(3)
 pub type Quantity = Measure where it >= 0
+pub type Meters = Measure where it > 0
+pub type Kilograms = Measure where it > 0
 
 // `step` is the least that can be measured, in thousandths of the unit.
 pub table Unit | step: Int {

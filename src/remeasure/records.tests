@@ -1,0 +1,50 @@
+const feature_headings = "feature,kind,length,width,depth\n"
+const bag_headings = "bag,material,pieces,kg\n"
+
+test "a register is read as a spreadsheet saves it" {
+  features = read_features(
+    "\u{feff}Feature, Kind ,Notes,Depth,Length,Width\r\nF1, Pit ,\"ash, bone\",0.45, 1.2,1\r\n,,,,,\r\n"
+  )
+  expect features.map(f => "{f.number} {f.kind.key} {f.length} {f.width} {f.depth}")
+    == ["F1 pit 1.200 1.000 0.450"]
+}
+
+test "a bag has a count and a weight" {
+  bags = read_bags("{bag_headings}B1,pottery,12,0.185\n")
+  expect bags.map(bag => "{bag.number} {bag.material} {bag.pieces} {bag.kg}")
+    == ["B1 pottery 12 0.185"]
+}
+
+test "a register may have no rows" {
+  expect read_features(feature_headings).is_empty()
+  expect read_bags(bag_headings).is_empty()
+}
+
+test "a depth that's missing, impossible or finer than a millimeter is refused" {
+  depth = each("", "0", "-1", "deep", "0.0005")
+  expect read_features("{feature_headings}F1,pit,1,1,{depth}\n") fails csv.RecordError {
+    column: "depth",
+    line: 2,
+    ..,
+  }
+}
+
+test "an empty or unnumbered bag is refused" {
+  row = each("B1,bone,0,1", "B1,bone,1,0", " ,bone,1,1")
+  expect read_bags("{bag_headings}{row}\n") fails csv.RecordError { line: 2, .. }
+}
+
+test "a register without its headings is refused, and not taken for an empty one" {
+  expect read_features(each("", "F1,pit,3,2,1\n", bag_headings)) fails MissingColumn {
+    heading: "feature",
+  }
+
+  expect read_features("F1,pit,1,1,1\n") fails csv.ParseError { line: 1, kind: :duplicate_column }
+}
+
+test "a number that's used twice is refused, however it's typed" {
+  features = read_features("{feature_headings}F1,pit,1,1,1\nF2,pit,1,1,1\nf1 ,ditch,9,1,1\n")
+  bags = read_bags("{bag_headings}B1,bone,1,1\nB1,flint,1,1\n")
+  expect Records.new(features, []) fails :feature(Name { written: "f1", .. })
+  expect Records.new([], bags) fails :bag(Name { written: "B1", .. })
+}
