@@ -2,6 +2,7 @@
 
 pub module
 
+import json { Json }
 import ./amounts { Cost, Measure, Quantity, TooLarge, Unit, cost_of, pennies }
 
 // How far a quantity may be from the quoted one, either way, in percent.
@@ -11,6 +12,8 @@ pub type Band = Decimal(2) where 0 <= it <= 100
 // the costs that don't, such as bringing plant to the site.
 pub data Rate { rate: Cost, labor: Cost, fixed: Cost }
   where rate - labor == fixed, "must have a rate that equals labor plus fixed"
+
+pub Rate is Json
 
 // What was agreed for one item.
 pub data Terms { unit: Unit, quantity: Quantity, price: Rate, band: Band }

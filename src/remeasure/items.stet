@@ -1,0 +1,87 @@
+// An item of excavation in the quote, and the features that it covers.
+
+pub module
+
+import json { Json }
+import ./amounts { Meters, Quantity, TooLarge, Unit }
+import ./names { Name }
+import ./rates { Rate }
+import ./records { Feature }
+
+// Features are counted, or measured by their length or their area in plan.
+pub table FeatureUnit | unit: Unit {
+  each                | :each
+  m                   | :m
+  m2                  | :m2
+}
+
+pub data Item {
+  code: Name,
+  description: Text = "",
+  kind: Name,
+  deeper_than: Quantity = 0,
+  depth_up_to: Meters?,  // None means any depth.
+  measured_by: FeatureUnit,
+  quantity: Quantity,
+  price: Rate,
+}
+  where not (depth_up_to is some(limit) and limit <= deeper_than),
+    "must have a depth_up_to that's greater than its deeper_than",
+    measured_by.unit.can_measure(quantity), "must have a whole quantity, since it's counted",
+    quantity > 0 or price.fixed == 0, "can't spread fixed costs over a quantity of 0"
+
+pub Item is Json { measured_by as "unit" }
+
+pub fn Item.covers(self, feature: Feature) -> Bool {
+  feature.kind.key == @kind.key and feature.depth > @deeper_than and @reaches(feature.depth)
+}
+
+// Tells whether some feature could be covered by both items.
+pub fn Item.overlaps(self, other: Item) -> Bool {
+  claim every feature: Feature {
+    if @covers(feature) and other.covers(feature) { result }
+  }
+
+  @kind.key == other.kind.key and @goes_below(other.deeper_than) and other.goes_below(@deeper_than)
+}
+
+fn Item.reaches(self, depth: Meters) -> Bool { depth <= (@depth_up_to else return true) }
+
+fn Item.goes_below(self, depth: Quantity) -> Bool { depth < (@depth_up_to else return true) }
+
+// How much a feature counts for, in thousandths of the unit.
+pub spec fn thousandths(unit: FeatureUnit, feature: Feature) -> Int {
+  match unit {
+    :each => 1000
+    :m => feature.length.units
+    :m2 => (feature.length.units * feature.width.units + 500) / 1000
+  }
+}
+
+pub fn FeatureUnit.measure(self, feature: Feature) -> Quantity fails TooLarge {
+  claim if succeeds { result.units == thousandths(self, feature) }
+
+  match self {
+    :each => 1
+    :m => feature.length
+    :m2 => feature.length.mul(feature.width, :half_up) else fail TooLarge {}
+  }
+}
+
+pub fn FeatureUnit.measure_all(self, features: [Feature]) -> Quantity fails TooLarge {
+  claim if succeeds {
+    result.units == features.sum(feature => thousandths(self, feature))
+  }
+
+  claim if succeeds { @unit.can_measure(result) }
+
+  var total: Quantity = 0
+  for at, feature in features {
+    invariant total.units == features[..at].sum(done => thousandths(self, done))
+    invariant @unit.can_measure(total)
+
+    total = total.checked_add(@measure(feature)) else fail TooLarge {}
+  }
+
+  total
+}

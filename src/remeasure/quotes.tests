@@ -1,0 +1,56 @@
+import ./samples { feature_of, features_of, sample_quote }
+
+fn codes_covering(row: Str) -> List<Text> {
+  feature = feature_of(row)
+  read_quote(sample_quote).items.filter(item => item.covers(feature)).map(item => item.code.written)
+}
+
+test "a feature goes by its kind and its depth, and a limit belongs to the shallower item" {
+  expect codes_covering("F1,PIT,1,1,0.5") == ["P1"]
+  expect codes_covering("F1,pit,1,1,0.501") == ["P2"]
+  expect codes_covering("F1,pit,1,1,1.2") == ["P2"]
+  expect codes_covering("F1,pit,1,1,1.201").is_empty()
+  expect codes_covering("F1,ditch,1,1,9") == ["D1"]
+  expect codes_covering("F1,kiln,1,1,0.5").is_empty()
+}
+
+test "features are counted, or measured by length or by area" {
+  features = features_of(["F1,layer,2.5,1.001,0.1", "F2,layer,4,2,0.1"])
+  expect read_quote(sample_quote).items.map(item => item.measured_by.measure_all(features))
+    == [2, 2, 6.5, 10.503]
+}
+
+test "items that could both claim a feature are refused" {
+  limits = each(`"deeper_than": 0.499, `, "")
+  expect read_quote(sample_quote.replace(`"deeper_than": 0.5, `, limits)) fails :overlap(
+    Name { written: "P1", .. },
+    Name { written: "P2", .. },
+  )
+  expect read_quote(sample_quote.replace(`"layer"`, `"Ditch "`)) fails :overlap(_, _)
+}
+
+test "a code is used once" {
+  expect read_quote(sample_quote.replace(`"L1"`, `"p1"`)) fails :repeated_code(_)
+}
+
+// Returns why the sample is refused after one edit.
+fn refusal(from: Str, to: Str) -> Text {
+  _ = read_quote(sample_quote.replace(from, to)) catch e { return "{e}" }
+  "accepted"
+}
+
+test "a mistake in an item is refused with its place" {
+  expect refusal(`"rate": 85`, `"rate": 86`)
+    == `"items[0].price": must have a rate that equals labor plus fixed`
+  expect refusal(`"labor": 60`, `"labor": -60`) == `"items[0].price.labor": must be at least 0`
+  expect refusal(`"quantity": 5`, `"quantity": 5.5`)
+    == `"items[0]": must have a whole quantity, since it's counted`
+  expect refusal(`"quantity": 5`, `"quantity": 0`)
+    == `"items[0]": can't spread fixed costs over a quantity of 0`
+  expect refusal(`1.2`, `0.5`)
+    == `"items[1]": must have a depth_up_to that's greater than its deeper_than`
+  expect refusal(`"depth_up_to": 1.2`, `"depth_upto": 1.2`)
+    == `"items[1]": line 7: depth_upto isn't allowed here. Did you mean depth_up_to?`
+  expect refusal(`"band_percent": 20`, `"band_percent": 101`) == `"band_percent": must be 0 to 100`
+  expect refusal(`"ditch"`, `" "`) == `"items[2].kind": can't be blank`
+}
