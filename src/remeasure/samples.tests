@@ -1,6 +1,5 @@
 // A small quote, and short ways to write records, for the other tests.
 
-import ./names { Name }
 import ./records { Bag, Feature, read_bags, read_features }
 
 pub const sample_quote = `
@@ -20,7 +19,7 @@ pub const sample_quote = `
   }
   `
 
-pub fn features_of(rows: [Str]) -> List<Feature> {
+pub fn features_of(rows: [Text]) -> List<Feature> {
   read_features("feature,kind,length,width,depth\n" + rows.join("\n"))
 }
 

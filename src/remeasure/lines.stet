@@ -1,0 +1,80 @@
+// One line of the revised account: what was measured, from which records, and how it's priced.
+
+pub module
+
+import ./amounts { Cost, Measure, Quantity, TooLarge, Unit, cost_of }
+import ./names { Name }
+import ./rates { Charge, Terms }
+
+pub type Work = excavation | cleaning | reporting | storage
+
+pub data Line {
+  work: Work,
+  // The item's code in the quote, or for unlisted work, the feature's number or the material.
+  item: Name,
+  description: Text,
+  quantity: Quantity,
+  unit: Unit,
+  price: Price,
+  // The numbers of the features or the bags that were measured.
+  records: List<Name>,
+}
+
+pub type Price = quoted(Repriced) | unpriced(Unpriced)
+
+pub data Repriced {
+  terms: Terms,
+  quoted_amount: Cost,
+  charge: Charge,
+  // Beyond the band, this is the amount per unit, to the nearest penny, or none if nothing was
+  // found.
+  revised_rate: Cost?,
+}
+
+// Why a line is left for negotiation.
+pub data Unpriced { reason: Reason }
+
+pub table Reason | explanation: Str {
+  nothing_alike  | "the quote has nothing of a comparable kind"
+}
+
+pub fn reprice(terms: Terms, measured: Quantity) -> Repriced fails TooLarge {
+  require terms.unit.can_measure(measured)
+
+  claim if succeeds {
+    result.terms == terms and result.charge == terms.charge(measured)
+  }
+
+  charge = terms.charge(measured)
+  Repriced {
+    terms,
+    quoted_amount: cost_of(terms.price.rate, terms.quantity),
+    charge,
+    revised_rate: match charge.variance {
+      :within_band => terms.price.rate
+      :overrun | :underrun => per_unit(charge.amount, measured)
+    },
+  }
+}
+
+fn per_unit(amount: Cost, quantity: Quantity) -> Cost? {
+  if quantity == 0 { return none }
+  rate = amount.mul_div_decimal(Measure(1), quantity, :half_up) else fail TooLarge {}
+  rate
+}
+
+// What the quote allowed for this line.
+pub fn Line.quoted_amount(self) -> Cost {
+  match @price {
+    :quoted(repriced) => repriced.quoted_amount
+    :unpriced(_) => 0
+  }
+}
+
+// What this line now costs, or none if it's left for negotiation.
+pub fn Line.amount(self) -> Cost? {
+  match @price {
+    :quoted(repriced) => repriced.charge.amount
+    :unpriced(_) => none
+  }
+}

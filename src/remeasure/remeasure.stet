@@ -1,0 +1,49 @@
+// Reprices a quoted archaeological dig from what was really found.
+//
+//     quote = quotes.read_quote(quote_json)
+//     found = records.Records.new(records.read_features(features_csv), records.read_bags(finds_csv))
+//     account = remeasure.revise(quote, found)
+
+pub module
+
+import ./amounts { Cost, Money, TooLarge }
+import ./excavation { excavation_lines }
+import ./lines { Line }
+import ./quotes { Quote }
+import ./rates { Band }
+import ./records { Records }
+
+pub data Account { title: Text, band: Band, lines: List<Line>, total: Total }
+
+// `revised` leaves out the unpriced lines, which `unpriced_lines` counts.
+pub data Total { quoted: Cost, revised: Cost, change: Money, unpriced_lines: Size }
+
+pub fn revise(quote: Quote, found: Records) -> Account fails TooLarge {
+  claim if succeeds { is_total_of(result.total, result.lines) }
+
+  lines = excavation_lines(quote, found.features)
+  Account { title: quote.title, band: quote.band, total: add_up(lines), lines }
+}
+
+pub spec fn is_total_of(total: Total, lines: [Line]) -> Bool {
+  total.quoted.units == lines.sum(line => line.quoted_amount().units)
+    and total.revised.units == lines.sum(line => line.amount()?.units else 0)
+    and total.change == total.revised - total.quoted
+    and total.unpriced_lines == lines.count(line => line.price is :unpriced(_))
+}
+
+fn add_up(lines: [Line]) -> Total {
+  claim if succeeds { is_total_of(result, lines) }
+
+  var quoted: Cost = 0, revised: Cost = 0
+  for at, line in lines {
+    invariant quoted.units == lines[..at].sum(done => done.quoted_amount().units)
+    invariant revised.units == lines[..at].sum(done => done.amount()?.units else 0)
+
+    quoted = quoted.checked_add(line.quoted_amount()) else fail TooLarge {}
+    if line.amount() is some(amount) { revised = revised.checked_add(amount) else fail TooLarge {} }
+  }
+
+  unpriced_lines = lines.count(line => line.price is :unpriced(_))
+  Total { quoted, revised, change: revised - quoted, unpriced_lines }
+}
