@@ -6,7 +6,12 @@ import ./amounts { Cost, Measure, Quantity, TooLarge, Unit, cost_of }
 import ./names { Name }
 import ./rates { Charge, Terms }
 
-pub type Work = excavation | cleaning | reporting | storage
+pub table Work | title: Str {
+  excavation   | "Excavation"
+  cleaning     | "Cleaning of finds"
+  reporting    | "Reporting on finds"
+  storage      | "Storage of finds"
+}
 
 pub data Line {
   work: Work,
@@ -29,6 +34,8 @@ pub data Repriced {
   // Beyond the band, this is the amount per unit, to the nearest penny, or none if nothing was
   // found.
   revised_rate: Cost?,
+  // The edge of the band, if the amount is held at its price.
+  held_at: Quantity?,
 }
 
 // Why a line is left for negotiation.
@@ -54,6 +61,16 @@ pub fn reprice(terms: Terms, measured: Quantity) -> Repriced fails TooLarge {
       :within_band => terms.price.rate
       :overrun | :underrun => per_unit(charge.amount, measured)
     },
+    held_at: held_at(terms, charge),
+  }
+}
+
+fn held_at(terms: Terms, charge: Charge) -> Quantity? {
+  if charge.fixed == cost_of(terms.price.fixed, terms.quantity) { return none }
+  match charge.variance {
+    :within_band => none
+    :overrun => terms.quantity + terms.leeway()
+    :underrun => terms.quantity - terms.leeway()
   }
 }
 

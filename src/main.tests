@@ -1,0 +1,63 @@
+// These tests run the real main on a simulated machine.
+import server/scenarios { CommandResult, run_command, write_file }
+
+const demo_quote: Str = embed "../demo/quote.json"
+const demo_features: Str = embed "../demo/features.csv"
+const demo_account: Str = embed "../demo/account.txt"
+
+const files = "quote features"
+
+fn with_demo(scene: fn()) {
+  scenarios.run(
+    main,
+    autostart: false,
+    files: [("quote", demo_quote), ("features", demo_features)],
+    scene,
+  )
+}
+
+fn failure(exit_code: u8, message: Str) -> CommandResult {
+  CommandResult { exit_code, stderr: "remeasure: {message}\n" }
+}
+
+test "the demo's account" with scenarios {
+  with_demo(() => {
+    expect run_command(files) == CommandResult { stdout: demo_account }
+  })
+}
+
+test "--records lists what each line was measured from" with scenarios {
+  with_demo(() => {
+    output = run_command("{files} --records").stdout
+    expect output.contains("Measured from\n")
+    expect output.lines().any(line => line.words().list() == ["D1", "excavation", "F201,", "F202"])
+  })
+}
+
+test "a mistake in the input is named, and no account is printed" with scenarios {
+  with_demo(() => {
+    write_file("features", demo_features + "f101,pit,1,1,1,\n")
+    expect run_command(files) == failure(1, "feature f101 is recorded twice")
+    write_file("features", demo_features.replace("0.35", "-0.35"))
+    expect run_command(files) == failure(1, "features: depth: must be more than 0, on line 2")
+    write_file("quote", demo_quote.replace(`"deeper_than": 0.5`, `"deeper_than": 0.4`))
+    expect run_command(files)
+      == failure(1, "quote: items P1 and P2 cover the same kind at the same depth")
+  })
+}
+
+test "a missing file or argument exits with 2" with scenarios {
+  with_demo(() => {
+    expect run_command(files.replace("quote", "x")) == failure(2, `"x": no such file or folder`)
+    expect run_command("quote").exit_code == 2
+  })
+}
+
+test "the input can't send escapes to the terminal" with scenarios {
+  with_demo(() => {
+    write_file("quote", demo_quote.replace("Mill", `\u001b[2J`))
+    write_file("features", demo_features.replace("grave", "\u{1b}[2J"))
+    result = run_command("{files} --records")
+    expect result.exit_code == 0 and not result.stdout.contains("\u{1b}")
+  })
+}
