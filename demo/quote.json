@@ -4,23 +4,27 @@
   "items": [
     {
       "code": "P1", "description": "Pits to 0.5 m deep",
-      "kind": "pit", "depth_up_to": 0.5,
+      "kind": "pit", "depth_up_to": 0.5, "m3_per_unit": 0.4,
       "unit": "each", "quantity": 5, "price": {"rate": 85, "labor": 60, "fixed": 25}
     },
     {
       "code": "P2", "description": "Pits 0.5 to 1.2 m deep",
-      "kind": "pit", "deeper_than": 0.5, "depth_up_to": 1.2,
+      "kind": "pit", "deeper_than": 0.5, "depth_up_to": 1.2, "m3_per_unit": 2,
       "unit": "each", "quantity": 2, "price": {"rate": 300, "labor": 240, "fixed": 60}
     },
     {
       "code": "D1", "description": "Ditches",
-      "kind": "ditch", "depth_up_to": 1.2,
+      "kind": "ditch", "depth_up_to": 1.2, "m3_per_unit": 0.7,
       "unit": "m", "quantity": 40, "price": {"rate": 50, "labor": 40, "fixed": 10}
     },
     {
       "code": "L1", "description": "Occupation layers",
-      "kind": "layer", "depth_up_to": 0.3,
+      "kind": "layer", "depth_up_to": 0.3, "m3_per_unit": 0.2,
       "unit": "m2", "quantity": 60, "price": {"rate": 12, "labor": 10, "fixed": 2}
     }
-  ]
+  ],
+  "comparable": {
+    "groups": [["pit", "posthole", "well"], ["ditch", "gully"]],
+    "max_size_ratio": 3
+  }
 }

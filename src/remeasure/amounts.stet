@@ -12,6 +12,10 @@ pub type Quantity = Measure where it >= 0
 pub type Meters = Measure where it > 0
 pub type Kilograms = Measure where it > 0
 
+// Cubic meters, exact to the cubic millimeter.
+pub type Cubic = Decimal(9)
+pub type Volume = Cubic where it > 0
+
 // `step` is the least that can be measured, in thousandths of the unit.
 pub table Unit | step: Int {
   each         | 1000

@@ -1,7 +1,9 @@
 // Measures and prices the features that were dug.
 
+import ./amounts { Quantity, Unit }
+import ./comparables { Candidate, choose }
 import ./items { Item }
-import ./lines { Line, Unpriced, reprice }
+import ./lines { Line, Price, Scale, derive, reprice }
 import ./quotes { Quote }
 import ./rates { Band, Terms }
 import ./records { Feature }
@@ -11,7 +13,7 @@ pub fn excavation_lines(quote: Quote, features: [Feature]) -> List<Line> {
   var lines = List<Line>()
   for item in quote.items { lines.push(item_line(item, quote.band, features)) }
   for feature in features {
-    if not quote.lists(feature) { lines.push(unlisted_line(feature)) }
+    if not quote.lists(feature) { lines.push(unlisted_line(quote, feature)) }
   }
 
   lines
@@ -33,14 +35,35 @@ fn item_line(item: Item, band: Band, features: [Feature]) -> Line {
   }
 }
 
-fn unlisted_line(feature: Feature) -> Line {
+fn unlisted_line(quote: Quote, feature: Feature) -> Line {
+  candidates = quote.items.map(item => Candidate {
+    kinship: quote.comparable.kinship(item.kind, feature.kind),
+    assumed: item.m3_per_unit.units,
+    found: item.measured_by.volume_per_unit(feature).units,
+  })
+
+  match choose(candidates, quote.comparable.max_size_ratio) {
+    :closest(at) => derived_line(quote.items[at], feature)
+    :no_match(reason) => feature_line(feature, 1, :each, :unpriced(reason))
+  }
+}
+
+// Measures the feature as the comparable item would, and scales that item's labor to its size.
+fn derived_line(item: Item, feature: Feature) -> Line {
+  quantity = item.measured_by.measure(feature)
+  scale = Scale { found: item.measured_by.volume_per_unit(feature), assumed: item.m3_per_unit }
+  derived = derive(item.code, item.price.labor, scale, quantity)
+  feature_line(feature, quantity, item.measured_by.unit, :derived(derived))
+}
+
+fn feature_line(feature: Feature, quantity: Quantity, unit: Unit, take price: Price) -> Line {
   Line {
     work: :excavation,
     item: feature.number,
     description: describe(feature),
-    quantity: 1,
-    unit: :each,
-    price: :unpriced(Unpriced { reason: :nothing_alike }),
+    quantity,
+    unit,
+    price,
     records: [feature.number],
   }
 }

@@ -3,7 +3,7 @@
 pub module
 
 import json { Json }
-import ./amounts { Meters, Quantity, TooLarge, Unit }
+import ./amounts { Cubic, Meters, Quantity, TooLarge, Unit, Volume }
 import ./names { Name }
 import ./rates { Rate }
 import ./records { Feature }
@@ -24,6 +24,8 @@ pub data Item {
   measured_by: FeatureUnit,
   quantity: Quantity,
   price: Rate,
+  // The soil that the rate assumes in one unit, as length x width x depth.
+  m3_per_unit: Volume,
 }
   where not (depth_up_to is some(limit) and limit <= deeper_than),
     "must have a depth_up_to that's greater than its deeper_than",
@@ -84,4 +86,23 @@ pub fn FeatureUnit.measure_all(self, features: [Feature]) -> Quantity fails TooL
   }
 
   total
+}
+
+// The soil in one unit of a feature: all of it, a meter of its length or a square meter of its
+// plan.
+pub spec fn cubic_mm_per_unit(unit: FeatureUnit, feature: Feature) -> Int {
+  match unit {
+    :each => feature.length.units * feature.width.units * feature.depth.units
+    :m => 1000 * feature.width.units * feature.depth.units
+    :m2 => 1000 * 1000 * feature.depth.units
+  }
+}
+
+pub fn FeatureUnit.volume_per_unit(self, feature: Feature) -> Volume fails TooLarge {
+  claim if succeeds { result.units == cubic_mm_per_unit(self, feature) }
+
+  length: Meters = if self == :each { feature.length } else { 1 }
+  width: Meters = if self == :m2 { 1 } else { feature.width }
+  area = length.units.checked_mul(width.units) else fail TooLarge {}
+  Cubic.units(area.checked_mul(feature.depth.units) else fail TooLarge {})
 }

@@ -2,7 +2,8 @@
 
 pub module
 
-import ./amounts { Cost, Measure, Quantity, TooLarge, Unit, cost_of }
+import ./amounts { Cost, Measure, Quantity, TooLarge, Unit, Volume, cost_of, pennies }
+import ./comparables { Reason }
 import ./names { Name }
 import ./rates { Charge, Terms }
 
@@ -25,7 +26,7 @@ pub data Line {
   records: List<Name>,
 }
 
-pub type Price = quoted(Repriced) | unpriced(Unpriced)
+pub type Price = quoted(Repriced) | derived(Derived) | unpriced(Reason)
 
 pub data Repriced {
   terms: Terms,
@@ -38,12 +39,18 @@ pub data Repriced {
   held_at: Quantity?,
 }
 
-// Why a line is left for negotiation.
-pub data Unpriced { reason: Reason }
-
-pub table Reason | explanation: Str {
-  nothing_alike  | "the quote has nothing of a comparable kind"
+// A price for unlisted work. It has no fixed costs, which the comparable item already recovers.
+pub data Derived {
+  // The comparable item's code, and its labor rate.
+  from: Name,
+  labor: Cost,
+  scale: Scale?,
+  rate: Cost,
+  amount: Cost,
 }
+
+// The soil in one unit, by which a labor rate is scaled.
+pub data Scale { found: Volume, assumed: Volume }
 
 pub fn reprice(terms: Terms, measured: Quantity) -> Repriced fails TooLarge {
   require terms.unit.can_measure(measured)
@@ -74,6 +81,29 @@ fn held_at(terms: Terms, charge: Charge) -> Quantity? {
   }
 }
 
+pub fn derive(from: Name, labor: Cost, scale: Scale?, quantity: Quantity) -> Derived
+    fails TooLarge {
+  claim if succeeds {
+    result.from == from and result.amount.units == pennies(result.rate, quantity)
+  }
+
+  claim if succeeds and scale is none { result.rate == labor }
+
+  // A scaled rate is labor x found / assumed, to the nearest penny.
+  claim if succeeds and scale is some(soil) {
+    error = result.rate.units * soil.assumed.units - labor.units * soil.found.units
+    -soil.assumed.units <= 2 * error <= soil.assumed.units
+  }
+
+  rate: Cost = if scale is some(soil) {
+    labor.mul_div(soil.found.units, soil.assumed.units, :half_up) else fail TooLarge {}
+  } else {
+    labor
+  }
+
+  Derived { from, labor, scale, rate, amount: cost_of(rate, quantity) }
+}
+
 fn per_unit(amount: Cost, quantity: Quantity) -> Cost? {
   if quantity == 0 { return none }
   rate = amount.mul_div_decimal(Measure(1), quantity, :half_up) else fail TooLarge {}
@@ -84,7 +114,7 @@ fn per_unit(amount: Cost, quantity: Quantity) -> Cost? {
 pub fn Line.quoted_amount(self) -> Cost {
   match @price {
     :quoted(repriced) => repriced.quoted_amount
-    :unpriced(_) => 0
+    :derived(_) | :unpriced(_) => 0
   }
 }
 
@@ -92,6 +122,7 @@ pub fn Line.quoted_amount(self) -> Cost {
 pub fn Line.amount(self) -> Cost? {
   match @price {
     :quoted(repriced) => repriced.charge.amount
+    :derived(derived) => derived.amount
     :unpriced(_) => none
   }
 }

@@ -3,17 +3,28 @@
 pub module
 
 import json { Json }
+import ./comparables { Comparables }
 import ./items { Item }
 import ./names { Name, first_repeat }
 import ./rates { Band }
 import ./records { Feature }
 
 // A quote as the manager wrote it, before its items are checked against each other.
-pub data Draft { title: Text = "", band: Band, items: List<Item> }
+pub data Draft {
+  title: Text = "",
+  band: Band,
+  items: List<Item>,
+  comparable: Comparables = Comparables {},
+}
 
 pub Draft is Json { band as "band_percent" }
 
-pub type Quote { pub readonly title: Text, pub readonly band: Band, pub readonly items: List<Item> }
+pub type Quote {
+  pub readonly title: Text,
+  pub readonly band: Band,
+  pub readonly items: List<Item>,
+  pub readonly comparable: Comparables,
+}
   // No feature could be measured under two items.
   claim every i in 0..@items.size {
     every j in 0..i { not @items[j].overlaps(@items[i]) }
@@ -31,7 +42,7 @@ pub Conflict is Shown {
 }
 
 pub fn Quote.new(take draft: Draft) -> Quote fails Conflict {
-  Draft { title, band, items } = take draft
+  Draft { title, band, items, comparable } = take draft
   if first_repeat(items.map(item => item.code)) is some(code) { fail :repeated_code(code) }
   for at, item in items {
     if items[..at].first_where(earlier => earlier.overlaps(item)) is some(earlier) {
@@ -39,7 +50,7 @@ pub fn Quote.new(take draft: Draft) -> Quote fails Conflict {
     }
   }
 
-  Quote { title, band, items }
+  Quote { title, band, items, comparable }
 }
 
 // Reads a Draft from JSON. An unknown field is refused, since it may be a misspelled depth limit.

@@ -57,3 +57,30 @@ test "a quantity that doesn't fit is refused" {
     "F1,ditch,9000000000000000,1,1", "F2,ditch,9000000000000000,1,1",
   ]) fails TooLarge {}
 }
+
+test "an unlisted feature is measured as its closest item is, at that item's labor for its size" {
+  account = account_of([
+    "F1,posthole,0.6,0.6,0.5",  // 0.18 m3, so 60.00 x 0.18 / 0.4
+    "F2,posthole,1,1,1",        // 1 m3 is nearer to P2's 2 m3 than to P1's 0.4 m3
+    "F3,pit,2,1,1.5",           // deeper than any item, so 240.00 x 3 / 2
+    "F4,gully,9,0.5,0.4",       // 9 m at 40.00 x 0.2 / 0.5
+    "F5,floor,3,2,0.1",         // 6 m2 at 10.00 x 0.1 / 0.2
+  ])
+  expect summaries(account.lines[4..]) == [
+    "F1 1.000 each 27.00 [F1]",
+    "F2 1.000 each 120.00 [F2]",
+    "F3 1.000 each 360.00 [F3]",
+    "F4 9.000 m 144.00 [F4]",
+    "F5 6.000 m2 30.00 [F5]",
+  ]
+
+  // They don't count toward the quantities of the items that lent their rates.
+  expect account.lines[..4] == account_of([]).lines[..4]
+}
+
+test "a feature with no comparable item has no price, and says why" {
+  account = account_of(["F1,kiln,1,1,0.4", "F2,pit,2,2,1.501", "F3,posthole,0.1,0.1,0.1"])
+  expect account.lines[4..7].map(line => line.price)
+    == [:unpriced(:nothing_alike), :unpriced(:too_different), :unpriced(:too_different)]
+  expect account.total == Total { ..account_of([]).total, unpriced_lines: 3 }
+}

@@ -5,7 +5,7 @@ pub module
 import printf
 import unicode { Align }
 import ./amounts { Cost, Money, Quantity }
-import ./lines { Line, Repriced, Work }
+import ./lines { Derived, Line, Repriced, Work }
 import ./remeasure { Account, Total }
 
 // With `lists_records`, the text ends with the features and bags that each line was measured from.
@@ -62,6 +62,7 @@ fn row_of(line: Line) -> List<Text> {
       money(repriced.charge.amount),
       repriced.charge.variance.name.replace("_", " "),
     ]
+    :derived(derived) => ["-", "-", measured, money(derived.rate), money(derived.amount), "derived"]
     :unpriced(_) => ["-", "-", measured, "-", "-", "unpriced"]
   }
 
@@ -72,6 +73,7 @@ fn workings(lines: [Line]) -> Text {
   titled("How the new rates were reached", lines.filter_map(line => {
     match line.price {
       :quoted(repriced) => note(line, try explain_variance(repriced))
+      :derived(derived) => note(line, explain_derivation(derived))
       :unpriced(_) => none
     }
   }))
@@ -85,10 +87,18 @@ fn explain_variance(repriced: Repriced) -> Text? {
   "held at the price of {number(edge)}, the edge of the band: {parts}"
 }
 
+fn explain_derivation(derived: Derived) -> Text {
+  source = "labor rate of {derived.from}"
+  scale = derived.scale else return source
+  found = scale.found.text().without_trailing_zeros()
+  assumed = scale.assumed.text().without_trailing_zeros()
+  "{source}, {money(derived.labor)} x {found} m3 found / {assumed} m3 assumed per unit"
+}
+
 fn negotiation(lines: [Line]) -> Text {
   titled("Left for negotiation", lines.filter_map(line => {
-    :unpriced(unpriced) = line.price else return none
-    note(line, "{line.description}: {unpriced.reason.explanation}")
+    :unpriced(reason) = line.price else return none
+    note(line, "{line.description}: {reason.explanation}")
   }))
 }
 
