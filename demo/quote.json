@@ -23,8 +23,22 @@
       "unit": "m2", "quantity": 60, "price": {"rate": 12, "labor": 10, "fixed": 2}
     }
   ],
+  "finds": [
+    {
+      "code": "M1", "material": "pottery", "pieces": 800, "kg": 14, "kg_per_box": 6,
+      "cleaning": {"rate": 22, "labor": 18, "fixed": 4},
+      "reporting": {"rate": 1.1, "labor": 0.8, "fixed": 0.3},
+      "storage": {"rate": 95, "labor": 70, "fixed": 25}
+    },
+    {
+      "code": "M2", "material": "animal bone", "pieces": 400, "kg": 8, "kg_per_box": 5,
+      "cleaning": {"rate": 16, "labor": 14, "fixed": 2},
+      "reporting": {"rate": 0.9, "labor": 0.65, "fixed": 0.25},
+      "storage": {"rate": 95, "labor": 70, "fixed": 25}
+    }
+  ],
   "comparable": {
-    "groups": [["pit", "posthole", "well"], ["ditch", "gully"]],
+    "groups": [["pit", "posthole", "well"], ["ditch", "gully"], ["pottery", "tile"]],
     "max_size_ratio": 3
   }
 }

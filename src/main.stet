@@ -4,7 +4,7 @@ import cli
 import io
 import system
 import ./remeasure/quotes { read_quote }
-import ./remeasure/records { Records, read_features }
+import ./remeasure/records { Records, read_bags, read_features }
 import ./remeasure/remeasure { Account, revise }
 import ./remeasure/report
 
@@ -12,11 +12,12 @@ import ./remeasure/report
 data Options {
   quote: cli.File,      // the quote, as JSON
   features: cli.File,   // the register of features, as CSV
+  finds: cli.File,      // the register of finds, as CSV
   lists_records: Bool,  // list the records that each line was measured from
 }
 
 Options is cli.Cli {
-  quote as "QUOTE", features as "FEATURES", lists_records as "--records"
+  quote as "QUOTE", features as "FEATURES", finds as "FINDS", lists_records as "--records"
 }
 
 // Each case holds the message for the user.
@@ -31,7 +32,8 @@ fn load<T: Owned, E: Shown>(file: cli.File, parse: fn(Str) -> T fails E) -> T {
 fn run(options: Options) {
   quote = load(options.quote, read_quote)
   features = load(options.features, read_features)
-  account = revise(quote, Records.new(features, [])) catch e { fail Failure.refused("{e}") }
+  bags = load(options.finds, read_bags)
+  account = revise(quote, Records.new(features, bags)) catch e { fail Failure.refused("{e}") }
   output = report.text_of(account, options.lists_records)
   io.with_stdout(add => add(output)) catch e {
     fail Failure.output_lost("the output is incomplete: {e}")

@@ -3,15 +3,16 @@ import server/scenarios { CommandResult, run_command, write_file }
 
 const demo_quote: Str = embed "../demo/quote.json"
 const demo_features: Str = embed "../demo/features.csv"
+const demo_finds: Str = embed "../demo/finds.csv"
 const demo_account: Str = embed "../demo/account.txt"
 
-const files = "quote features"
+const files = "quote features finds"
 
 fn with_demo(scene: fn()) {
   scenarios.run(
     main,
     autostart: false,
-    files: [("quote", demo_quote), ("features", demo_features)],
+    files: [("quote", demo_quote), ("features", demo_features), ("finds", demo_finds)],
     scene,
   )
 }

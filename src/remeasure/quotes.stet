@@ -5,6 +5,7 @@ pub module
 import json { Json }
 import ./comparables { Comparables }
 import ./items { Item }
+import ./materials { Material }
 import ./names { Name, first_repeat }
 import ./rates { Band }
 import ./records { Feature }
@@ -14,43 +15,59 @@ pub data Draft {
   title: Text = "",
   band: Band,
   items: List<Item>,
+  materials: List<Material> = [],
   comparable: Comparables = Comparables {},
 }
 
-pub Draft is Json { band as "band_percent" }
+pub Draft is Json {
+  band as "band_percent"
+  materials as "finds"
+}
 
 pub type Quote {
   pub readonly title: Text,
   pub readonly band: Band,
   pub readonly items: List<Item>,
+  pub readonly materials: List<Material>,
   pub readonly comparable: Comparables,
 }
   // No feature could be measured under two items.
   claim every i in 0..@items.size {
     every j in 0..i { not @items[j].overlaps(@items[i]) }
   }
+  // Nor could a bag of finds.
+  claim every i in 0..@materials.size {
+    every j in 0..i { @materials[j].name.key != @materials[i].name.key }
+  }
 
-pub type Conflict = repeated_code(Name) | overlap(first: Name, second: Name)
+pub type Conflict =
+  | repeated_code(Name)
+  | repeated_material(Name)
+  | overlap(first: Name, second: Name)
 
 pub Conflict is Shown {
   fn text(self) -> Text {
     match self {
       :repeated_code(code) => "the code {code} is used twice"
+      :repeated_material(name) => "the material {name} is quoted twice"
       :overlap(first, second) => "items {first} and {second} cover the same kind at the same depth"
     }
   }
 }
 
 pub fn Quote.new(take draft: Draft) -> Quote fails Conflict {
-  Draft { title, band, items, comparable } = take draft
-  if first_repeat(items.map(item => item.code)) is some(code) { fail :repeated_code(code) }
+  Draft { title, band, items, materials, comparable } = take draft
+  codes = items.map(item => item.code) + materials.map(material => material.code)
+  if first_repeat(codes) is some(code) { fail :repeated_code(code) }
+  names = materials.map(material => material.name)
+  if first_repeat(names) is some(name) { fail :repeated_material(name) }
   for at, item in items {
     if items[..at].first_where(earlier => earlier.overlaps(item)) is some(earlier) {
       fail :overlap(earlier.code, item.code)
     }
   }
 
-  Quote { title, band, items, comparable }
+  Quote { title, band, items, materials, comparable }
 }
 
 // Reads a Draft from JSON. An unknown field is refused, since it may be a misspelled depth limit.
@@ -60,3 +77,7 @@ pub fn read_quote(text: Str) -> Quote fails Conflict | json.Error {
 
 // Tells whether the quote has an item for this feature.
 pub fn Quote.lists(self, feature: Feature) -> Bool { @items.any(item => item.covers(feature)) }
+
+pub fn Quote.lists_material(self, name: Name) -> Bool {
+  @materials.any(material => material.name.key == name.key)
+}

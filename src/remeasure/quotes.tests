@@ -1,4 +1,4 @@
-import ./samples { feature_of, features_of, sample_quote }
+import ./samples { feature_of, features_of, finds_quote, sample_quote }
 
 fn codes_covering(row: Str) -> List<Text> {
   feature = feature_of(row)
@@ -31,6 +31,12 @@ test "items that could both claim a feature are refused" {
 
 test "a code is used once" {
   expect read_quote(sample_quote.replace(`"L1"`, `"p1"`)) fails :repeated_code(_)
+  expect read_quote(finds_quote.replace(`"M2"`, `"M1"`)) fails :repeated_code(_)
+}
+
+test "a material is quoted once" {
+  twice = finds_quote.replace(`"material": "brick"`, `"material": "Pottery"`)
+  expect read_quote(twice) fails :repeated_material(_)
 }
 
 // Returns why the sample is refused after one edit.

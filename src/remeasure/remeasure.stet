@@ -8,7 +8,9 @@ pub module
 
 import ./amounts { Cost, Money, TooLarge }
 import ./excavation { excavation_lines }
+import ./finds { finds_lines }
 import ./lines { Line }
+import ./materials { Treatment }
 import ./quotes { Quote }
 import ./rates { Band }
 import ./records { Records }
@@ -21,7 +23,8 @@ pub data Total { quoted: Cost, revised: Cost, change: Money, unpriced_lines: Siz
 pub fn revise(quote: Quote, found: Records) -> Account fails TooLarge {
   claim if succeeds { is_total_of(result.total, result.lines) }
 
-  lines = excavation_lines(quote, found.features)
+  var lines = excavation_lines(quote, found.features)
+  for treatment in Treatment.all { lines += finds_lines(quote, found.bags, treatment) }
   Account { title: quote.title, band: quote.band, total: add_up(lines), lines }
 }
 

@@ -1,17 +1,8 @@
 import ./quotes { read_quote }
-import ./samples { features_of, sample_quote }
+import ./samples { features_of, sample_quote, summaries }
 
 fn account_of(features: [Text], quote: Str = sample_quote) -> Account {
   revise(read_quote(quote), Records.new(features_of(features), []))
-}
-
-// One short text for each line, such as "P1 2.000 each 245.00 [F1 F2]".
-fn summaries(lines: [Line]) -> List<Text> {
-  lines.map(line => {
-    amount = line.amount()?.text() else "unpriced"
-    numbers = line.records.map(number => number.written).join(" ")
-    "{line.item} {line.quantity} {line.unit.name} {amount} [{numbers}]"
-  })
 }
 
 const dig: List<Text> = [

@@ -1,5 +1,6 @@
 // A small quote, and short ways to write records, for the other tests.
 
+import ./lines { Line }
 import ./records { Bag, Feature, read_bags, read_features }
 
 pub const sample_quote = `
@@ -29,3 +30,35 @@ pub fn features_of(rows: [Text]) -> List<Feature> {
 }
 
 pub fn feature_of(row: Str) -> Feature { features_of([row])[0] }
+
+// A piece of pottery is taken to weigh 20 g, and a piece of brick 200 g.
+pub const finds_quote = `
+  {
+    "band_percent": 20,
+    "items": [],
+    "finds": [
+      {"code": "M1", "material": "pottery", "pieces": 500, "kg": 10, "kg_per_box": 6,
+       "cleaning": {"rate": 22, "labor": 18, "fixed": 4},
+       "reporting": {"rate": 1.1, "labor": 0.8, "fixed": 0.3},
+       "storage": {"rate": 95, "labor": 70, "fixed": 25}},
+      {"code": "M2", "material": "brick", "pieces": 100, "kg": 20, "kg_per_box": 10,
+       "cleaning": {"rate": 5, "labor": 4, "fixed": 1},
+       "reporting": {"rate": 2, "labor": 1.5, "fixed": 0.5},
+       "storage": {"rate": 60, "labor": 50, "fixed": 10}}
+    ],
+    "comparable": {"groups": [["pottery", "brick", "tile"]]}
+  }
+  `
+
+pub fn bags_of(rows: [Text]) -> List<Bag> {
+  read_bags("bag,material,pieces,kg\n" + rows.join("\n"))
+}
+
+// One short text for each line, such as "P1 2.000 each 245.00 [F1 F2]".
+pub fn summaries(lines: [Line]) -> List<Text> {
+  lines.map(line => {
+    amount = line.amount()?.text() else "unpriced"
+    numbers = line.records.map(number => number.written).join(" ")
+    "{line.item} {line.quantity} {line.unit.name} {amount} [{numbers}]"
+  })
+}

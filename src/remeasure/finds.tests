@@ -1,0 +1,44 @@
+import ./amounts { TooLarge }
+import ./quotes { read_quote }
+import ./samples { bags_of, finds_quote, summaries }
+
+// The lines of one item, for cleaning, reporting and storage.
+fn lines_of(item: Str, rows: [Text]) -> List<Line> {
+  lines = Treatment.all.flat_map(each => finds_lines(read_quote(finds_quote), bags_of(rows), each))
+  lines.filter(line => line.item.written == item)
+}
+
+test "the finds that were assumed cost what was quoted" {
+  expect summaries(lines_of("M1", ["B1,pottery,300,6", "B2,brick,1,1", "B3,Pottery,200,4"])) == [
+    "M1 10.000 kg 220.00 [B1 B3]",
+    "M1 500.000 each 550.00 [B1 B3]",
+    "M1 2.000 box 190.00 [B1 B3]",
+  ]
+}
+
+test "each treatment is held against its own band" {
+  expect summaries(lines_of("M1", ["B1,pottery,550,25"])) == [
+    "M1 25.000 kg 490.00 [B1]",     // 25 x 18.00 + 40.00
+    "M1 550.000 each 605.00 [B1]",  // 550 x 1.10
+    "M1 5.000 box 400.00 [B1]",     // 5 x 70.00 + 50.00
+  ]
+}
+
+test "bags share boxes, and one gram more needs another box" {
+  expect lines_of("M1", [])[2].quantity == 0
+  expect lines_of("M1", ["B1,pottery,1,2", "B2,pottery,1,4"])[2].quantity == 1
+  expect lines_of("M1", ["B1,pottery,1,2", "B2,pottery,1,4.001"])[2].quantity == 2
+}
+
+test "a material with nothing comparable is measured, and left unpriced" {
+  expect summaries(lines_of("Leather", ["B1,Leather,2,0.3", "B2,iron,1,1", "B3,leather,1,0.1"]))
+    == [
+      "Leather 0.400 kg unpriced [B1 B3]",
+      "Leather 3.000 each unpriced [B1 B3]",
+      "Leather 0.400 kg unpriced [B1 B3]",
+    ]
+}
+
+test "a count that doesn't fit is refused" {
+  expect lines_of("M1", ["B1,pottery,{Int.max_value()},1"]) fails TooLarge {}
+}

@@ -1,0 +1,87 @@
+// A material in the quote, such as pottery, and the work that its finds need.
+
+pub module
+
+import json { Json }
+import ./amounts { Kilograms, Measure, Quantity, TooLarge, Unit }
+import ./lines { Work }
+import ./names { Name }
+import ./rates { Rate }
+import ./records { Bag, Pieces }
+
+// Finds are cleaned by weight, reported on by the piece, and stored by the box.
+pub table Treatment | work: Work | unit: Unit {
+  cleaning          | :cleaning  | :kg
+  reporting         | :reporting | :each
+  storage           | :storage   | :box
+}
+
+// `pieces` and `kg` are what the quote assumed.
+pub data Material {
+  code: Name,
+  name: Name,
+  pieces: Pieces,
+  kg: Kilograms,
+  kg_per_box: Kilograms,
+  cleaning: Rate,
+  reporting: Rate,
+  storage: Rate,
+}
+
+pub Material is Json { name as "material" }
+
+// Some finds of one material.
+pub data Assemblage { pieces: Int where it >= 0, kg: Quantity }
+
+pub fn Assemblage.of(bags: [Bag]) -> Assemblage fails TooLarge {
+  claim if succeeds {
+    result.pieces == bags.sum(bag => bag.pieces)
+      and result.kg.units == bags.sum(bag => bag.kg.units)
+  }
+
+  var total = Assemblage { pieces: 0, kg: 0 }
+  for at, bag in bags {
+    invariant total.pieces == bags[..at].sum(done => done.pieces)
+    invariant total.kg.units == bags[..at].sum(done => done.kg.units)
+
+    total.pieces = total.pieces.checked_add(bag.pieces) else fail TooLarge {}
+    total.kg = total.kg.checked_add(bag.kg) else fail TooLarge {}
+  }
+
+  total
+}
+
+pub fn Material.assumed(self) -> Assemblage { Assemblage { pieces: @pieces, kg: @kg } }
+
+pub fn Material.price(self, treatment: Treatment) -> Rate {
+  match treatment {
+    :cleaning => @cleaning
+    :reporting => @reporting
+    :storage => @storage
+  }
+}
+
+// How much of a treatment some finds need.
+pub fn Material.measure(self, treatment: Treatment, finds: Assemblage) -> Quantity fails TooLarge {
+  claim if succeeds { treatment.unit.can_measure(result) }
+  claim if succeeds and treatment == :cleaning { result == finds.kg }
+  claim if succeeds and treatment == :reporting { result.units == finds.pieces * 1000 }
+
+  // The boxes hold all of the finds, and one fewer wouldn't.
+  claim if succeeds and treatment == :storage {
+    boxes = result.units / 1000
+    (boxes - 1) * @kg_per_box.units < finds.kg.units <= boxes * @kg_per_box.units
+  }
+
+  match treatment {
+    :cleaning => finds.kg
+    :reporting => whole(finds.pieces)
+    :storage => whole(finds.kg.units.ceil_div(@kg_per_box.units))
+  }
+}
+
+pub fn whole(count: Int) -> Quantity fails TooLarge {
+  require count >= 0
+
+  Measure.units(count.checked_mul(1000) else fail TooLarge {})
+}
