@@ -17,21 +17,21 @@ Cleaning of finds
 Item     Description  Unit  Quoted   Rate  Measured  New rate  Amount  Basis
 M1       pottery      kg        14  22.00      24.9     20.25  504.20  overrun
 M2       animal bone  kg         8  16.00      8.25     16.00  132.00  within band
-tile     1 bag        kg         -      -       2.6         -       -  unpriced
+tile     1 bag        kg         -      -       2.6     18.00   46.80  derived
 leather  1 bag        kg         -      -      0.42         -       -  unpriced
 
 Reporting on finds
 Item     Description  Unit  Quoted  Rate  Measured  New rate    Amount  Basis
 M1       pottery      each     800  1.10     1,500      0.96  1,440.00  overrun
 M2       animal bone  each     400  0.90       430      0.90    387.00  within band
-tile     1 bag        each       -     -        64         -         -  unpriced
+tile     1 bag        each       -     -        64      0.80     51.20  derived
 leather  1 bag        each       -     -         3         -         -  unpriced
 
 Storage of finds
 Item     Description  Unit  Quoted   Rate  Measured  New rate  Amount  Basis
 M1       pottery      box        3  95.00         5     85.00  425.00  overrun
 M2       animal bone  box        2  95.00         2     95.00  190.00  within band
-tile     1 bag        kg         -      -       2.6         -       -  unpriced
+tile     1 bag        box        -      -         1     70.00   70.00  derived
 leather  1 bag        kg         -      -      0.42         -       -  unpriced
 
 How the new rates were reached
@@ -42,19 +42,19 @@ F112  excavation  labor rate of P2, 240.00 x 4.32 m3 found / 2 m3 assumed per un
 F203  excavation  labor rate of D1, 40.00 x 0.28 m3 found / 0.7 m3 assumed per unit
 F401  excavation  labor rate of P1, 60.00 x 0.144 m3 found / 0.4 m3 assumed per unit
 M1    cleaning    labor 448.20 + fixed costs 56.00
+tile  cleaning    labor rate of M1
 M1    reporting   labor 1,200.00 + fixed costs 240.00
+tile  reporting   labor rate of M1
 M1    storage     labor 350.00 + fixed costs 75.00
+tile  storage     labor rate of M1
 
 Left for negotiation
 F402     excavation  well, 2.2 x 2.2 x 4.5 m: it differs too much in size from the comparable items
 F501     excavation  grave, 1.9 x 0.6 x 0.7 m: the quote has nothing of a comparable kind
-tile     cleaning    1 bag: the quote has nothing of a comparable kind
 leather  cleaning    1 bag: the quote has nothing of a comparable kind
-tile     reporting   1 bag: the quote has nothing of a comparable kind
 leather  reporting   1 bag: the quote has nothing of a comparable kind
-tile     storage     1 bag: the quote has nothing of a comparable kind
 leather  storage     1 bag: the quote has nothing of a comparable kind
 
 Summary
          Quoted   Revised     Change
-Total  5,896.00  7,817.20  +1,921.20  and 8 unpriced lines
+Total  5,896.00  7,985.20  +2,089.20  and 5 unpriced lines

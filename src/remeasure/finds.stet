@@ -1,8 +1,8 @@
 // Measures and prices the cleaning, reporting and storage that the finds need.
 
-import ./amounts { Quantity, Unit }
-import ./comparables { Reason }
-import ./lines { Line, Price, reprice }
+import ./amounts { Quantity, TooLarge, Unit }
+import ./comparables { Candidate, Kinship, choose }
+import ./lines { Line, Price, derive, reprice }
 import ./materials { Assemblage, Material, Treatment, whole }
 import ./quotes { Quote }
 import ./rates { Band, Terms }
@@ -17,7 +17,7 @@ pub fn finds_lines(quote: Quote, bags: [Bag], treatment: Treatment) -> List<Line
 
   unlisted = bags.filter(bag => not quote.lists_material(bag.material))
   for _, group in unlisted.group_by(bag => bag.material.key) {
-    lines.push(unpriced_line(group, treatment, :nothing_alike))
+    lines.push(unlisted_line(quote, group, treatment))
   }
 
   lines
@@ -44,12 +44,35 @@ fn material_line(material: Material, band: Band, bags: [Bag], treatment: Treatme
   }
 }
 
-// With no item to say how much a box holds, storage is given by weight.
-fn unpriced_line(bags: [Bag], treatment: Treatment, reason: Reason) -> Line {
+// Prices the bags of one unlisted material. Its quantities already allow for the size of its
+// pieces, so the labor rate isn't scaled.
+fn unlisted_line(quote: Quote, bags: [Bag], treatment: Treatment) -> Line {
   finds = Assemblage.of(bags)
-  match treatment {
-    :reporting => group_line(bags, treatment, whole(finds.pieces), :each, :unpriced(reason))
-    :cleaning | :storage => group_line(bags, treatment, finds.kg, :kg, :unpriced(reason))
+  candidates = quote.materials.map(material => {
+    candidate(quote.comparable.kinship(material.name, bags[0].material), material, finds)
+  })
+
+  match choose(candidates, quote.comparable.max_size_ratio) {
+    :closest(at) => {
+      material = quote.materials[at]
+      quantity = material.measure(treatment, finds)
+      derived = derive(material.code, material.price(treatment).labor, none, quantity)
+      group_line(bags, treatment, quantity, treatment.unit, :derived(derived))
+    }
+    // With no item to say how much a box holds, storage is given by weight.
+    :no_match(reason) => match treatment {
+      :reporting => group_line(bags, treatment, whole(finds.pieces), :each, :unpriced(reason))
+      :cleaning | :storage => group_line(bags, treatment, finds.kg, :kg, :unpriced(reason))
+    }
+  }
+}
+
+// Compares the mean weights of a piece. Each is multiplied by both counts, which keeps it exact.
+fn candidate(kinship: Kinship, material: Material, finds: Assemblage) -> Candidate {
+  Candidate {
+    kinship,
+    assumed: material.kg.units.checked_mul(finds.pieces) else fail TooLarge {},
+    found: finds.kg.units.checked_mul(material.pieces) else fail TooLarge {},
   }
 }
 

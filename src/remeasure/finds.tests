@@ -1,4 +1,3 @@
-import ./amounts { TooLarge }
 import ./quotes { read_quote }
 import ./samples { bags_of, finds_quote, summaries }
 
@@ -28,6 +27,24 @@ test "bags share boxes, and one gram more needs another box" {
   expect lines_of("M1", [])[2].quantity == 0
   expect lines_of("M1", ["B1,pottery,1,2", "B2,pottery,1,4"])[2].quantity == 1
   expect lines_of("M1", ["B1,pottery,1,2", "B2,pottery,1,4.001"])[2].quantity == 2
+}
+
+test "an unlisted material takes the labor rates and boxes of the one with the closest pieces" {
+  expect summaries(lines_of("tile", ["B1,tile,300,9"])) == [  // 30 g a piece, as for pottery
+    "tile 9.000 kg 162.00 [B1]",
+    "tile 300.000 each 240.00 [B1]",
+    "tile 2.000 box 140.00 [B1]",
+  ]
+  expect summaries(lines_of("tile", ["B1,tile,50,1", "B2,tile,10,8"])) == [  // 150 g, as for brick
+    "tile 9.000 kg 36.00 [B1 B2]",
+    "tile 60.000 each 90.00 [B1 B2]",
+    "tile 1.000 box 50.00 [B1 B2]",
+  ]
+}
+
+test "pieces that are far from any comparable size are left unpriced" {
+  expect lines_of("tile", ["B1,tile,100,6"]).map(line => line.price)
+    == List.filled(3, Price.unpriced(:too_different))
 }
 
 test "a material with nothing comparable is measured, and left unpriced" {
