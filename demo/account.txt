@@ -56,5 +56,9 @@ leather  reporting   1 bag: the quote has nothing of a comparable kind
 leather  storage     1 bag: the quote has nothing of a comparable kind
 
 Summary
-         Quoted   Revised     Change
-Total  5,896.00  7,985.20  +2,089.20  and 5 unpriced lines
+                      Quoted   Revised     Change
+Excavation          3,745.00  4,739.00    +994.00  and 2 unpriced lines
+Cleaning of finds     436.00    683.00    +247.00  and 1 unpriced line
+Reporting on finds  1,240.00  1,878.20    +638.20  and 1 unpriced line
+Storage of finds      475.00    685.00    +210.00  and 1 unpriced line
+Total               5,896.00  7,985.20  +2,089.20  and 5 unpriced lines

@@ -25,7 +25,6 @@ fn item_line(item: Item, band: Band, features: [Feature]) -> Line {
   unit = item.measured_by.unit
   terms = Terms { unit, quantity: item.quantity, price: item.price, band }
   Line {
-    work: :excavation,
     item: item.code,
     description: if item.description.is_blank() { item.kind.written } else { item.description },
     quantity,
@@ -58,7 +57,6 @@ fn derived_line(item: Item, feature: Feature) -> Line {
 
 fn feature_line(feature: Feature, quantity: Quantity, unit: Unit, take price: Price) -> Line {
   Line {
-    work: :excavation,
     item: feature.number,
     description: describe(feature),
     quantity,

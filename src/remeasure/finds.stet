@@ -34,7 +34,6 @@ fn material_line(material: Material, band: Band, bags: [Bag], treatment: Treatme
   }
 
   Line {
-    work: treatment.work,
     item: material.code,
     description: material.name.written,
     quantity,
@@ -57,12 +56,12 @@ fn unlisted_line(quote: Quote, bags: [Bag], treatment: Treatment) -> Line {
       material = quote.materials[at]
       quantity = material.measure(treatment, finds)
       derived = derive(material.code, material.price(treatment).labor, none, quantity)
-      group_line(bags, treatment, quantity, treatment.unit, :derived(derived))
+      group_line(bags, quantity, treatment.unit, :derived(derived))
     }
     // With no item to say how much a box holds, storage is given by weight.
     :no_match(reason) => match treatment {
-      :reporting => group_line(bags, treatment, whole(finds.pieces), :each, :unpriced(reason))
-      :cleaning | :storage => group_line(bags, treatment, finds.kg, :kg, :unpriced(reason))
+      :reporting => group_line(bags, whole(finds.pieces), :each, :unpriced(reason))
+      :cleaning | :storage => group_line(bags, finds.kg, :kg, :unpriced(reason))
     }
   }
 }
@@ -77,15 +76,8 @@ fn candidate(kinship: Kinship, material: Material, finds: Assemblage) -> Candida
 }
 
 // The line for the bags of one unlisted material.
-fn group_line(
-  bags: [Bag],
-  treatment: Treatment,
-  quantity: Quantity,
-  unit: Unit,
-  take price: Price,
-) -> Line {
+fn group_line(bags: [Bag], quantity: Quantity, unit: Unit, take price: Price) -> Line {
   Line {
-    work: treatment.work,
     item: bags[0].material,
     description: bags.size.with_noun("bag", "bags"),
     quantity,

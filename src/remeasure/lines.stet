@@ -7,15 +7,7 @@ import ./comparables { Reason }
 import ./names { Name }
 import ./rates { Charge, Terms }
 
-pub table Work | title: Str {
-  excavation   | "Excavation"
-  cleaning     | "Cleaning of finds"
-  reporting    | "Reporting on finds"
-  storage      | "Storage of finds"
-}
-
 pub data Line {
-  work: Work,
   // The item's code in the quote, or for unlisted work, the feature's number or the material.
   item: Name,
   description: Text,

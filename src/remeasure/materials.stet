@@ -4,16 +4,15 @@ pub module
 
 import json { Json }
 import ./amounts { Kilograms, Measure, Quantity, TooLarge, Unit }
-import ./lines { Work }
 import ./names { Name }
 import ./rates { Rate }
 import ./records { Bag, Pieces }
 
 // Finds are cleaned by weight, reported on by the piece, and stored by the box.
-pub table Treatment | work: Work | unit: Unit {
-  cleaning          | :cleaning  | :kg
-  reporting         | :reporting | :each
-  storage           | :storage   | :box
+pub table Treatment | unit: Unit {
+  cleaning          | :kg
+  reporting         | :each
+  storage           | :box
 }
 
 // `pieces` and `kg` are what the quote assumed.

@@ -10,22 +10,47 @@ import ./amounts { Cost, Money, TooLarge }
 import ./excavation { excavation_lines }
 import ./finds { finds_lines }
 import ./lines { Line }
-import ./materials { Treatment }
 import ./quotes { Quote }
 import ./rates { Band }
 import ./records { Records }
 
-pub data Account { title: Text, band: Band, lines: List<Line>, total: Total }
+pub data Account { title: Text, band: Band, sections: List<Section>, total: Total }
+
+pub table Work | title: Str {
+  excavation   | "Excavation"
+  cleaning     | "Cleaning of finds"
+  reporting    | "Reporting on finds"
+  storage      | "Storage of finds"
+}
+
+// An account has a section for each kind of work, even if it has no lines.
+pub data Section { work: Work, lines: List<Line>, total: Total }
 
 // `revised` leaves out the unpriced lines, which `unpriced_lines` counts.
 pub data Total { quoted: Cost, revised: Cost, change: Money, unpriced_lines: Size }
 
 pub fn revise(quote: Quote, found: Records) -> Account fails TooLarge {
-  claim if succeeds { is_total_of(result.total, result.lines) }
+  claim if succeeds {
+    is_total_of(result.total, result.sections.flat_map(section => section.lines))
+  }
 
-  var lines = excavation_lines(quote, found.features)
-  for treatment in Treatment.all { lines += finds_lines(quote, found.bags, treatment) }
-  Account { title: quote.title, band: quote.band, total: add_up(lines), lines }
+  claim if succeeds {
+    every section in result.sections { is_total_of(section.total, section.lines) }
+  }
+
+  sections: List<Section> = [
+    section_of(:excavation, excavation_lines(quote, found.features)),
+    section_of(:cleaning, finds_lines(quote, found.bags, :cleaning)),
+    section_of(:reporting, finds_lines(quote, found.bags, :reporting)),
+    section_of(:storage, finds_lines(quote, found.bags, :storage)),
+  ]
+
+  total = add_up(sections.flat_map(section => section.lines))
+  Account { title: quote.title, band: quote.band, sections, total }
+}
+
+fn section_of(work: Work, take lines: List<Line>) -> Section {
+  Section { work, total: add_up(lines), lines }
 }
 
 pub spec fn is_total_of(total: Total, lines: [Line]) -> Bool {

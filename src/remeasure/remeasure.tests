@@ -1,5 +1,5 @@
 import ./quotes { read_quote }
-import ./samples { features_of, sample_quote, summaries }
+import ./samples { bags_of, features_of, finds_quote, sample_quote, summaries }
 
 fn account_of(features: [Text], quote: Str = sample_quote) -> Account {
   revise(read_quote(quote), Records.new(features_of(features), []))
@@ -17,19 +17,19 @@ const dig: List<Text> = [
 
 test "each feature is measured under its item, and a kiln is left for negotiation" {
   account = account_of(dig)
-  expect summaries(account.lines) == [
+  expect summaries(account.sections[0].lines) == [
     "P1 2.000 each 245.00 [F1 F4]",
     "P2 2.000 each 600.00 [F2 F7]",
     "D1 20.000 m 900.00 [F3 F5]",
     "L1 0.000 m2 40.00 []",
     "F6 1.000 each unpriced [F6]",
   ]
-  expect account.lines[4].description == "kiln, 2 x 1.5 x 0.8 m"
+  expect account.sections[0].lines[4].description == "kiln, 2 x 1.5 x 0.8 m"
   expect account.total == Total { quoted: 1765, revised: 1785, change: 20, unpriced_lines: 1 }
 }
 
 test "the revised rate is the amount per unit, if there are any units" {
-  rates = account_of(dig).lines[..4].map(line => {
+  rates = account_of(dig).sections[0].lines[..4].map(line => {
     :quoted(repriced) = line.price else panic("the quote's items come first")
     repriced.revised_rate
   })
@@ -57,7 +57,7 @@ test "an unlisted feature is measured as its closest item is, at that item's lab
     "F4,gully,9,0.5,0.4",       // 9 m at 40.00 x 0.2 / 0.5
     "F5,floor,3,2,0.1",         // 6 m2 at 10.00 x 0.1 / 0.2
   ])
-  expect summaries(account.lines[4..]) == [
+  expect summaries(account.sections[0].lines[4..]) == [
     "F1 1.000 each 27.00 [F1]",
     "F2 1.000 each 120.00 [F2]",
     "F3 1.000 each 360.00 [F3]",
@@ -66,12 +66,20 @@ test "an unlisted feature is measured as its closest item is, at that item's lab
   ]
 
   // They don't count toward the quantities of the items that lent their rates.
-  expect account.lines[..4] == account_of([]).lines[..4]
+  expect account.sections[0].lines[..4] == account_of([]).sections[0].lines[..4]
 }
 
 test "a feature with no comparable item has no price, and says why" {
   account = account_of(["F1,kiln,1,1,0.4", "F2,pit,2,2,1.501", "F3,posthole,0.1,0.1,0.1"])
-  expect account.lines[4..7].map(line => line.price)
+  expect account.sections[0].lines[4..7].map(line => line.price)
     == [:unpriced(:nothing_alike), :unpriced(:too_different), :unpriced(:too_different)]
   expect account.total == Total { ..account_of([]).total, unpriced_lines: 3 }
+}
+
+test "the extra cleaning, reporting and storage each have a total" {
+  bags = bags_of(["B1,pottery,550,25", "B2,brick,100,20", "B3,leather,1,1"])
+  account = revise(read_quote(finds_quote), Records.new([], bags))
+  expect account.sections.map(section => (section.work, section.total.change))
+    == [(:excavation, 0), (:cleaning, 270), (:reporting, 55), (:storage, 210)]
+  expect account.total == Total { quoted: 1380, revised: 1915, change: 535, unpriced_lines: 3 }
 }

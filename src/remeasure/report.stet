@@ -5,14 +5,15 @@ pub module
 import printf
 import unicode { Align }
 import ./amounts { Cost, Money, Quantity }
-import ./lines { Derived, Line, Repriced, Work }
-import ./remeasure { Account, Total }
+import ./lines { Derived, Line, Repriced }
+import ./remeasure { Account, Section, Total }
 
 // With `lists_records`, the text ends with the features and bags that each line was measured from.
 pub fn text_of(account: Account, lists_records: Bool = false) -> Text {
-  var parts = [heading(account)] + sections(account) + [workings(account.lines)]
-  parts.push(negotiation(account.lines))
-  if lists_records { parts.push(measurement_sheet(account.lines)) }
+  var parts = [heading(account)] + account.sections.map(table_of)
+  parts.push(notes("How the new rates were reached", account, working))
+  parts.push(notes("Left for negotiation", account, open_point))
+  if lists_records { parts.push(notes("Measured from", account, records_of)) }
   parts.push(summary(account))
   parts.filter(part => not part.is_empty()).join("\n")
 }
@@ -30,24 +31,14 @@ fn titled(title: Str, rows: [List<Text>], alignments: [Align] = []) -> Text {
   "{title}\n{unicode.format_table(rows, alignments)}"
 }
 
-fn sections(account: Account) -> List<Text> {
-  Work.all.map(work => {
-    rows = account.lines.filter_map(line => if line.work == work { row_of(line) } else { none })
-    if rows.is_empty() { return "" }
-    headings: List<List<Text>> = [
-      ["Item", "Description", "Unit", "Quoted", "Rate", "Measured", "New rate", "Amount", "Basis"],
-    ]
-    titled(work.title, headings + rows, [
-      :left,
-      :left,
-      :left,
-      :right,
-      :right,
-      :right,
-      :right,
-      :right,
-    ])
-  })
+fn table_of(section: Section) -> Text {
+  if section.lines.is_empty() { return "" }
+  headings: List<List<Text>> = [
+    ["Item", "Description", "Unit", "Quoted", "Rate", "Measured", "New rate", "Amount", "Basis"],
+  ]
+
+  alignments: List<Align> = [:left, :left, :left, :right, :right, :right, :right, :right]
+  titled(section.work.title, headings + section.lines.map(row_of), alignments)
 }
 
 fn row_of(line: Line) -> List<Text> {
@@ -69,14 +60,24 @@ fn row_of(line: Line) -> List<Text> {
   subject + figures
 }
 
-fn workings(lines: [Line]) -> Text {
-  titled("How the new rates were reached", lines.filter_map(line => {
-    match line.price {
-      :quoted(repriced) => note(line, try explain_variance(repriced))
-      :derived(derived) => note(line, explain_derivation(derived))
-      :unpriced(_) => none
+// Returns a table of the lines about which `note_on` has something to say.
+fn notes(title: Str, account: Account, note_on: fn(Line) -> Text?) -> Text {
+  var rows = List<List<Text>>()
+  for section in account.sections {
+    for line in section.lines {
+      if note_on(line) is some(note) { rows.push([line.item.written, section.work.name, note]) }
     }
-  }))
+  }
+
+  titled(title, rows)
+}
+
+fn working(line: Line) -> Text? {
+  match line.price {
+    :quoted(repriced) => explain_variance(repriced)
+    :derived(derived) => explain_derivation(derived)
+    :unpriced(_) => none
+  }
 }
 
 fn explain_variance(repriced: Repriced) -> Text? {
@@ -95,24 +96,20 @@ fn explain_derivation(derived: Derived) -> Text {
   "{source}, {money(derived.labor)} x {found} m3 found / {assumed} m3 assumed per unit"
 }
 
-fn negotiation(lines: [Line]) -> Text {
-  titled("Left for negotiation", lines.filter_map(line => {
-    :unpriced(reason) = line.price else return none
-    note(line, "{line.description}: {reason.explanation}")
-  }))
+fn open_point(line: Line) -> Text? {
+  :unpriced(reason) = line.price else return none
+  "{line.description}: {reason.explanation}"
 }
 
-fn measurement_sheet(lines: [Line]) -> Text {
-  titled("Measured from", lines.map(line => {
-    numbers = line.records.map(record => record.written).join(", ")
-    note(line, if numbers.is_empty() { "nothing found" } else { numbers })
-  }))
+fn records_of(line: Line) -> Text? {
+  if line.records.is_empty() { return "nothing found" }
+  line.records.map(record => record.written).join(", ")
 }
-
-fn note(line: Line, text: Str) -> List<Text> { [line.item.written, line.work.name, text] }
 
 fn summary(account: Account) -> Text {
-  rows: List<List<Text>> = [["", "Quoted", "Revised", "Change"], total_row("Total", account.total)]
+  var rows: List<List<Text>> = [["", "Quoted", "Revised", "Change"]]
+  for section in account.sections { rows.push(total_row(section.work.title, section.total)) }
+  rows.push(total_row("Total", account.total))
   titled("Summary", rows, [:left, :right, :right, :right])
 }
 
