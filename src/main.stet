@@ -2,6 +2,7 @@
 
 import cli
 import io
+import json
 import system
 import ./remeasure/quotes { read_quote }
 import ./remeasure/records { Records, read_bags, read_features }
@@ -13,11 +14,16 @@ data Options {
   quote: cli.File,      // the quote, as JSON
   features: cli.File,   // the register of features, as CSV
   finds: cli.File,      // the register of finds, as CSV
+  as_json: Bool,        // print the whole account as JSON
   lists_records: Bool,  // list the records that each line was measured from
 }
 
 Options is cli.Cli {
-  quote as "QUOTE", features as "FEATURES", finds as "FINDS", lists_records as "--records"
+  quote as "QUOTE",
+  features as "FEATURES",
+  finds as "FINDS",
+  as_json as "--json",
+  lists_records as "--records"
 }
 
 // Each case holds the message for the user.
@@ -34,7 +40,12 @@ fn run(options: Options) {
   features = load(options.features, read_features)
   bags = load(options.finds, read_bags)
   account = revise(quote, Records.new(features, bags)) catch e { fail Failure.refused("{e}") }
-  output = report.text_of(account, options.lists_records)
+  output = if options.as_json {
+    json.pretty(json.encode(account)) + "\n"
+  } else {
+    report.text_of(account, options.lists_records)
+  }
+
   io.with_stdout(add => add(output)) catch e {
     fail Failure.output_lost("the output is incomplete: {e}")
   }

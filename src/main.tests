@@ -35,6 +35,20 @@ test "--records lists what each line was measured from" with scenarios {
   })
 }
 
+test "--json holds the whole account, with no amount for an unpriced line" with scenarios {
+  with_demo(() => {
+    output = run_command("{files} --json").stdout
+    expect report.text_of(json.decode_strict<Account>(output)) == demo_account
+
+    account = json.parse(output)
+    expect account.at("total").decode<json.Tree>() == json.decode<json.Tree>(
+      `{"quoted":5896.00,"revised":7985.20,"change":2089.20,"unpriced_lines":5}`
+    )
+    grave = account.at("sections").item(0).at("lines").item(8)
+    expect grave.at("price").at("unpriced").text() == "nothing_alike"
+  })
+}
+
 test "a mistake in the input is named, and no account is printed" with scenarios {
   with_demo(() => {
     write_file("features", demo_features + "f101,pit,1,1,1,\n")

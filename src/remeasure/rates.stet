@@ -19,6 +19,8 @@ pub Rate is Json
 pub data Terms { unit: Unit, quantity: Quantity, price: Rate, band: Band }
   where unit.can_measure(quantity)
 
+pub Terms is Json { band as "band_percent" }
+
 pub type Variance = within_band | overrun | underrun
 
 // What an item now costs, and how much of that is labor and how much is fixed costs.

@@ -6,6 +6,7 @@
 
 pub module
 
+import json { Json }
 import ./amounts { Cost, Money, TooLarge }
 import ./excavation { excavation_lines }
 import ./finds { finds_lines }
@@ -15,6 +16,8 @@ import ./rates { Band }
 import ./records { Records }
 
 pub data Account { title: Text, band: Band, sections: List<Section>, total: Total }
+
+pub Account is Json { band as "band_percent" }
 
 pub table Work | title: Str {
   excavation   | "Excavation"
