@@ -3,24 +3,48 @@
 import ./amounts { Quantity, Unit }
 import ./comparables { Candidate, choose }
 import ./items { Item }
-import ./lines { Line, Price, Scale, derive, reprice }
+import ./lines { Line, Price, Scale, derive, reprice, times_measured }
+import ./names { listed_once }
 import ./quotes { Quote }
 import ./rates { Band, Terms }
-import ./records { Feature }
+import ./records { Feature, Records }
 
 // Returns a line for each item of the quote, and then one for each feature that no item covers.
-pub fn excavation_lines(quote: Quote, features: [Feature]) -> List<Line> {
+pub fn excavation_lines(quote: Quote, found: Records) -> List<Line> {
+  claim if succeeds {
+    every feature in found.features { times_measured(result, feature.number) == 1 }
+  }
+
   var lines = List<Line>()
-  for item in quote.items { lines.push(item_line(item, quote.band, features)) }
-  for feature in features {
+  for at, item in quote.items {
+    invariant every feature in found.features {
+      times_measured(lines, feature.number)
+        == if quote.items[..at].any(done => done.covers(feature)) { 1 } else { 0 }
+    }
+
+    lines.push(item_line(item, quote.band, found))
+  }
+
+  for at, feature in found.features {
+    invariant every i, each in found.features {
+      times_measured(lines, each.number) == if i < at or quote.lists(each) { 1 } else { 0 }
+    }
+
     if not quote.lists(feature) { lines.push(unlisted_line(quote, feature)) }
   }
 
   lines
 }
 
-fn item_line(item: Item, band: Band, features: [Feature]) -> Line {
-  covered = features.filter(feature => item.covers(feature))
+fn item_line(item: Item, band: Band, found: Records) -> Line {
+  claim if succeeds {
+    every feature in found.features {
+      result.records.count_of(feature.number) == if item.covers(feature) { 1 } else { 0 }
+    }
+  }
+
+  proof listed_once(found.features, feature => feature.number, feature => item.covers(feature))
+  covered = found.features.filter(feature => item.covers(feature))
   quantity = item.measured_by.measure_all(covered)
   unit = item.measured_by.unit
   terms = Terms { unit, quantity: item.quantity, price: item.price, band }
@@ -35,6 +59,8 @@ fn item_line(item: Item, band: Band, features: [Feature]) -> Line {
 }
 
 fn unlisted_line(quote: Quote, feature: Feature) -> Line {
+  claim if succeeds { result.records == [feature.number] }
+
   candidates = quote.items.map(item => Candidate {
     kinship: quote.comparable.kinship(item.kind, feature.kind),
     assumed: item.m3_per_unit.units,

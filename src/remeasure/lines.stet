@@ -18,6 +18,11 @@ pub data Line {
   records: List<Name>,
 }
 
+// How many times these lines measure the feature or the bag with this number.
+pub spec fn times_measured(lines: [Line], number: Name) -> Int {
+  lines.sum(line => line.records.count_of(number))
+}
+
 pub type Price = quoted(Repriced) | derived(Derived) | unpriced(Reason)
 
 pub data Repriced {

@@ -42,6 +42,23 @@ pub fn first_repeat(names: [Name]) -> Name? {
   none
 }
 
+// If no two rows share a number, a list of the chosen rows' numbers has each of those once.
+pub proof fn listed_once<Row: Exact>(
+  rows: [Row],
+  number: fn(Row) -> Name,
+  is_chosen: fn(Row) -> Bool,
+) {
+  require every i in 0..rows.size {
+    every j in 0..i { number(rows[j]).key != number(rows[i]).key }
+  }
+
+  claim every row in rows {
+    rows.filter(is_chosen).map(number).count_of(number(row)) == if is_chosen(row) { 1 } else { 0 }
+  }
+
+  if rows.size > 0 { listed_once(rows[..rows.size - 1], number, is_chosen) }
+}
+
 expect Name.of(" Post Hole ")?.key == "post hole"
 expect Name.of(" \t") is none
 expect first_repeat(["F1", "F2", "f1 "].filter_map(text => Name.of(text)))?.written == "f1"

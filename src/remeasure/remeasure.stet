@@ -10,7 +10,7 @@ import json { Json }
 import ./amounts { Cost, Money, TooLarge }
 import ./excavation { excavation_lines }
 import ./finds { finds_lines }
-import ./lines { Line }
+import ./lines { Line, times_measured }
 import ./quotes { Quote }
 import ./rates { Band }
 import ./records { Records }
@@ -41,8 +41,15 @@ pub fn revise(quote: Quote, found: Records) -> Account fails TooLarge {
     every section in result.sections { is_total_of(section.total, section.lines) }
   }
 
+  // Each recorded feature is measured exactly once.
+  claim if succeeds {
+    result.sections.map(section => section.work) == Work.all and every feature in found.features {
+      times_measured(result.sections[0].lines, feature.number) == 1
+    }
+  }
+
   sections: List<Section> = [
-    section_of(:excavation, excavation_lines(quote, found.features)),
+    section_of(:excavation, excavation_lines(quote, found)),
     section_of(:cleaning, finds_lines(quote, found.bags, :cleaning)),
     section_of(:reporting, finds_lines(quote, found.bags, :reporting)),
     section_of(:storage, finds_lines(quote, found.bags, :storage)),
