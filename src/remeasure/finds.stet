@@ -2,29 +2,55 @@
 
 import ./amounts { Quantity, TooLarge, Unit }
 import ./comparables { Candidate, Kinship, choose }
-import ./lines { Line, Price, derive, reprice }
+import ./lines { Line, Price, derive, reprice, times_measured }
 import ./materials { Assemblage, Material, Treatment, whole }
+import ./names { listed_once }
 import ./quotes { Quote }
 import ./rates { Band, Terms }
-import ./records { Bag }
+import ./records { Bag, Records }
 
 // Returns one treatment's line for each material of the quote, and then for each other material.
-pub fn finds_lines(quote: Quote, bags: [Bag], treatment: Treatment) -> List<Line> {
-  var lines = List<Line>()
-  for material in quote.materials {
-    lines.push(material_line(material, quote.band, bags, treatment))
+pub fn finds_lines(quote: Quote, found: Records, treatment: Treatment) -> List<Line> {
+  claim if succeeds {
+    every bag in found.bags { times_measured(result, bag.number) == 1 }
   }
 
-  unlisted = bags.filter(bag => not quote.lists_material(bag.material))
-  for _, group in unlisted.group_by(bag => bag.material.key) {
-    lines.push(unlisted_line(quote, group, treatment))
+  var lines = List<Line>()
+  for at, material in quote.materials {
+    invariant every bag in found.bags {
+      times_measured(lines, bag.number)
+        == if quote.materials[..at].any(done => done.name.key == bag.material.key) { 1 } else { 0 }
+    }
+
+    lines.push(material_line(material, quote.band, found, treatment))
+  }
+
+  by_material = found.bags.group_by(bag => bag.material.key)
+  for key, group in by_material {
+    invariant every bag in found.bags {
+      times_measured(lines, bag.number)
+        == if quote.lists_material(bag.material) or not _rest.has(bag.material.key) { 1 } else { 0 }
+    }
+
+    proof listed_once(found.bags, bag => bag.number, bag => bag.material.key == key)
+    if not quote.lists_material(group[0].material) {
+      lines.push(unlisted_line(quote, group, treatment))
+    }
   }
 
   lines
 }
 
-fn material_line(material: Material, band: Band, bags: [Bag], treatment: Treatment) -> Line {
-  covered = bags.filter(bag => bag.material.key == material.name.key)
+fn material_line(material: Material, band: Band, found: Records, treatment: Treatment) -> Line {
+  claim if succeeds {
+    every bag in found.bags {
+      result.records.count_of(bag.number)
+        == if bag.material.key == material.name.key { 1 } else { 0 }
+    }
+  }
+
+  proof listed_once(found.bags, bag => bag.number, bag => bag.material.key == material.name.key)
+  covered = found.bags.filter(bag => bag.material.key == material.name.key)
   quantity = material.measure(treatment, Assemblage.of(covered))
   terms = Terms {
     unit: treatment.unit,
@@ -46,6 +72,8 @@ fn material_line(material: Material, band: Band, bags: [Bag], treatment: Treatme
 // Prices the bags of one unlisted material. Its quantities already allow for the size of its
 // pieces, so the labor rate isn't scaled.
 fn unlisted_line(quote: Quote, bags: [Bag], treatment: Treatment) -> Line {
+  claim if succeeds { result.records == bags.map(bag => bag.number) }
+
   finds = Assemblage.of(bags)
   candidates = quote.materials.map(material => {
     candidate(quote.comparable.kinship(material.name, bags[0].material), material, finds)

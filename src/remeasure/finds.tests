@@ -3,7 +3,8 @@ import ./samples { bags_of, finds_quote, summaries }
 
 // The lines of one item, for cleaning, reporting and storage.
 fn lines_of(item: Str, rows: [Text]) -> List<Line> {
-  lines = Treatment.all.flat_map(each => finds_lines(read_quote(finds_quote), bags_of(rows), each))
+  found = Records.new([], bags_of(rows))
+  lines = Treatment.all.flat_map(each => finds_lines(read_quote(finds_quote), found, each))
   lines.filter(line => line.item.written == item)
 }
 

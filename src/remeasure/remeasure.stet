@@ -48,11 +48,18 @@ pub fn revise(quote: Quote, found: Records) -> Account fails TooLarge {
     }
   }
 
+  // Each bag is cleaned once, reported on once and stored once.
+  claim if succeeds {
+    every section in result.sections[1..] {
+      every bag in found.bags { times_measured(section.lines, bag.number) == 1 }
+    }
+  }
+
   sections: List<Section> = [
     section_of(:excavation, excavation_lines(quote, found)),
-    section_of(:cleaning, finds_lines(quote, found.bags, :cleaning)),
-    section_of(:reporting, finds_lines(quote, found.bags, :reporting)),
-    section_of(:storage, finds_lines(quote, found.bags, :storage)),
+    section_of(:cleaning, finds_lines(quote, found, :cleaning)),
+    section_of(:reporting, finds_lines(quote, found, :reporting)),
+    section_of(:storage, finds_lines(quote, found, :storage)),
   ]
 
   total = add_up(sections.flat_map(section => section.lines))
