@@ -1,13 +1,15 @@
 // The command: it reads the quote and the crew's records, and prints the revised account.
 
+must only panic explicitly
+
 import cli
 import io
 import json
+import remeasure { Account, revise }
 import system
-import ./remeasure/quotes { read_quote }
-import ./remeasure/records { Records, read_bags, read_features }
-import ./remeasure/remeasure { Account, revise }
-import ./remeasure/report
+import remeasure/quotes { read_quote }
+import remeasure/records { Records, read_bags, read_features }
+import remeasure/report
 
 // Reprices a quoted archaeological dig from what was really found.
 data Options {

@@ -72,6 +72,8 @@ fn material_line(material: Material, band: Band, found: Records, treatment: Trea
 // Prices the bags of one unlisted material. Its quantities already allow for the size of its
 // pieces, so the labor rate isn't scaled.
 fn unlisted_line(quote: Quote, bags: [Bag], treatment: Treatment) -> Line {
+  require bags.size > 0
+
   claim if succeeds { result.records == bags.map(bag => bag.number) }
 
   finds = Assemblage.of(bags)
@@ -96,6 +98,8 @@ fn unlisted_line(quote: Quote, bags: [Bag], treatment: Treatment) -> Line {
 
 // Compares the mean weights of a piece. Each is multiplied by both counts, which keeps it exact.
 fn candidate(kinship: Kinship, material: Material, finds: Assemblage) -> Candidate {
+  require finds.pieces > 0, finds.kg > 0
+
   Candidate {
     kinship,
     assumed: material.kg.units.checked_mul(finds.pieces) else fail TooLarge {},
@@ -105,6 +109,8 @@ fn candidate(kinship: Kinship, material: Material, finds: Assemblage) -> Candida
 
 // The line for the bags of one unlisted material.
 fn group_line(bags: [Bag], quantity: Quantity, unit: Unit, take price: Price) -> Line {
+  require bags.size > 0
+
   Line {
     item: bags[0].material,
     description: bags.size.with_noun("bag", "bags"),

@@ -65,13 +65,15 @@ pub fn reprice(terms: Terms, measured: Quantity) -> Repriced fails TooLarge {
       :within_band => terms.price.rate
       :overrun | :underrun => per_unit(charge.amount, measured)
     },
-    held_at: held_at(terms, charge),
+    held_at: held_at(terms, measured, charge),
   }
 }
 
-fn held_at(terms: Terms, charge: Charge) -> Quantity? {
+fn held_at(terms: Terms, measured: Quantity, charge: Charge) -> Quantity? {
+  require terms.unit.can_measure(measured)
+
   if charge.fixed == cost_of(terms.price.fixed, terms.quantity) { return none }
-  match charge.variance {
+  match terms.variance(measured) {
     :within_band => none
     :overrun => terms.quantity + terms.leeway()
     :underrun => terms.quantity - terms.leeway()
