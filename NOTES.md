@@ -22,3 +22,24 @@
    reported and stored once.
 5. Unlisted work is priced from the closest comparable item. With none, it's listed unpriced.
 6. The total is the sum of the priced lines, to the penny.
+
+## Other rules that a user would notice
+- Codes, numbers, kinds and materials are compared without regard to case or outer spaces. Nothing
+  else is guessed, so "pits" isn't "pit", and is left unpriced.
+- A feature or bag number that's recorded twice is refused. Give each slot through a ditch its own.
+- A quote is refused if two items cover the same kind at the same depth, if a code or a material is
+  repeated, or if it has an unknown field.
+- An item may be quoted with a quantity of 0 only if its rate has no fixed part. A material has to
+  assume some pieces and some weight, which give its size of piece.
+- Money has two decimal places, and lengths and weights three. Finer input is refused, and so is a
+  feature or a bag that measures 0.
+- Amounts, derived rates and each feature's area are rounded half up. A ratio of sizes is rounded up
+  to three places before it's compared.
+- Beyond the band, the new rate is the amount divided by the quantity, to the penny. The amount is
+  what's charged, so the two may not multiply out exactly.
+- The band of a counted item holds whole numbers only: 7 pits with a band of 20% is 6 to 8.
+- Cleaning, reporting and storage are each held against the band separately.
+- Materials don't share boxes, and part of a box is charged as a whole one.
+- Unlisted work doesn't count toward the quantity of the item that lends its rate.
+- An unpriced feature is listed as 1 each, and an unpriced material's storage by weight.
+- A quantity or an amount that doesn't fit in 64 bits is refused.
