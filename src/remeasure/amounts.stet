@@ -26,7 +26,11 @@ pub table Unit | step: Int {
 }
 
 // Tells whether a quantity can be measured in this unit, as half a pit can't.
-pub fn Unit.can_measure(self, quantity: Quantity) -> Bool { quantity.units % @step == 0 }
+pub fn Unit.can_measure(self, quantity: Quantity) -> Bool {
+  claim result == (self is :m | :m2 | :kg or quantity.units % 1000 == 0)
+
+  quantity.units % @step == 0
+}
 
 // A quantity or an amount doesn't fit in 64 bits.
 pub data TooLarge {}

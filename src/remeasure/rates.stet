@@ -31,6 +31,38 @@ pub spec fn is_within_band(terms: Terms, measured: Quantity) -> Bool {
   max(difference, -difference) * 10_000 <= terms.quantity.units * terms.band.units
 }
 
+pub spec fn variance_of(terms: Terms, measured: Quantity) -> Variance {
+  if is_within_band(terms, measured) { return :within_band }
+  if measured > terms.quantity { :overrun } else { :underrun }
+}
+
+// The quantity within the band that's nearest to the measured one.
+pub spec fn nearest_in_band(terms: Terms, measured: Quantity) -> Quantity {
+  match variance_of(terms, measured) {
+    :within_band => measured
+    :overrun => Measure.units(min(measured.units, terms.quantity.units + terms.leeway().units))
+    :underrun => terms.quantity - terms.leeway()
+  }
+}
+
+// What a quantity costs, in pennies.
+pub spec fn amount_due(terms: Terms, measured: Quantity) -> Int {
+  at_quoted_rate = pennies(terms.price.rate, nearest_in_band(terms, measured))
+  at_cost = pennies(terms.price.labor, measured) + pennies(terms.price.fixed, terms.quantity)
+  match variance_of(terms, measured) {
+    :within_band => at_quoted_rate
+    :overrun => if at_cost < at_quoted_rate { at_quoted_rate } else { at_cost }
+    :underrun => if at_cost > at_quoted_rate { at_quoted_rate } else { at_cost }
+  }
+}
+
+pub spec fn is_charge_for(charge: Charge, terms: Terms, measured: Quantity) -> Bool {
+  charge.variance == variance_of(terms, measured)
+    and charge.amount.units == amount_due(terms, measured)
+    and charge.labor.units == pennies(terms.price.labor, measured)
+    and charge.fixed.units == charge.amount.units - charge.labor.units
+}
+
 // The greatest difference from the quoted quantity that can be measured and is within the band.
 pub fn Terms.leeway(self) -> Quantity {
   claim result <= @quantity and @unit.can_measure(result)
@@ -58,6 +90,8 @@ pub fn Terms.variance(self, measured: Quantity) -> Variance {
 pub fn Terms.charge(self, measured: Quantity) -> Charge fails TooLarge {
   require @unit.can_measure(measured)
 
+  claim if succeeds { is_charge_for(result, self, measured) }
+
   claim if succeeds {
     result.labor.units == pennies(@price.labor, measured)
       and result.amount == result.labor + result.fixed
@@ -83,6 +117,16 @@ pub fn Terms.charge(self, measured: Quantity) -> Charge fails TooLarge {
   claim if succeeds and not is_within_band(self, measured) and measured < @quantity {
     result.amount.units <= pennies(@price.rate, @quantity)
       and result.fixed.units <= pennies(@price.fixed, @quantity)
+  }
+
+  // Renegotiating an overrun never raises the rate, apart from a penny of rounding.
+  claim if succeeds and measured > @quantity {
+    result.amount.units <= pennies(@price.rate, measured) + 1
+  }
+
+  // Finding just what was quoted costs just what was quoted.
+  claim if succeeds and measured == @quantity {
+    result.amount.units == pennies(@price.rate, @quantity)
   }
 
   claim if fails {

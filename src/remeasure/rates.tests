@@ -29,6 +29,18 @@ test "an underrun still recovers the fixed costs" {
   expect pits.charge(0) == Charge { variance: :underrun, amount: 1000, labor: 0, fixed: 1000 }
 }
 
+test "labor and fixed costs are each rounded, which can add a penny to an overrun" {
+  thread = Terms {
+    unit: :m,
+    quantity: 0.5,
+    price: Rate { rate: 0.02, labor: 0.01, fixed: 0.01 },
+    band: 0,
+  }
+
+  expect thread.charge(0.5).amount == 0.01
+  expect thread.charge(0.501).amount == 0.02
+}
+
 test "the band holds whole pits, but any length of ditch" {
   expect Terms { ..pits, quantity: 7 }.leeway() == 1
   ditch = Terms { ..pits, unit: :m, quantity: 7 }
