@@ -16,11 +16,16 @@ pub Comparables is Json
 
 pub type Kinship = same | alike | unrelated
 
-pub fn Comparables.kinship(self, a: Name, b: Name) -> Kinship {
-  claim (result == :same) == (a.key == b.key)
-  claim if result == :alike {
-    any group in @groups { names(group, a) and names(group, b) }
+pub spec fn kinship_of(agreed: Comparables, a: Name, b: Name) -> Kinship {
+  share_a_group = any group in agreed.groups {
+    (any member in group { member.key == a.key }) and (any member in group { member.key == b.key })
   }
+
+  if a.key == b.key { :same } else if share_a_group { :alike } else { :unrelated }
+}
+
+pub fn Comparables.kinship(self, a: Name, b: Name) -> Kinship {
+  claim result == kinship_of(self, a, b)
 
   if a.key == b.key { return :same }
   if @groups.any(group => names(group, a) and names(group, b)) { :alike } else { :unrelated }
@@ -41,38 +46,58 @@ pub table Reason | explanation: Str {
 
 pub type Choice = closest(Size) | no_match(Reason)
 
+// How near an item is to some unlisted work. The gap is the ratio of their sizes, in thousandths.
+pub spec data Likeness { kinship: Kinship, gap: Int }
+
 // The ratio of the larger size to the smaller, in thousandths, rounded up.
-pub spec fn gap(candidate: Candidate) -> Int {
-  larger = max(candidate.assumed, candidate.found)
-  (larger * 1000).ceil_div(min(candidate.assumed, candidate.found))
+pub spec fn gap(a: Int, b: Int) -> Int {
+  if a < 1 or b < 1 { 0 } else { (max(a, b) * 1000).ceil_div(min(a, b)) }
 }
 
-pub spec fn is_comparable(candidate: Candidate, limit: RatioLimit) -> Bool {
-  candidate.kinship != :unrelated and gap(candidate) <= limit.units
+pub spec fn likeness(candidate: Candidate) -> Likeness {
+  Likeness { kinship: candidate.kinship, gap: gap(candidate.assumed, candidate.found) }
+}
+
+pub spec fn is_comparable(item: Likeness, limit: RatioLimit) -> Bool {
+  item.kinship != :unrelated and item.gap <= limit.units
 }
 
 // An item of the same kind is closer than any other. After that, size decides.
-pub spec fn is_closer(a: Candidate, b: Candidate) -> Bool {
-  if a.kinship == b.kinship { gap(a) < gap(b) } else { a.kinship == :same }
+pub spec fn is_closer(a: Likeness, b: Likeness) -> Bool {
+  if a.kinship == b.kinship { a.gap < b.gap } else { a.kinship == :same }
+}
+
+// The item at this position is comparable, no comparable item is closer, and no earlier one is as
+// close.
+pub spec fn is_closest(items: [Likeness], at: Int, limit: RatioLimit) -> Bool {
+  0 <= at < items.size and is_comparable(items[at], limit) and every i, other in items {
+    if is_comparable(other, limit) {
+      if i < at { is_closer(items[at], other) } else { not is_closer(other, items[at]) }
+    }
+  }
+}
+
+// Why none of these items can price the work, or none if one can.
+pub spec fn why_unpriced(items: [Likeness], limit: RatioLimit) -> Reason? {
+  if any item in items { is_comparable(item, limit) } { return none }
+  if every item in items { item.kinship == :unrelated } { :nothing_alike } else { :too_different }
 }
 
 // Returns the position of the closest comparable candidate. In a tie, that's the first.
 pub fn choose(candidates: [Candidate], limit: RatioLimit) -> Choice {
-  claim (result is :closest(_)) == candidates.any(each => is_comparable(each, limit))
-  claim (result == :no_match(:nothing_alike)) == candidates.all(each => each.kinship == :unrelated)
-  claim if result is :closest(at) {
-    at < candidates.size and is_comparable(candidates[at], limit) and every other in candidates {
-      if is_comparable(other, limit) { not is_closer(other, candidates[at]) }
-    }
+  spec items = candidates.map(likeness)
+
+  claim match result {
+    :closest(at) => is_closest(items, at, limit)
+    :no_match(reason) => why_unpriced(items, limit) == reason
   }
 
   var best: Size? = none
   for at, candidate in candidates {
-    invariant (best is not none) == candidates[..at].any(each => is_comparable(each, limit))
     invariant if best is some(leader) {
-      leader < at and is_comparable(candidates[leader], limit) and every other in candidates[..at] {
-        if is_comparable(other, limit) { not is_closer(other, candidates[leader]) }
-      }
+      is_closest(items[..at], leader, limit)
+    } else {
+      every item in items[..at] { not is_comparable(item, limit) }
     }
 
     if candidate.kinship == :unrelated or candidate.size_ratio() > limit.units { continue }
@@ -92,7 +117,7 @@ fn Candidate.beats(self, other: Candidate) -> Bool {
 
 // In thousandths. It's rounded up, so that rounding can't bring an item inside the limit.
 fn Candidate.size_ratio(self) -> i128 {
-  claim result == gap(self)
+  claim result == gap(@assumed, @found)
 
   larger = i128(max(@assumed, @found))
   (larger * 1000).div_round(min(@assumed, @found), :ceiling) else never
