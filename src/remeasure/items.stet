@@ -34,14 +34,33 @@ pub data Item {
 
 pub Item is Json { measured_by as "unit" }
 
+spec fn spans(item: Item, millimeters: Int) -> Bool {
+  item.deeper_than.units < millimeters
+    and if item.depth_up_to is some(limit) { millimeters <= limit.units }
+}
+
+// The feature is of the item's kind, and within its range of depths.
+pub spec fn falls_under(feature: Feature, item: Item) -> Bool {
+  feature.kind.key == item.kind.key and spans(item, feature.depth.units)
+}
+
+// Two items are of one kind, and both take the shallowest depth that's deep enough for both.
+pub spec fn clash(a: Item, b: Item) -> Bool {
+  depth = max(a.deeper_than.units, b.deeper_than.units) + 1
+  a.kind.key == b.kind.key and spans(a, depth) and spans(b, depth)
+}
+
 pub fn Item.covers(self, feature: Feature) -> Bool {
+  claim result == falls_under(feature, self)
+
   feature.kind.key == @kind.key and feature.depth > @deeper_than and @reaches(feature.depth)
 }
 
 // Tells whether some feature could be covered by both items.
 pub fn Item.overlaps(self, other: Item) -> Bool {
+  claim result == clash(self, other)
   claim every feature: Feature {
-    if @covers(feature) and other.covers(feature) { result }
+    if falls_under(feature, self) and falls_under(feature, other) { result }
   }
 
   @kind.key == other.kind.key and @goes_below(other.deeper_than) and other.goes_below(@deeper_than)

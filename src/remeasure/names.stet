@@ -21,17 +21,23 @@ pub Name is Shown, FromText {
   fn read(text: Str) -> Name? { Name.of(text) }
 }
 
+pub spec fn are_distinct(names: [Name]) -> Bool {
+  every i in 0..names.size {
+    every j in 0..i { names[j].key != names[i].key }
+  }
+}
+
 // Returns the first name that means the same as an earlier one.
 pub fn first_repeat(names: [Name]) -> Name? {
-  claim if result is none {
-    every i in 0..names.size {
-      every j in 0..i { names[j].key != names[i].key }
-    }
-  }
+  claim (result is none) == are_distinct(names)
 
   var seen = Set<Text>()
   for at, name in names {
     invariant every i in 0..at { seen.has(names[i].key) }
+    invariant every key in seen {
+      any i in 0..at { names[i].key == key }
+    }
+
     invariant every i in 0..at {
       every j in 0..i { names[j].key != names[i].key }
     }

@@ -4,9 +4,9 @@ pub module
 
 import json { Json }
 import ./comparables { Comparables }
-import ./items { Item }
+import ./items { Item, clash }
 import ./materials { Material }
-import ./names { Name, first_repeat }
+import ./names { Name, are_distinct, first_repeat }
 import ./rates { Band }
 import ./records { Feature }
 
@@ -33,12 +33,26 @@ pub type Quote {
 }
   // No feature could be measured under two items.
   claim every i in 0..@items.size {
-    every j in 0..i { not @items[j].overlaps(@items[i]) }
+    every j in 0..i { not clash(@items[j], @items[i]) }
   }
   // Nor could a bag of finds.
   claim every i in 0..@materials.size {
     every j in 0..i { @materials[j].name.key != @materials[i].name.key }
   }
+  // A code in the account stands for just one item or material.
+  claim are_distinct(codes_of(@items, @materials))
+
+pub spec fn codes_of(items: [Item], materials: [Material]) -> [Name] {
+  items.map(item => item.code) + materials.map(material => material.code)
+}
+
+pub spec fn is_sound(draft: Draft) -> Bool {
+  are_distinct(codes_of(draft.items, draft.materials))
+    and are_distinct(draft.materials.map(material => material.name))
+    and every i in 0..draft.items.size {
+      every j in 0..i { not clash(draft.items[j], draft.items[i]) }
+    }
+}
 
 pub type Conflict =
   | repeated_code(Name)
@@ -56,6 +70,17 @@ pub Conflict is Shown {
 }
 
 pub fn Quote.new(take draft: Draft) -> Quote fails Conflict {
+  spec given = old draft
+
+  claim succeeds == is_sound(given)
+  claim if succeeds {
+    result.title == given.title
+      and result.band == given.band
+      and result.items == given.items
+      and result.materials == given.materials
+      and result.comparable == given.comparable
+  }
+
   Draft { title, band, items, materials, comparable } = take draft
   codes = items.map(item => item.code) + materials.map(material => material.code)
   if first_repeat(codes) is some(code) { fail :repeated_code(code) }

@@ -34,6 +34,12 @@ test "a code is used once" {
   expect read_quote(finds_quote.replace(`"M2"`, `"M1"`)) fails :repeated_code(_)
 }
 
+test "an item and a material can't share a code" {
+  items = read_quote(sample_quote).items
+  materials = read_quote(finds_quote.replace(`"M2"`, `"d1"`)).materials
+  expect Quote.new(Draft { band: 20, items, materials }) fails :repeated_code(_)
+}
+
 test "a material is quoted once" {
   twice = finds_quote.replace(`"material": "brick"`, `"material": "Pottery"`)
   expect read_quote(twice) fails :repeated_material(_)

@@ -4,7 +4,7 @@ pub module
 
 import csv
 import ./amounts { Kilograms, Meters }
-import ./names { Name, first_repeat }
+import ./names { Name, are_distinct, first_repeat }
 
 pub data Feature { number: Name, kind: Name, length: Meters, width: Meters, depth: Meters }
 
@@ -38,6 +38,9 @@ pub Repeated is Shown {
 // Refuses a number that's used twice, since one of its rows would be charged twice or not at all.
 pub fn Records.new(take features: List<Feature>, take bags: List<Bag>) -> Records fails Repeated {
   claim if succeeds { result.features == old features and result.bags == old bags }
+  claim succeeds
+    == (are_distinct((old features).map(feature => feature.number))
+      and are_distinct((old bags).map(bag => bag.number)))
 
   if first_repeat(features.map(feature => feature.number)) is some(number) { fail :feature(number) }
   if first_repeat(bags.map(bag => bag.number)) is some(number) { fail :bag(number) }
