@@ -5,7 +5,7 @@ pub module
 import ./amounts { Cost, Measure, Quantity, TooLarge, Unit, Volume, cost_of, pennies }
 import ./comparables { Reason }
 import ./names { Name }
-import ./rates { Charge, Terms }
+import ./rates { Charge, Terms, is_charge_for, nearest_in_band }
 
 pub data Line {
   // The item's code in the quote, or for unlisted work, the feature's number or the material.
@@ -49,12 +49,52 @@ pub data Derived {
 // The soil in one unit, by which a labor rate is scaled.
 pub data Scale { found: Volume, assumed: Volume }
 
+// Division to the nearest whole number, with a half rounded up.
+pub spec fn rounded(top: Int, bottom: Int) -> Int {
+  if bottom < 1 { 0 } else { (2 * top + bottom) / (2 * bottom) }
+}
+
+// Every figure of a quoted item's price is the one that these terms give for this quantity.
+pub spec fn is_repriced(price: Repriced, terms: Terms, measured: Quantity) -> Bool {
+  is_within = price.charge.variance == :within_band
+  has_new_rate = if is_within {
+    price.revised_rate == terms.price.rate
+  } else if price.revised_rate is some(rate) {
+    measured > 0 and rate.units == rounded(price.charge.amount.units * 1000, measured.units)
+  } else {
+    measured == 0
+  }
+
+  is_held = not is_within and price.charge.fixed.units != pennies(terms.price.fixed, terms.quantity)
+  price.terms == terms
+    and price.quoted_amount.units == pennies(terms.price.rate, terms.quantity)
+    and is_charge_for(price.charge, terms, measured)
+    and has_new_rate
+    and if is_held {
+      price.held_at == nearest_in_band(terms, measured)
+    } else {
+      price.held_at is none
+    }
+}
+
+// The price is this item's labor rate, scaled if it has a scale, times the quantity.
+pub spec fn is_derived(price: Derived, from: Name, labor: Cost, quantity: Quantity) -> Bool {
+  rate = if price.scale is some(soil) {
+    rounded(labor.units * soil.found.units, soil.assumed.units)
+  } else {
+    labor.units
+  }
+
+  price.from == from
+    and price.labor == labor
+    and price.rate.units == rate
+    and price.amount.units == pennies(price.rate, quantity)
+}
+
 pub fn reprice(terms: Terms, measured: Quantity) -> Repriced fails TooLarge {
   require terms.unit.can_measure(measured)
 
-  claim if succeeds {
-    result.terms == terms and result.charge == terms.charge(measured)
-  }
+  claim if succeeds { is_repriced(result, terms, measured) }
 
   charge = terms.charge(measured)
   Repriced {
@@ -83,10 +123,8 @@ fn held_at(terms: Terms, measured: Quantity, charge: Charge) -> Quantity? {
 pub fn derive(from: Name, labor: Cost, scale: Scale?, quantity: Quantity) -> Derived
     fails TooLarge {
   claim if succeeds {
-    result.from == from and result.amount.units == pennies(result.rate, quantity)
+    result.scale == scale and is_derived(result, from, labor, quantity)
   }
-
-  claim if succeeds and scale is none { result.rate == labor }
 
   // A scaled rate is labor x found / assumed, to the nearest penny.
   claim if succeeds and scale is some(soil) {
@@ -111,6 +149,8 @@ fn per_unit(amount: Cost, quantity: Quantity) -> Cost? {
 
 // What the quote allowed for this line.
 pub fn Line.quoted_amount(self) -> Cost {
+  claim result == if @price is :quoted(repriced) { repriced.quoted_amount } else { 0 }
+
   match @price {
     :quoted(repriced) => repriced.quoted_amount
     :derived(_) | :unpriced(_) => 0
@@ -119,6 +159,10 @@ pub fn Line.quoted_amount(self) -> Cost {
 
 // What this line now costs, or none if it's left for negotiation.
 pub fn Line.amount(self) -> Cost? {
+  claim (result is none) == (@price is :unpriced(_))
+  claim if @price is :quoted(repriced) { result == repriced.charge.amount }
+  claim if @price is :derived(derived) { result == derived.amount }
+
   match @price {
     :quoted(repriced) => repriced.charge.amount
     :derived(derived) => derived.amount
