@@ -1,22 +1,85 @@
 // Measures and prices the features that were dug.
 
 import ./amounts { Quantity, Unit }
-import ./comparables { Candidate, choose }
-import ./items { Item }
-import ./lines { Line, Price, Scale, derive, reprice, times_measured }
+import ./comparables {
+  Candidate, Likeness, choose, gap, is_closest, kinship_of, likeness, why_unpriced,
+}
+import ./items { Item, cubic_mm_per_unit, falls_under, thousandths }
+import ./lines { Line, Price, Scale, derive, is_derived, is_quoted_line, reprice, times_measured }
 import ./names { listed_once }
 import ./quotes { Quote }
 import ./rates { Band, Terms }
 import ./records { Feature, Records }
 
+// The lines are those of the quote's items, and then those of the features that no item covers.
+pub spec fn is_excavation(lines: [Line], quote: Quote, features: [Feature]) -> Bool {
+  others = unlisted(quote, features)
+  lines.size == quote.items.size + others.size
+    and (every at, item in quote.items { is_item_line(lines[at], item, quote.band, features) })
+    and every at, feature in others {
+      is_unlisted_line(lines[quote.items.size + at], quote, feature)
+    }
+}
+
+spec fn unlisted(quote: Quote, features: [Feature]) -> [Feature] {
+  features.filter(feature => not quote.items.any(item => falls_under(feature, item)))
+}
+
+// The line lists and measures just the item's features, and has its quantity, price and band.
+spec fn is_item_line(line: Line, item: Item, band: Band, features: [Feature]) -> Bool {
+  covered = features.filter(feature => falls_under(feature, item))
+  terms = Terms { unit: item.measured_by.unit, quantity: item.quantity, price: item.price, band }
+  line.item == item.code
+    and line.records == covered.map(feature => feature.number)
+    and is_quoted_line(line, terms, covered.sum(feature => thousandths(item.measured_by, feature)))
+}
+
+// The feature is unpriced if no item is comparable, and otherwise priced from the closest.
+spec fn is_unlisted_line(line: Line, quote: Quote, feature: Feature) -> Bool {
+  items = likenesses(quote, feature)
+  limit = quote.comparable.max_size_ratio
+  is_priced_right = if why_unpriced(items, limit) is some(reason) {
+    line.price == :unpriced(reason) and line.quantity == 1 and line.unit == :each
+  } else {
+    any at, item in quote.items {
+      is_closest(items, at, limit) and is_derived_line(line, item, feature)
+    }
+  }
+
+  line.item == feature.number and line.records == [feature.number] and is_priced_right
+}
+
+// Each item is compared with the feature by the soil in one of the item's units.
+spec fn likenesses(quote: Quote, feature: Feature) -> [Likeness] {
+  quote.items.map(item => Likeness {
+    kinship: kinship_of(quote.comparable, item.kind, feature.kind),
+    gap: gap(item.m3_per_unit.units, cubic_mm_per_unit(item.measured_by, feature)),
+  })
+}
+
+spec fn is_derived_line(line: Line, item: Item, feature: Feature) -> Bool {
+  line.unit == item.measured_by.unit
+    and line.quantity.units == thousandths(item.measured_by, feature)
+    and line.price is :derived(price)
+    and is_derived(price, item.code, item.price.labor, line.quantity)
+    and price.scale is some(soil)
+    and soil.assumed == item.m3_per_unit
+    and soil.found.units == cubic_mm_per_unit(item.measured_by, feature)
+}
+
 // Returns a line for each item of the quote, and then one for each feature that no item covers.
 pub fn excavation_lines(quote: Quote, found: Records) -> List<Line> {
+  claim if succeeds { is_excavation(result, quote, found.features) }
   claim if succeeds {
     every feature in found.features { times_measured(result, feature.number) == 1 }
   }
 
   var lines = List<Line>()
   for at, item in quote.items {
+    invariant lines.size == at and every i in 0..at {
+      is_item_line(lines[i], quote.items[i], quote.band, found.features)
+    }
+
     invariant every feature in found.features {
       times_measured(lines, feature.number)
         == if quote.items[..at].any(done => done.covers(feature)) { 1 } else { 0 }
@@ -26,6 +89,15 @@ pub fn excavation_lines(quote: Quote, found: Records) -> List<Line> {
   }
 
   for at, feature in found.features {
+    invariant lines.size == quote.items.size + unlisted(quote, found.features[..at]).size
+    invariant every i, item in quote.items {
+      is_item_line(lines[i], item, quote.band, found.features)
+    }
+
+    invariant every i, done in unlisted(quote, found.features[..at]) {
+      is_unlisted_line(lines[quote.items.size + i], quote, done)
+    }
+
     invariant every i, each in found.features {
       times_measured(lines, each.number) == if i < at or quote.lists(each) { 1 } else { 0 }
     }
@@ -37,6 +109,7 @@ pub fn excavation_lines(quote: Quote, found: Records) -> List<Line> {
 }
 
 fn item_line(item: Item, band: Band, found: Records) -> Line {
+  claim if succeeds { is_item_line(result, item, band, found.features) }
   claim if succeeds {
     every feature in found.features {
       result.records.count_of(feature.number) == if item.covers(feature) { 1 } else { 0 }
@@ -59,7 +132,7 @@ fn item_line(item: Item, band: Band, found: Records) -> Line {
 }
 
 fn unlisted_line(quote: Quote, feature: Feature) -> Line {
-  claim if succeeds { result.records == [feature.number] }
+  claim if succeeds { is_unlisted_line(result, quote, feature) }
 
   candidates = quote.items.map(item => Candidate {
     kinship: quote.comparable.kinship(item.kind, feature.kind),
@@ -67,6 +140,7 @@ fn unlisted_line(quote: Quote, feature: Feature) -> Line {
     found: item.measured_by.volume_per_unit(feature).units,
   })
 
+  prove candidates.map(likeness) == likenesses(quote, feature)
   match choose(candidates, quote.comparable.max_size_ratio) {
     :closest(at) => derived_line(quote.items[at], feature)
     :no_match(reason) => feature_line(feature, 1, :each, :unpriced(reason))
@@ -75,6 +149,8 @@ fn unlisted_line(quote: Quote, feature: Feature) -> Line {
 
 // Measures the feature as the comparable item would, and scales that item's labor to its size.
 fn derived_line(item: Item, feature: Feature) -> Line {
+  claim if succeeds { is_derived_line(result, item, feature) }
+
   quantity = item.measured_by.measure(feature)
   scale = Scale { found: item.measured_by.volume_per_unit(feature), assumed: item.m3_per_unit }
   derived = derive(item.code, item.price.labor, scale, quantity)

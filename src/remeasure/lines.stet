@@ -91,6 +91,14 @@ pub spec fn is_derived(price: Derived, from: Name, labor: Cost, quantity: Quanti
     and price.amount.units == pennies(price.rate, quantity)
 }
 
+// The line measures this many thousandths of the terms' unit, and is priced by those terms.
+pub spec fn is_quoted_line(line: Line, terms: Terms, thousandths: Int) -> Bool {
+  line.unit == terms.unit
+    and line.quantity.units == thousandths
+    and line.price is :quoted(price)
+    and is_repriced(price, terms, line.quantity)
+}
+
 pub fn reprice(terms: Terms, measured: Quantity) -> Repriced fails TooLarge {
   require terms.unit.can_measure(measured)
 

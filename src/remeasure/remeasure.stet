@@ -8,7 +8,7 @@ pub module
 
 import json { Json }
 import ./amounts { Cost, Money, TooLarge }
-import ./excavation { excavation_lines }
+import ./excavation { excavation_lines, is_excavation }
 import ./finds { finds_lines }
 import ./lines { Line, times_measured }
 import ./quotes { Quote }
@@ -46,6 +46,12 @@ pub fn revise(quote: Quote, found: Records) -> Account fails TooLarge {
     result.sections.map(section => section.work) == Work.all and every feature in found.features {
       times_measured(result.sections[0].lines, feature.number) == 1
     }
+  }
+
+  // Each line has the records, the quantity and the price that the quote gives it.
+  claim if succeeds { result.title == quote.title and result.band == quote.band }
+  claim if succeeds {
+    is_excavation(result.sections[0].lines, quote, found.features)
   }
 
   // Each bag is cleaned once, reported on once and stored once.
