@@ -1,22 +1,110 @@
 // Measures and prices the cleaning, reporting and storage that the finds need.
 
 import ./amounts { Quantity, TooLarge, Unit }
-import ./comparables { Candidate, Kinship, choose }
-import ./lines { Line, Price, derive, reprice, times_measured }
-import ./materials { Assemblage, Material, Treatment, whole }
-import ./names { listed_once }
+import ./comparables {
+  Candidate, Kinship, Likeness, choose, gap, is_closest, kinship_of, likeness, why_unpriced,
+}
+import ./lines { Line, Price, derive, is_derived, is_quoted_line, reprice, times_measured }
+import ./materials { Assemblage, Material, Treatment, need, rate_for, whole }
+import ./names { Name, listed_once }
 import ./quotes { Quote }
 import ./rates { Band, Terms }
 import ./records { Bag, Records }
 
+// The lines are those of the quote's materials, and then those of other materials that were found.
+pub spec fn is_treatment(lines: [Line], quote: Quote, bags: [Bag], treatment: Treatment) -> Bool {
+  lines.size >= quote.materials.size and every at, line in lines {
+    if at < quote.materials.size {
+      is_material_line(line, quote.materials[at], quote.band, bags, treatment)
+    } else {
+      (every material in quote.materials { material.name.key != line.item.key })
+        and is_unlisted_line(line, quote, holding(bags, line.item), treatment)
+    }
+  }
+}
+
+spec fn holding(bags: [Bag], material: Name) -> [Bag] {
+  bags.filter(bag => bag.material.key == material.key)
+}
+
+spec fn pieces_in(bags: [Bag]) -> Int { bags.sum(bag => bag.pieces) }
+
+spec fn grams_in(bags: [Bag]) -> Int { bags.sum(bag => bag.kg.units) }
+
+// The line lists and measures just the material's bags, and has its quantity, price and band.
+spec fn is_material_line(
+  line: Line,
+  material: Material,
+  band: Band,
+  bags: [Bag],
+  treatment: Treatment,
+) -> Bool {
+  covered = holding(bags, material.name)
+  :quoted(price) = line.price else return false
+  terms = price.terms
+  line.item == material.code
+    and line.records == covered.map(bag => bag.number)
+    and terms.unit == treatment.unit
+    and terms.price == rate_for(material, treatment)
+    and terms.band == band
+    and terms.quantity.units == need(material, treatment, material.pieces, material.kg.units)
+    and is_quoted_line(
+      line,
+      terms,
+      need(material, treatment, pieces_in(covered), grams_in(covered)),
+    )
+}
+
+// The bags are unpriced if no material is comparable, and otherwise priced from the closest.
+spec fn is_unlisted_line(line: Line, quote: Quote, bags: [Bag], treatment: Treatment) -> Bool {
+  first = bags.first() else return false
+  materials = likenesses(quote, first.material, pieces_in(bags), grams_in(bags))
+  limit = quote.comparable.max_size_ratio
+  is_priced_right = if why_unpriced(materials, limit) is some(reason) {
+    line.price == :unpriced(reason)
+      and if treatment == :reporting {
+        line.unit == :each and line.quantity.units == pieces_in(bags) * 1000
+      } else {
+        line.unit == :kg and line.quantity.units == grams_in(bags)
+      }
+  } else {
+    any at, material in quote.materials {
+      is_closest(materials, at, limit) and is_derived_line(line, material, bags, treatment)
+    }
+  }
+
+  line.item == first.material and line.records == bags.map(bag => bag.number) and is_priced_right
+}
+
+// Each material is compared with the finds by the mean weight of a piece.
+spec fn likenesses(quote: Quote, name: Name, pieces: Int, grams: Int) -> [Likeness] {
+  quote.materials.map(material => Likeness {
+    kinship: kinship_of(quote.comparable, material.name, name),
+    gap: gap(material.kg.units * pieces, grams * material.pieces),
+  })
+}
+
+spec fn is_derived_line(line: Line, material: Material, bags: [Bag], treatment: Treatment) -> Bool {
+  line.unit == treatment.unit
+    and line.quantity.units == need(material, treatment, pieces_in(bags), grams_in(bags))
+    and line.price is :derived(price)
+    and price.scale is none
+    and is_derived(price, material.code, rate_for(material, treatment).labor, line.quantity)
+}
+
 // Returns one treatment's line for each material of the quote, and then for each other material.
 pub fn finds_lines(quote: Quote, found: Records, treatment: Treatment) -> List<Line> {
+  claim if succeeds { is_treatment(result, quote, found.bags, treatment) }
   claim if succeeds {
     every bag in found.bags { times_measured(result, bag.number) == 1 }
   }
 
   var lines = List<Line>()
   for at, material in quote.materials {
+    invariant lines.size == at and every i in 0..at {
+      is_material_line(lines[i], quote.materials[i], quote.band, found.bags, treatment)
+    }
+
     invariant every bag in found.bags {
       times_measured(lines, bag.number)
         == if quote.materials[..at].any(done => done.name.key == bag.material.key) { 1 } else { 0 }
@@ -27,12 +115,14 @@ pub fn finds_lines(quote: Quote, found: Records, treatment: Treatment) -> List<L
 
   by_material = found.bags.group_by(bag => bag.material.key)
   for key, group in by_material {
+    invariant is_treatment(lines, quote, found.bags, treatment)
     invariant every bag in found.bags {
       times_measured(lines, bag.number)
         == if quote.lists_material(bag.material) or not _rest.has(bag.material.key) { 1 } else { 0 }
     }
 
     proof listed_once(found.bags, bag => bag.number, bag => bag.material.key == key)
+    prove group == holding(found.bags, group[0].material)
     if not quote.lists_material(group[0].material) {
       lines.push(unlisted_line(quote, group, treatment))
     }
@@ -42,6 +132,10 @@ pub fn finds_lines(quote: Quote, found: Records, treatment: Treatment) -> List<L
 }
 
 fn material_line(material: Material, band: Band, found: Records, treatment: Treatment) -> Line {
+  claim if succeeds {
+    is_material_line(result, material, band, found.bags, treatment)
+  }
+
   claim if succeeds {
     every bag in found.bags {
       result.records.count_of(bag.number)
@@ -74,13 +168,15 @@ fn material_line(material: Material, band: Band, found: Records, treatment: Trea
 fn unlisted_line(quote: Quote, bags: [Bag], treatment: Treatment) -> Line {
   require bags.size > 0
 
-  claim if succeeds { result.records == bags.map(bag => bag.number) }
+  claim if succeeds { is_unlisted_line(result, quote, bags, treatment) }
 
   finds = Assemblage.of(bags)
   candidates = quote.materials.map(material => {
     candidate(quote.comparable.kinship(material.name, bags[0].material), material, finds)
   })
 
+  prove candidates.map(likeness)
+    == likenesses(quote, bags[0].material, pieces_in(bags), grams_in(bags))
   match choose(candidates, quote.comparable.max_size_ratio) {
     :closest(at) => {
       material = quote.materials[at]

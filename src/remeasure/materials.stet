@@ -52,6 +52,23 @@ pub fn Assemblage.of(bags: [Bag]) -> Assemblage fails TooLarge {
 
 pub fn Material.assumed(self) -> Assemblage { Assemblage { pieces: @pieces, kg: @kg } }
 
+pub spec fn rate_for(material: Material, treatment: Treatment) -> Rate {
+  match treatment {
+    :cleaning => material.cleaning
+    :reporting => material.reporting
+    :storage => material.storage
+  }
+}
+
+// How much of a treatment some finds need, in thousandths of its unit.
+pub spec fn need(material: Material, treatment: Treatment, pieces: Int, grams: Int) -> Int {
+  match treatment {
+    :cleaning => grams
+    :reporting => pieces * 1000
+    :storage => grams.ceil_div(material.kg_per_box.units) * 1000
+  }
+}
+
 pub fn Material.price(self, treatment: Treatment) -> Rate {
   match treatment {
     :cleaning => @cleaning
@@ -63,6 +80,10 @@ pub fn Material.price(self, treatment: Treatment) -> Rate {
 // How much of a treatment some finds need.
 pub fn Material.measure(self, treatment: Treatment, finds: Assemblage) -> Quantity fails TooLarge {
   claim if succeeds { treatment.unit.can_measure(result) }
+  claim if succeeds {
+    result.units == need(self, treatment, finds.pieces, finds.kg.units)
+  }
+
   claim if succeeds and treatment == :cleaning { result == finds.kg }
   claim if succeeds and treatment == :reporting { result.units == finds.pieces * 1000 }
 

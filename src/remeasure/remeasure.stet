@@ -9,7 +9,7 @@ pub module
 import json { Json }
 import ./amounts { Cost, Money, TooLarge }
 import ./excavation { excavation_lines, is_excavation }
-import ./finds { finds_lines }
+import ./finds { finds_lines, is_treatment }
 import ./lines { Line, times_measured }
 import ./quotes { Quote }
 import ./rates { Band }
@@ -48,17 +48,23 @@ pub fn revise(quote: Quote, found: Records) -> Account fails TooLarge {
     }
   }
 
+  // Each bag is cleaned once, reported on once and stored once.
+  claim if succeeds {
+    every section in result.sections[1..] {
+      every bag in found.bags { times_measured(section.lines, bag.number) == 1 }
+    }
+  }
+
   // Each line has the records, the quantity and the price that the quote gives it.
   claim if succeeds { result.title == quote.title and result.band == quote.band }
   claim if succeeds {
     is_excavation(result.sections[0].lines, quote, found.features)
   }
 
-  // Each bag is cleaned once, reported on once and stored once.
   claim if succeeds {
-    every section in result.sections[1..] {
-      every bag in found.bags { times_measured(section.lines, bag.number) == 1 }
-    }
+    is_treatment(result.sections[1].lines, quote, found.bags, :cleaning)
+      and is_treatment(result.sections[2].lines, quote, found.bags, :reporting)
+      and is_treatment(result.sections[3].lines, quote, found.bags, :storage)
   }
 
   sections: List<Section> = [
