@@ -5,7 +5,10 @@ import ./comparables {
   Candidate, Likeness, choose, gap, is_closest, kinship_of, likeness, why_unpriced,
 }
 import ./items { Item, cubic_mm_per_unit, falls_under, thousandths }
-import ./lines { Line, Price, Scale, derive, is_derived, is_quoted_line, reprice, times_measured }
+import ./lines {
+  Line, Price, Scale, derive, is_derived, is_quoted_line, reprice, rounded, stays_near_its_source,
+  times_measured,
+}
 import ./names { listed_once }
 import ./quotes { Quote }
 import ./rates { Band, Terms }
@@ -172,4 +175,39 @@ fn describe(feature: Feature) -> Text {
   sides = [feature.length, feature.width, feature.depth]
   size = sides.map(side => side.text().without_trailing_zeros()).join(" x ")
   "{feature.kind}, {size} m"
+}
+
+pub proof fn scaling_is_limited(lines: [Line], quote: Quote, features: [Feature]) {
+  require is_excavation(lines, quote, features)
+
+  claim every line in lines { stays_near_its_source(line, quote.comparable.max_size_ratio) }
+
+  prove every at, line in lines {
+    stays_near_its_source(line, quote.comparable.max_size_ratio)
+  } by {
+    if at >= quote.items.size {
+      scaling_of_one_is_limited(line, quote, unlisted(quote, features)[at - quote.items.size])
+    }
+  }
+}
+
+proof fn scaling_of_one_is_limited(line: Line, quote: Quote, feature: Feature) {
+  require is_unlisted_line(line, quote, feature)
+
+  claim stays_near_its_source(line, quote.comparable.max_size_ratio)
+
+  if line.price is :derived(price) and price.scale is some(soil) {
+    limit = quote.comparable.max_size_ratio.units
+    prove gap(soil.assumed.units, soil.found.units) <= limit
+    scaled_by_at_most(price.labor.units, soil.found.units, soil.assumed.units, limit)
+  }
+}
+
+proof fn scaled_by_at_most(labor: Int, found: Int, assumed: Int, limit: Int) {
+  require labor >= 0, found >= 1, assumed >= 1, gap(assumed, found) <= limit
+
+  claim rounded(labor * found, assumed) * 1000 <= labor * limit + 500
+
+  prove found * 1000 <= limit * assumed
+  prove labor * found * 1000 <= labor * limit * assumed
 }

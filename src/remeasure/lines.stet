@@ -3,7 +3,7 @@
 pub module
 
 import ./amounts { Cost, Measure, Quantity, TooLarge, Unit, Volume, cost_of, pennies }
-import ./comparables { Reason }
+import ./comparables { RatioLimit, Reason }
 import ./names { Name }
 import ./rates { Charge, Terms, is_charge_for, nearest_in_band }
 
@@ -94,9 +94,17 @@ pub spec fn is_derived(price: Derived, from: Name, labor: Cost, quantity: Quanti
 // The line measures this many thousandths of the terms' unit, and is priced by those terms.
 pub spec fn is_quoted_line(line: Line, terms: Terms, thousandths: Int) -> Bool {
   line.unit == terms.unit
+    and line.unit.can_measure(line.quantity)
     and line.quantity.units == thousandths
     and line.price is :quoted(price)
     and is_repriced(price, terms, line.quantity)
+}
+
+// A derived rate is at most the agreed ratio times the labor rate that it's from, to the penny.
+pub spec fn stays_near_its_source(line: Line, limit: RatioLimit) -> Bool {
+  if line.price is :derived(price) {
+    price.rate.units * 1000 <= price.labor.units * limit.units + 500
+  }
 }
 
 pub fn reprice(terms: Terms, measured: Quantity) -> Repriced fails TooLarge {

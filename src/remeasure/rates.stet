@@ -156,6 +156,12 @@ pub proof fn more_never_costs_less(terms: Terms, less: Quantity, more: Quantity)
   }
 }
 
+pub proof fn amount_due_never_falls(terms: Terms, a: Quantity, b: Quantity) {
+  claim if terms.unit.can_measure(a) and terms.unit.can_measure(b) and a <= b {
+    amount_due(terms, a) <= amount_due(terms, b)
+  }
+}
+
 pub proof fn a_larger_overrun_recovers_no_more_fixed_costs(
   terms: Terms,
   less: Quantity,

@@ -1,0 +1,86 @@
+// What the client and the firm can rely on in any account. `revise` claims what each line is. These
+// laws say what must never happen to either side, in case that definition is itself mistaken.
+
+import ./amounts { pennies }
+import ./excavation { scaling_is_limited }
+import ./items { falls_under }
+import ./lines { Line, stays_near_its_source }
+import ./quotes { Quote }
+import ./rates { amount_due_never_falls, is_within_band }
+import ./records { Records }
+import ./remeasure { revise }
+
+pub proof fn quoted_work_is_charged_fairly(quote: Quote, found: Records) {
+  claim if revise(quote, found) returns account {
+    every section in account.sections {
+      every line in section.lines { is_fair(line) }
+    }
+  }
+}
+
+spec fn is_fair(line: Line) -> Bool {
+  :quoted(price) = line.price else return true
+  terms = price.terms
+  amount = price.charge.amount.units
+  labor = pennies(terms.price.labor, line.quantity)
+  fixed_costs = pennies(terms.price.fixed, terms.quantity)
+  if amount < labor { return false }
+  if is_within_band(terms, line.quantity) {
+    return price.revised_rate == terms.price.rate
+      and amount == pennies(terms.price.rate, line.quantity)
+  }
+
+  if line.quantity < terms.quantity { return amount <= labor + fixed_costs }
+  amount == labor + fixed_costs
+    or amount == pennies(terms.price.rate, terms.quantity + terms.leeway())
+}
+
+// Whatever else differs between two digs, the one with more of an item doesn't pay less for it.
+pub proof fn more_of_an_item_never_costs_less(
+  quote: Quote,
+  one: Records,
+  other: Records,
+  work: Size,
+  at: Size,
+) {
+  require work < 4, at < if work == 0 { quote.items.size } else { quote.materials.size }
+
+  claim if revise(quote, one) returns first and revise(quote, other) returns second {
+    is_in_order(first.sections[work].lines[at], second.sections[work].lines[at])
+  }
+
+  if revise(quote, one) returns first and revise(quote, other) returns second {
+    a = first.sections[work].lines[at]
+    b = second.sections[work].lines[at]
+    prove a.price is :quoted(x) and b.price is :quoted(y) and x.terms == y.terms
+    if a.price is :quoted(price) { amount_due_never_falls(price.terms, a.quantity, b.quantity) }
+  }
+}
+
+spec fn is_in_order(a: Line, b: Line) -> Bool {
+  a.amount() is some(amount_a)
+    and b.amount() is some(amount_b)
+    and if a.quantity <= b.quantity { amount_a <= amount_b }
+}
+
+pub proof fn a_feature_is_listed_just_under_its_own_item(quote: Quote, found: Records) {
+  claim if revise(quote, found) returns account {
+    every at, item in quote.items {
+      every feature in found.features {
+        account.sections[0].lines[at].records.has(feature.number) == falls_under(feature, item)
+      }
+    }
+  }
+}
+
+pub proof fn a_derived_rate_stays_near_its_source(quote: Quote, found: Records) {
+  claim if revise(quote, found) returns account {
+    every section in account.sections {
+      every line in section.lines { stays_near_its_source(line, quote.comparable.max_size_ratio) }
+    }
+  }
+
+  if revise(quote, found) returns account {
+    scaling_is_limited(account.sections[0].lines, quote, found.features)
+  }
+}
