@@ -80,6 +80,7 @@ pub spec fn thousandths(unit: FeatureUnit, feature: Feature) -> Int {
 }
 
 pub fn FeatureUnit.measure(self, feature: Feature) -> Quantity fails TooLarge {
+  claim fails == (thousandths(self, feature) > Int.max_value())
   claim if succeeds { result.units == thousandths(self, feature) }
 
   match self {
@@ -90,6 +91,7 @@ pub fn FeatureUnit.measure(self, feature: Feature) -> Quantity fails TooLarge {
 }
 
 pub fn FeatureUnit.measure_all(self, features: [Feature]) -> Quantity fails TooLarge {
+  claim fails == (features.sum(feature => thousandths(self, feature)) > Int.max_value())
   claim if succeeds {
     result.units == features.sum(feature => thousandths(self, feature))
   }
@@ -118,6 +120,7 @@ pub spec fn cubic_mm_per_unit(unit: FeatureUnit, feature: Feature) -> Int {
 }
 
 pub fn FeatureUnit.volume_per_unit(self, feature: Feature) -> Volume fails TooLarge {
+  claim fails == (cubic_mm_per_unit(self, feature) > Int.max_value())
   claim if succeeds { result.units == cubic_mm_per_unit(self, feature) }
 
   length: Meters = if self == :each { feature.length } else { 1 }

@@ -77,17 +77,17 @@ pub spec fn is_repriced(price: Repriced, terms: Terms, measured: Quantity) -> Bo
     }
 }
 
+// A labor rate in pennies, times found / assumed if it has a scale.
+pub spec fn scaled(labor: Cost, scale: Scale?) -> Int {
+  soil = scale else return labor.units
+  rounded(labor.units * soil.found.units, soil.assumed.units)
+}
+
 // The price is this item's labor rate, scaled if it has a scale, times the quantity.
 pub spec fn is_derived(price: Derived, from: Name, labor: Cost, quantity: Quantity) -> Bool {
-  rate = if price.scale is some(soil) {
-    rounded(labor.units * soil.found.units, soil.assumed.units)
-  } else {
-    labor.units
-  }
-
   price.from == from
     and price.labor == labor
-    and price.rate.units == rate
+    and price.rate.units == scaled(labor, price.scale)
     and price.amount.units == pennies(price.rate, quantity)
 }
 
@@ -110,7 +110,13 @@ pub spec fn stays_near_its_source(line: Line, limit: RatioLimit) -> Bool {
 pub fn reprice(terms: Terms, measured: Quantity) -> Repriced fails TooLarge {
   require terms.unit.can_measure(measured)
 
-  claim if succeeds { is_repriced(result, terms, measured) }
+  // Neither amount is more than the measured and the quoted quantities cost together.
+  spec most = pennies(terms.price.rate, measured) + pennies(terms.price.rate, terms.quantity)
+
+  claim if fails { most * 1000 > Int.max_value() }
+  claim if succeeds {
+    is_repriced(result, terms, measured) and result.charge.amount.units <= most
+  }
 
   charge = terms.charge(measured)
   Repriced {
@@ -138,6 +144,9 @@ fn held_at(terms: Terms, measured: Quantity, charge: Charge) -> Quantity? {
 
 pub fn derive(from: Name, labor: Cost, scale: Scale?, quantity: Quantity) -> Derived
     fails TooLarge {
+  spec exact_rate = scaled(labor, scale)
+
+  claim fails == (max(exact_rate, rounded(exact_rate * quantity.units, 1000)) > Int.max_value())
   claim if succeeds {
     result.scale == scale and is_derived(result, from, labor, quantity)
   }
@@ -184,4 +193,9 @@ pub fn Line.amount(self) -> Cost? {
     :derived(derived) => derived.amount
     :unpriced(_) => none
   }
+}
+
+// The larger of what a line adds to the quoted total and to the revised one, in pennies.
+pub spec fn larger_amount(line: Line) -> Int {
+  max(line.quoted_amount().units, line.amount()?.units else 0)
 }

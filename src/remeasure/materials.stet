@@ -33,6 +33,7 @@ pub Material is Json { name as "material" }
 pub data Assemblage { pieces: Int where it >= 0, kg: Quantity }
 
 pub fn Assemblage.of(bags: [Bag]) -> Assemblage fails TooLarge {
+  claim fails == (max(bags.sum(bag => bag.pieces), bags.sum(bag => bag.kg.units)) > Int.max_value())
   claim if succeeds {
     result.pieces == bags.sum(bag => bag.pieces)
       and result.kg.units == bags.sum(bag => bag.kg.units)
@@ -79,6 +80,7 @@ pub fn Material.price(self, treatment: Treatment) -> Rate {
 
 // How much of a treatment some finds need.
 pub fn Material.measure(self, treatment: Treatment, finds: Assemblage) -> Quantity fails TooLarge {
+  claim fails == (need(self, treatment, finds.pieces, finds.kg.units) > Int.max_value())
   claim if succeeds { treatment.unit.can_measure(result) }
   claim if succeeds {
     result.units == need(self, treatment, finds.pieces, finds.kg.units)

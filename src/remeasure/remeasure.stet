@@ -10,7 +10,7 @@ import json { Json }
 import ./amounts { Cost, Money, TooLarge }
 import ./excavation { excavation_lines, is_excavation }
 import ./finds { finds_lines, is_treatment }
-import ./lines { Line, times_measured }
+import ./lines { Line, larger_amount, times_measured }
 import ./quotes { Quote }
 import ./rates { Band }
 import ./records { Records }
@@ -91,6 +91,7 @@ pub spec fn is_total_of(total: Total, lines: [Line]) -> Bool {
 
 fn add_up(lines: [Line]) -> Total {
   claim if succeeds { is_total_of(result, lines) }
+  claim if fails { lines.sum(larger_amount) > Int.max_value() }
 
   var quoted: Cost = 0, revised: Cost = 0
   for at, line in lines {
