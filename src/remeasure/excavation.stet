@@ -1,13 +1,16 @@
 // Measures and prices the features that were dug.
 
 import ./amounts { Quantity, Unit }
+import ./capacity {
+  cost_is_at_most, extent, feature_fits, features_fit, most_per_line, most_per_section, quote_fits,
+}
 import ./comparables {
   Candidate, Likeness, choose, gap, is_closest, kinship_of, likeness, why_unpriced,
 }
 import ./items { Item, cubic_mm_per_unit, falls_under, thousandths }
 import ./lines {
-  Line, Price, Scale, derive, is_derived, is_quoted_line, reprice, rounded, stays_near_its_source,
-  times_measured,
+  Line, Price, Scale, derive, is_derived, is_quoted_line, larger_amount, reprice, rounded,
+  stays_near_its_source, times_measured,
 }
 import ./names { listed_once }
 import ./quotes { Quote }
@@ -72,6 +75,9 @@ spec fn is_derived_line(line: Line, item: Item, feature: Feature) -> Bool {
 
 // Returns a line for each item of the quote, and then one for each feature that no item covers.
 pub fn excavation_lines(quote: Quote, found: Records) -> List<Line> {
+  spec fits = quote_fits(quote) and features_fit(found.features)
+
+  claim if fits { succeeds and result.sum(larger_amount) <= most_per_section }
   claim if succeeds { is_excavation(result, quote, found.features) }
   claim if succeeds {
     every feature in found.features { times_measured(result, feature.number) == 1 }
@@ -79,6 +85,7 @@ pub fn excavation_lines(quote: Quote, found: Records) -> List<Line> {
 
   var lines = List<Line>()
   for at, item in quote.items {
+    invariant if fits { lines.sum(larger_amount) <= at * most_per_line }
     invariant lines.size == at and every i in 0..at {
       is_item_line(lines[i], quote.items[i], quote.band, found.features)
     }
@@ -92,6 +99,11 @@ pub fn excavation_lines(quote: Quote, found: Records) -> List<Line> {
   }
 
   for at, feature in found.features {
+    invariant if fits {
+      lines.sum(larger_amount)
+        <= 1000 * most_per_line + 10_000_000 * found.features[..at].sum(extent)
+    }
+
     invariant lines.size == quote.items.size + unlisted(quote, found.features[..at]).size
     invariant every i, item in quote.items {
       is_item_line(lines[i], item, quote.band, found.features)
@@ -112,6 +124,12 @@ pub fn excavation_lines(quote: Quote, found: Records) -> List<Line> {
 }
 
 fn item_line(item: Item, band: Band, found: Records) -> Line {
+  claim if item.price.rate <= 1_000_000
+      and item.quantity <= 10_000_000
+      and features_fit(found.features) {
+    succeeds and larger_amount(result) <= most_per_line
+  }
+
   claim if succeeds { is_item_line(result, item, band, found.features) }
   claim if succeeds {
     every feature in found.features {
@@ -121,6 +139,8 @@ fn item_line(item: Item, band: Band, found: Records) -> Line {
 
   proof listed_once(found.features, feature => feature.number, feature => item.covers(feature))
   covered = found.features.filter(feature => item.covers(feature))
+  prove covered.sum(feature => thousandths(item.measured_by, feature)) <= covered.sum(extent)
+  prove covered.sum(extent) <= found.features.sum(extent)
   quantity = item.measured_by.measure_all(covered)
   unit = item.measured_by.unit
   terms = Terms { unit, quantity: item.quantity, price: item.price, band }
@@ -135,6 +155,10 @@ fn item_line(item: Item, band: Band, found: Records) -> Line {
 }
 
 fn unlisted_line(quote: Quote, feature: Feature) -> Line {
+  claim if quote_fits(quote) and feature_fits(feature) {
+    succeeds and larger_amount(result) <= 10_000_000 * extent(feature)
+  }
+
   claim if succeeds { is_unlisted_line(result, quote, feature) }
 
   candidates = quote.items.map(item => Candidate {
@@ -152,11 +176,24 @@ fn unlisted_line(quote: Quote, feature: Feature) -> Line {
 
 // Measures the feature as the comparable item would, and scales that item's labor to its size.
 fn derived_line(item: Item, feature: Feature) -> Line {
+  spec soil = cubic_mm_per_unit(item.measured_by, feature)
+  spec is_near = gap(item.m3_per_unit.units, soil) <= 100_000
+
   claim if succeeds { is_derived_line(result, item, feature) }
+  claim if item.price.rate <= 1_000_000 and feature_fits(feature) and is_near {
+    succeeds and larger_amount(result) <= 10_000_000 * extent(feature)
+  }
+
+  proof {
+    if is_near {
+      scaled_by_at_most(item.price.labor.units, soil, item.m3_per_unit.units, 100_000)
+    }
+  }
 
   quantity = item.measured_by.measure(feature)
   scale = Scale { found: item.measured_by.volume_per_unit(feature), assumed: item.m3_per_unit }
   derived = derive(item.code, item.price.labor, scale, quantity)
+  proof cost_is_at_most(derived.rate, quantity, 10_000_000)
   feature_line(feature, quantity, item.measured_by.unit, :derived(derived))
 }
 

@@ -1,10 +1,16 @@
 // Measures and prices the cleaning, reporting and storage that the finds need.
 
 import ./amounts { Quantity, TooLarge, Unit }
+import ./capacity {
+  bags_fit, bulk, bulk_of, cost_is_at_most, material_fits, need_is_at_most, one_material_fits,
+  one_more_material, most_per_line, most_per_section, quote_fits,
+}
 import ./comparables {
   Candidate, Kinship, Likeness, choose, gap, is_closest, kinship_of, likeness, why_unpriced,
 }
-import ./lines { Line, Price, derive, is_derived, is_quoted_line, reprice, times_measured }
+import ./lines {
+  Line, Price, derive, is_derived, is_quoted_line, larger_amount, reprice, times_measured,
+}
 import ./materials { Assemblage, Material, Treatment, need, rate_for, whole }
 import ./names { Name, listed_once }
 import ./quotes { Quote }
@@ -94,6 +100,9 @@ spec fn is_derived_line(line: Line, material: Material, bags: [Bag], treatment: 
 
 // Returns one treatment's line for each material of the quote, and then for each other material.
 pub fn finds_lines(quote: Quote, found: Records, treatment: Treatment) -> List<Line> {
+  spec fits = quote_fits(quote) and bags_fit(found.bags)
+
+  claim if fits { succeeds and result.sum(larger_amount) <= most_per_section }
   claim if succeeds { is_treatment(result, quote, found.bags, treatment) }
   claim if succeeds {
     every bag in found.bags { times_measured(result, bag.number) == 1 }
@@ -101,6 +110,7 @@ pub fn finds_lines(quote: Quote, found: Records, treatment: Treatment) -> List<L
 
   var lines = List<Line>()
   for at, material in quote.materials {
+    invariant if fits { lines.sum(larger_amount) <= at * most_per_line }
     invariant lines.size == at and every i in 0..at {
       is_material_line(lines[i], quote.materials[i], quote.band, found.bags, treatment)
     }
@@ -114,7 +124,14 @@ pub fn finds_lines(quote: Quote, found: Records, treatment: Treatment) -> List<L
   }
 
   by_material = found.bags.group_by(bag => bag.material.key)
+  spec var keys_done: [Text] = []
   for key, group in by_material {
+    invariant if fits {
+      lines.sum(larger_amount) <= 1000 * most_per_line + 100_000 * bulk_of(found.bags, keys_done)
+    }
+
+    invariant every done in keys_done { not _rest.has(done) }
+
     invariant is_treatment(lines, quote, found.bags, treatment)
     invariant every bag in found.bags {
       times_measured(lines, bag.number)
@@ -123,6 +140,9 @@ pub fn finds_lines(quote: Quote, found: Records, treatment: Treatment) -> List<L
 
     proof listed_once(found.bags, bag => bag.number, bag => bag.material.key == key)
     prove group == holding(found.bags, group[0].material)
+    proof one_more_material(found.bags, keys_done, key)
+    spec keys_done = keys_done + [key]
+    proof one_material_fits(found.bags, key)
     if not quote.lists_material(group[0].material) {
       lines.push(unlisted_line(quote, group, treatment))
     }
@@ -132,6 +152,10 @@ pub fn finds_lines(quote: Quote, found: Records, treatment: Treatment) -> List<L
 }
 
 fn material_line(material: Material, band: Band, found: Records, treatment: Treatment) -> Line {
+  claim if material_fits(material) and bags_fit(found.bags) {
+    succeeds and larger_amount(result) <= most_per_line
+  }
+
   claim if succeeds {
     is_material_line(result, material, band, found.bags, treatment)
   }
@@ -145,6 +169,8 @@ fn material_line(material: Material, band: Band, found: Records, treatment: Trea
 
   proof listed_once(found.bags, bag => bag.number, bag => bag.material.key == material.name.key)
   covered = found.bags.filter(bag => bag.material.key == material.name.key)
+  proof one_material_fits(found.bags, material.name.key)
+  proof need_is_at_most(material, treatment, covered)
   quantity = material.measure(treatment, Assemblage.of(covered))
   terms = Terms {
     unit: treatment.unit,
@@ -153,6 +179,12 @@ fn material_line(material: Material, band: Band, found: Records, treatment: Trea
     band,
   }
 
+  prove if material_fits(material) {
+    terms.quantity <= 10_000_000 and terms.price.rate <= 1_000_000
+  }
+
+  proof cost_is_at_most(terms.price.rate, quantity, 100_000)
+  proof cost_is_at_most(terms.price.rate, terms.quantity, 100_000)
   Line {
     item: material.code,
     description: material.name.written,
@@ -169,6 +201,9 @@ fn unlisted_line(quote: Quote, bags: [Bag], treatment: Treatment) -> Line {
   require bags.size > 0
 
   claim if succeeds { is_unlisted_line(result, quote, bags, treatment) }
+  claim if quote_fits(quote) and bags_fit(bags) {
+    succeeds and larger_amount(result) <= 100_000 * bags.sum(bulk)
+  }
 
   finds = Assemblage.of(bags)
   candidates = quote.materials.map(material => {
@@ -181,6 +216,8 @@ fn unlisted_line(quote: Quote, bags: [Bag], treatment: Treatment) -> Line {
     :closest(at) => {
       material = quote.materials[at]
       quantity = material.measure(treatment, finds)
+      proof need_is_at_most(material, treatment, bags)
+      proof cost_is_at_most(rate_for(material, treatment).labor, quantity, 100_000)
       derived = derive(material.code, material.price(treatment).labor, none, quantity)
       group_line(bags, quantity, treatment.unit, :derived(derived))
     }

@@ -4,7 +4,8 @@
 import ./amounts { pennies }
 import ./excavation { scaling_is_limited }
 import ./items { falls_under }
-import ./lines { Line, stays_near_its_source }
+import ./lines { Line, is_repriced, stays_near_its_source }
+import ./names { listed_once }
 import ./quotes { Quote }
 import ./rates { amount_due_never_falls, is_within_band }
 import ./records { Records }
@@ -16,9 +17,27 @@ pub proof fn quoted_work_is_charged_fairly(quote: Quote, found: Records) {
       every line in section.lines { is_fair(line) }
     }
   }
+
+  if revise(quote, found) returns account {
+    prove every section in account.sections {
+      every line in section.lines { is_fair(line) }
+    } by {
+      repriced_is_fair(line)
+    }
+  }
+}
+
+proof fn repriced_is_fair(line: Line) {
+  claim if line.price is :quoted(price)
+      and is_repriced(price, price.terms, line.quantity)
+      and price.terms.unit.can_measure(line.quantity) {
+    is_fair(line)
+  }
 }
 
 spec fn is_fair(line: Line) -> Bool {
+  opaque
+
   :quoted(price) = line.price else return true
   terms = price.terms
   amount = price.charge.amount.units
@@ -70,6 +89,18 @@ pub proof fn a_feature_is_listed_just_under_its_own_item(quote: Quote, found: Re
         account.sections[0].lines[at].records.has(feature.number) == falls_under(feature, item)
       }
     }
+  }
+
+  prove every item in quote.items {
+    every feature in found.features {
+      found.features
+          .filter(each => falls_under(each, item))
+          .map(each => each.number)
+          .has(feature.number)
+        == falls_under(feature, item)
+    }
+  } by {
+    listed_once(found.features, each => each.number, each => falls_under(each, item))
   }
 }
 

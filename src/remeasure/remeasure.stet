@@ -8,6 +8,7 @@ pub module
 
 import json { Json }
 import ./amounts { Cost, Money, TooLarge }
+import ./capacity { is_within_capacity }
 import ./excavation { excavation_lines, is_excavation }
 import ./finds { finds_lines, is_treatment }
 import ./lines { Line, larger_amount, times_measured }
@@ -33,6 +34,8 @@ pub data Section { work: Work, lines: List<Line>, total: Total }
 pub data Total { quoted: Cost, revised: Cost, change: Money, unpriced_lines: Size }
 
 pub fn revise(quote: Quote, found: Records) -> Account fails TooLarge {
+  claim if is_within_capacity(quote, found) { succeeds }
+
   claim if succeeds {
     is_total_of(result.total, result.sections.flat_map(section => section.lines))
   }

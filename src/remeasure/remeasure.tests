@@ -49,6 +49,12 @@ test "a quantity that doesn't fit is refused" {
   ]) fails TooLarge {}
 }
 
+test "a vast layer at a vast rate is still priced to the penny" {
+  dear = sample_quote.replace(`"rate": 12, "labor": 10,`, `"rate": 1000000, "labor": 999998,`)
+  expect summaries(account_of(["F1,layer,9999.999,998.999,100"], dear).sections[0].lines[3..])
+    == ["L1 9989989.001 m2 9989969021062.00 [F1]"]  // 9,989,989.001 x 999,998.00 + 40.00
+}
+
 test "an unlisted feature is measured as its closest item is, at that item's labor for its size" {
   account = account_of([
     "F1,posthole,0.6,0.6,0.5",  // 0.18 m3, so 60.00 x 0.18 / 0.4
