@@ -1,10 +1,11 @@
 // Compares whole accounts with a slow model, which is written from README.md in whole numbers
 // (pennies, millimeters and grams) and calls nothing of the library's.
 
+import ./lines { Line }
 import ./quotes { read_quote }
 import ./records { Records }
 import ./remeasure { revise }
-import ./samples { bags_of, features_of, summaries }
+import ./samples { bags_of, features_of }
 
 type Kind = pit | posthole | ditch | gully | layer | kiln
 type Stuff = pottery | brick | tile | leather
@@ -68,11 +69,37 @@ data Cut { kind: Kind, length: Side, width: Side, depth: Side }
 data Find { stuff: Stuff, pieces: Few, grams: Grams }
 
 // A line of the account. The quantity is in thousandths.
-data Row { item: Text, quantity: Int, unit: Text, pennies: Int?, records: List<Text> }
+data Row {
+  item: Text,
+  description: Text,
+  quantity: Int,
+  unit: Text,
+  basis: Basis,
+  records: List<Text>,
+}
+
+type Basis = agreed(Agreed) | lent(Lent) | open(reason: Text)
+
+data Agreed {
+  quantity: Int,
+  rate: Int,
+  quoted: Int,
+  variance: Text,
+  new_rate: Int?,
+  amount: Int,
+  labor: Int,
+  fixed: Int,
+  held_at: Int?,
+}
+
+// `soil` is what was found and what was assumed, in cubic millimeters.
+data Lent { lender: Text, labor: Int, soil: (Int, Int)?, rate: Int, amount: Int }
 
 fn decimal(n: Int, places: Int) -> Text {
   "{n / 10.pow(places)}.{(n % 10.pow(places)).zero_pad(places)}"
 }
+
+fn short(n: Int, places: Int) -> Text { decimal(n, places).without_trailing_zeros() }
 
 fn nearest(top: Int, bottom: Int) -> Int { (2 * top + bottom) / (2 * bottom) }
 
@@ -146,17 +173,43 @@ fn Deal.json(self) -> Text {
 }
 
 // Finds the edge of the band by walking from the quoted quantity toward the measured one.
-fn Deal.remeasured(self, split: Split, quoted: Int, measured: Int, unit: Str) -> Int {
+fn Deal.remeasured(self, split: Split, quoted: Int, measured: Int, unit: Str) -> Basis {
   step = (measured - quoted).sign() * if unit == "each" or unit == "box" { 1000 } else { 1 }
   var edge = quoted
   while edge != measured and (edge + step - quoted).abs() * 10_000 <= quoted * @band {
     edge += step
   }
 
-  at_edge = nearest(edge * (split.labor + split.fixed), 1000)
-  if edge == measured { return at_edge }
-  at_cost = nearest(measured * split.labor, 1000) + nearest(quoted * split.fixed, 1000)
-  if measured > quoted { max(at_cost, at_edge) } else { min(at_cost, at_edge) }
+  rate = split.labor + split.fixed
+  at_edge = nearest(edge * rate, 1000)
+  labor = nearest(measured * split.labor, 1000)
+  within = Agreed {
+    quantity: quoted,
+    rate,
+    quoted: nearest(quoted * rate, 1000),
+    variance: "within_band",
+    new_rate: rate,
+    amount: at_edge,
+    labor,
+    fixed: at_edge - labor,
+    held_at: none,
+  }
+
+  if edge == measured { return :agreed(within) }
+  at_cost = labor + nearest(quoted * split.fixed, 1000)
+  amount = if measured > quoted { max(at_cost, at_edge) } else { min(at_cost, at_edge) }
+  :agreed(Agreed {
+    ..within,
+    variance: if measured > quoted { "overrun" } else { "underrun" },
+    new_rate: if measured == 0 { none } else { nearest(amount * 1000, measured) },
+    amount,
+    fixed: amount - labor,
+    held_at: if amount == at_cost { none } else { edge },
+  })
+}
+
+fn left_open(kin: [Int]) -> Basis {
+  :open(if kin.is_empty() { "nothing_alike" } else { "too_different" })
 }
 
 fn times_apart(a: Int, b: Int) -> Int { max((1000 * a).ceil_div(b), (1000 * b).ceil_div(a)) }
@@ -189,8 +242,14 @@ fn Deal.excavation(self, cuts: [Cut]) -> List<Row> {
       }
     }
 
-    pennies = @remeasured(bid.price(), bid.quantity(), quantity, bid.unit.name)
-    rows.push(Row { item: "I{position}", quantity, unit: bid.unit.name, pennies, records })
+    rows.push(Row {
+      item: "I{position}",
+      description: bid.kind.name.upper_ascii(),
+      quantity,
+      unit: bid.unit.name,
+      basis: @remeasured(bid.price(), bid.quantity(), quantity, bid.unit.name),
+      records,
+    })
   }
 
   for at, cut in cuts {
@@ -207,7 +266,6 @@ fn Cut.apart(self, bid: Bid) -> Int { times_apart(@soil(bid), bid.soil.liters * 
 fn positions(count: Int) -> List<Int> { List.filled_by(count, at => at) }
 
 fn Deal.unlisted_cut(self, number: Str, cut: Cut) -> Row {
-  unpriced = Row { item: number, quantity: 1000, unit: "each", pennies: none, records: [number] }
   kin = positions(@bids.size).filter(at => {
     kind = @bids[at].kind
     kind == cut.kind or @kind_groups.any(group => group.has(kind) and group.has(cut.kind))
@@ -216,11 +274,24 @@ fn Deal.unlisted_cut(self, number: Str, cut: Cut) -> Row {
   ranked = kin
     .filter(at => cut.apart(@bids[at]) <= @ratio)
     .sorted_by(at => (@bids[at].kind != cut.kind, cut.apart(@bids[at])))
+  size = "{short(cut.length.mm, 3)} x {short(cut.width.mm, 3)} x {short(cut.depth.mm, 3)}"
+  unpriced = Row {
+    item: number,
+    description: "{cut.kind.name}, {size} m",
+    quantity: 1000,
+    unit: "each",
+    basis: left_open(kin),
+    records: [number],
+  }
+
   closest = ranked.first() else return unpriced
   bid = @bids[closest]
-  rate = nearest(bid.split.labor * cut.soil(bid), bid.soil.liters * 1_000_000)
+  soil = (cut.soil(bid), bid.soil.liters * 1_000_000)
+  rate = nearest(bid.split.labor * soil.0, soil.1)
   quantity = cut.quantity(bid)
-  Row { ..unpriced, quantity, unit: bid.unit.name, pennies: nearest(rate * quantity, 1000) }
+  amount = nearest(rate * quantity, 1000)
+  lent = Lent { lender: "I{closest}", labor: bid.split.labor, soil, rate, amount }
+  Row { ..unpriced, quantity, unit: bid.unit.name, basis: :lent(lent) }
 }
 
 fn Allowance.quantities(self, pieces: Int, grams: Int) -> [Int; 3] {
@@ -252,8 +323,9 @@ fn Deal.finds(self, finds: [Find], work: Int) -> List<Row> {
       own = @allowances[at]
       quantity = own.quantities(pieces, grams)[work]
       quoted = own.quantities(own.pieces, own.grams)[work]
-      pennies = @remeasured(own.splits[work], quoted, quantity, unit)
-      return Row { item: "M{at}", quantity, unit, pennies, records }
+      basis = @remeasured(own.splits[work], quoted, quantity, unit)
+      description = stuff.name.upper_ascii()
+      return Row { item: "M{at}", description, quantity, unit, basis, records }
     }
 
     kin = positions(@allowances.size).filter(at => {
@@ -263,21 +335,75 @@ fn Deal.finds(self, finds: [Find], work: Int) -> List<Row> {
     ranked = kin
       .filter(at => @allowances[at].apart(pieces, grams) <= @ratio)
       .sorted_by(at => @allowances[at].apart(pieces, grams))
-    if ranked.first() is some(at) {
-      closest = @allowances[at]
-      quantity = closest.quantities(pieces, grams)[work]
-      pennies = nearest(closest.splits[work].labor * quantity, 1000)
-      return Row { item: stuff.name, quantity, unit, pennies, records }
+    by_weight = Row {
+      item: stuff.name,
+      description: if records.size == 1 { "1 bag" } else { "{records.size} bags" },
+      quantity: grams,
+      unit: "kg",
+      basis: left_open(kin),
+      records,
     }
 
-    by_weight = Row { item: stuff.name, quantity: grams, unit: "kg", pennies: none, records }
+    if ranked.first() is some(at) {
+      quantity = @allowances[at].quantities(pieces, grams)[work]
+      labor = @allowances[at].splits[work].labor
+      amount = nearest(labor * quantity, 1000)
+      lent = Lent { lender: "M{at}", labor, soil: none, rate: labor, amount }
+      return Row { ..by_weight, quantity, unit, basis: :lent(lent) }
+    }
+
     if work == 1 { Row { ..by_weight, quantity: pieces * 1000, unit } } else { by_weight }
   })
 }
 
-fn Row.summary(self) -> Text {
-  amount = @pennies.map(pennies => decimal(pennies, 2)) else "unpriced"
-  "{@item} {decimal(@quantity, 3)} {@unit} {amount} [{@records.join(" ")}]"
+fn Deal.sections(self, cuts: [Cut], finds: [Find]) -> List<List<Row>> {
+  [@excavation(cuts), @finds(finds, 0), @finds(finds, 1), @finds(finds, 2)]
+}
+
+fn Row.quoted(self) -> Int {
+  if @basis is :agreed(agreed) { agreed.quoted } else { 0 }
+}
+
+fn Row.revised(self) -> Int {
+  match @basis {
+    :agreed(agreed) => agreed.amount
+    :lent(lent) => lent.amount
+    :open(_) => 0
+  }
+}
+
+// Copies the figures of one of the library's lines, to compare them.
+fn row_of(line: Line) -> Row {
+  basis: Basis = match line.price {
+    :quoted(price) => :agreed(Agreed {
+      quantity: price.terms.quantity.units,
+      rate: price.terms.price.rate.units,
+      quoted: price.quoted_amount.units,
+      variance: price.charge.variance.name,
+      new_rate: price.revised_rate?.units,
+      amount: price.charge.amount.units,
+      labor: price.charge.labor.units,
+      fixed: price.charge.fixed.units,
+      held_at: price.held_at?.units,
+    })
+    :derived(price) => :lent(Lent {
+      lender: price.from.written,
+      labor: price.labor.units,
+      soil: price.scale.map(scale => (scale.found.units, scale.assumed.units)),
+      rate: price.rate.units,
+      amount: price.amount.units,
+    })
+    :unpriced(reason) => :open(reason.name)
+  }
+
+  Row {
+    item: line.item.written,
+    description: line.description,
+    quantity: line.quantity.units,
+    unit: line.unit.name,
+    basis,
+    records: line.records.map(number => number.written),
+  }
 }
 
 fn records_of(cuts: [Cut], finds: [Find]) -> Records {
@@ -297,17 +423,10 @@ fn records_of(cuts: [Cut], finds: [Find]) -> Records {
 test "the account matches the model" (draft: Deal, cuts: List<Cut>, finds: List<Find>) {
   deal = draft.sound()
   account = revise(read_quote(deal.json()), records_of(cuts, finds))
-  expected = [
-    deal.excavation(cuts),
-    deal.finds(finds, 0),
-    deal.finds(finds, 1),
-    deal.finds(finds, 2),
-  ]
-  for at, rows in expected {
-    expect summaries(account.sections[at].lines) == rows.map(row => row.summary())
-  }
-
-  expect account.total.revised.units == expected.sum(rows => rows.sum(row => row.pennies else 0))
+  expected = deal.sections(cuts, finds)
+  for at, rows in expected { expect account.sections[at].lines.map(row_of) == rows }
+  expect account.total.quoted.units == expected.sum(rows => rows.sum(row => row.quoted()))
+  expect account.total.revised.units == expected.sum(rows => rows.sum(row => row.revised()))
 }
 
 test "the order of the records doesn't change the total" (
@@ -326,4 +445,10 @@ test "a quote is refused just when two of its items or materials compete" (deal:
   } else {
     expect read_quote(deal.json()) fails :overlap(_, _) | :repeated_material(_)
   }
+}
+
+test "recording one more feature never lowers the bill" (deal: Deal, cuts: List<Cut>, extra: Cut) {
+  quote = read_quote(deal.sound().json())
+  expect revise(quote, records_of(cuts, [])).total.revised
+    <= revise(quote, records_of(cuts + [extra], [])).total.revised
 }
