@@ -49,6 +49,31 @@ test "--json holds the whole account, with no amount for an unpriced line" with 
   })
 }
 
+const ditches_json = `
+  {"item": "D1", "description": "Ditches", "quantity": 49.000, "unit": "m",
+   "price": {"quoted": {
+     "terms": {"unit": "m", "quantity": 40.000,
+               "price": {"rate": 50.00, "labor": 40.00, "fixed": 10.00}, "band_percent": 20.00},
+     "quoted_amount": 2000.00,
+     "charge": {"variance": "overrun", "amount": 2400.00, "labor": 1960.00, "fixed": 440.00},
+     "revised_rate": 48.98, "held_at": 48.000}},
+   "records": ["F201", "F202"]}
+  `
+
+const gully_price_json = `
+  {"derived": {"from": "D1", "labor": 40.00,
+               "scale": {"found": 0.280000000, "assumed": 0.700000000},
+               "rate": 16.00, "amount": 144.00}}
+  `
+
+test "--json gives each figure of a price under its own name" with scenarios {
+  with_demo(() => {
+    lines = json.parse(run_command("{files} --json").stdout).at("sections").item(0).at("lines")
+    expect lines.item(2).decode<json.Tree>() == json.decode<json.Tree>(ditches_json)
+    expect lines.item(5).at("price").decode<json.Tree>() == json.decode<json.Tree>(gully_price_json)
+  })
+}
+
 test "a mistake in the input is named, and no account is printed" with scenarios {
   with_demo(() => {
     write_file("features", demo_features + "f101,pit,1,1,1,\n")

@@ -1,10 +1,12 @@
 // Compares whole accounts with a slow model, which is written from README.md in whole numbers
 // (pennies, millimeters and grams) and calls nothing of the library's.
 
+import json
 import ./lines { Line }
 import ./quotes { read_quote }
 import ./records { Records }
-import ./remeasure { revise }
+import ./remeasure { Account, revise }
+import ./report
 import ./samples { bags_of, features_of }
 
 type Kind = pit | posthole | ditch | gully | layer | kiln
@@ -451,4 +453,113 @@ test "recording one more feature never lowers the bill" (deal: Deal, cuts: List<
   quote = read_quote(deal.sound().json())
   expect revise(quote, records_of(cuts, [])).total.revised
     <= revise(quote, records_of(cuts + [extra], [])).total.revised
+}
+
+fn money(pennies: Int) -> Text {
+  if pennies < 0 { "-{money(-pennies)}" } else { decimal(pennies, 2).with_commas() }
+}
+
+fn measure(thousandths: Int) -> Text { short(thousandths, 3).with_commas() }
+
+fn Row.cells(self) -> Text {
+  measured = measure(@quantity)
+  figures = match @basis {
+    :agreed(price) => [
+      measure(price.quantity),
+      money(price.rate),
+      measured,
+      price.new_rate.map(money) else "-",
+      money(price.amount),
+      price.variance.replace("_", " "),
+    ].join(" ")
+    :lent(price) => "- - {measured} {money(price.rate)} {money(price.amount)} derived"
+    :open(_) => "- - {measured} - - unpriced"
+  }
+
+  "{@item} {@description} {@unit} {figures}"
+}
+
+fn Row.working(self) -> Text? {
+  match @basis {
+    :agreed(price) => {
+      if price.variance == "within_band" { return none }
+      held =
+        price.held_at.map(edge => "held at the price of {measure(edge)}, the edge of the band: ")
+      "{held else ""}labor {money(price.labor)} + fixed costs {money(price.fixed)}"
+    }
+    :lent(price) => {
+      (found, assumed) = price.soil else return "labor rate of {price.lender}"
+      scale = "{short(found, 9)} m3 found / {short(assumed, 9)} m3 assumed per unit"
+      "labor rate of {price.lender}, {money(price.labor)} x {scale}"
+    }
+    :open(_) => none
+  }
+}
+
+fn Row.open_point(self) -> Text? {
+  :open(reason) = @basis else return none
+  if reason == "nothing_alike" {
+    return "{@description}: the quote has nothing of a comparable kind"
+  }
+
+  "{@description}: it differs too much in size from the comparable items"
+}
+
+fn Row.sources(self) -> Text? {
+  if @records.is_empty() { "nothing found" } else { @records.join(", ") }
+}
+
+fn notes(title: Text, sections: [List<Row>], note_on: fn(Row) -> Text?) -> List<Text> {
+  works: List<Text> = ["excavation", "cleaning", "reporting", "storage"]
+  var text: List<Text> = [title]
+  for at, rows in sections {
+    for row in rows {
+      if note_on(row) is some(note) { text.push("{row.item} {works[at]} {note}") }
+    }
+  }
+
+  if text.size == 1 { [] } else { text }
+}
+
+fn total_of(title: Str, rows: [Row]) -> Text {
+  quoted = rows.sum(row => row.quoted())
+  revised = rows.sum(row => row.revised())
+  sign = if revised > quoted { "+" } else { "" }
+  figures = "{title} {money(quoted)} {money(revised)} {sign}{money(revised - quoted)}"
+  match rows.count(row => row.basis is :open(_)) {
+    0 => figures
+    1 => "{figures} and 1 unpriced line"
+    count => "{figures} and {count} unpriced lines"
+  }
+}
+
+// The lines of the text that aren't blank, with one space between columns.
+fn Deal.printed(self, sections: [List<Row>]) -> List<Text> {
+  titles: List<Text> = ["Excavation", "Cleaning of finds", "Reporting on finds", "Storage of finds"]
+  var text: List<Text> = ["Revised account"]
+  text.push("Quoted rates hold within {short(@band, 2)}% of each quoted quantity.")
+  for at, rows in sections {
+    if rows.is_empty() { continue }
+    text += [titles[at], "Item Description Unit Quoted Rate Measured New rate Amount Basis"]
+    text += rows.map(row => row.cells())
+  }
+
+  text += notes("How the new rates were reached", sections, row => row.working())
+  text += notes("Left for negotiation", sections, row => row.open_point())
+  text += notes("Measured from", sections, row => row.sources())
+  text += ["Summary", "Quoted Revised Change"]
+  for at, rows in sections { text.push(total_of(titles[at], rows)) }
+  text + [total_of("Total", sections.flat_map(rows => rows))]
+}
+
+test "the text shows the model's figures" (draft: Deal, cuts: List<Cut>, finds: List<Find>) {
+  deal = draft.sound()
+  text = report.text_of(revise(read_quote(deal.json()), records_of(cuts, finds)), true)
+  expect text.lines().filter(line => not line.is_blank()).map(line => line.words().list().join(" "))
+    == deal.printed(deal.sections(cuts, finds))
+}
+
+test "the JSON loses nothing" (deal: Deal, cuts: List<Cut>, finds: List<Find>) {
+  account = revise(read_quote(deal.sound().json()), records_of(cuts, finds))
+  expect json.decode_strict<Account>(json.encode(account)) == account
 }
