@@ -5,7 +5,9 @@
   of the band already recovers more than the quoted fixed costs. Dropping straight to "labor, plus
   fixed costs once" would make 49 pits cheaper than 48. So the amount stays at the price of the
   band's top until labor has used up that surplus. If the contract lets the firm keep the surplus,
-  this undercharges by at most the band's share of the fixed costs.
+  this undercharges by at most the band's share of the fixed costs. But if rule 2 forbids any surplus
+  past the band, this overcharges by up to as much. With a band of 100%, 81 pits against 40 recover
+  1,940 of fixed costs that were quoted at 1,000.
 - **Does an underrun raise the rate?** The spec only says "large variances". Here the firm still
   recovers its fixed costs, even if nothing was found, but never charges more than the bottom of the
   band would have cost.
@@ -13,6 +15,9 @@
   a pit. The quote says which kinds are alike, and how far apart in size they may be.
 - **Does unlisted work carry fixed costs?** Here it doesn't, since the item that lends its rate
   already recovers them.
+- **May more of an unlisted material cost less?** Here it may, so rule 3 covers only what the quote
+  lists. A material's bags are compared as one lot, so another bag can shift the mean weight of a
+  piece toward a cheaper material, or leave the whole lot unpriced.
 
 ## Rules that must always hold
 1. A quantity within the band is charged at the quoted rate.
@@ -35,6 +40,8 @@
   feature or a bag that measures 0.
 - Amounts, derived rates and each feature's area are rounded half up. A ratio of sizes is rounded up
   to three places before it's compared.
+- Beyond the band, labor and fixed costs are rounded separately, so an overrun can cost a penny more
+  than it would at the quoted rate.
 - Beyond the band, the new rate is the amount divided by the quantity, to the penny. The amount is
   what's charged, so the two may not multiply out exactly.
 - The band of a counted item holds whole numbers only: 7 pits with a band of 20% is 6 to 8.

@@ -48,6 +48,11 @@ test "pieces that are far from any comparable size are left unpriced" {
     == List.filled(3, Price.unpriced(:too_different))
 }
 
+test "another bag of an unlisted material can change its closest item, and so lower its price" {
+  expect lines_of("tile", ["B1,tile,30,0.9"])[0].amount() == 16.20                // as for pottery
+  expect lines_of("tile", ["B1,tile,30,0.9", "B2,tile,1,2.6"])[0].amount() == 14  // as for brick
+}
+
 test "a material with nothing comparable is measured, and left unpriced" {
   expect summaries(lines_of("Leather", ["B1,Leather,2,0.3", "B2,iron,1,1", "B3,leather,1,0.1"]))
     == [

@@ -24,6 +24,12 @@ test "just outside the band, the amount stays at the price of its edge" {
   expect pits.charge(31) == Charge { variance: :underrun, amount: 2720, labor: 1860, fixed: 860 }
 }
 
+test "with the widest band, its top recovers the fixed costs twice, and an overrun winds that back" {
+  wide = Terms { ..pits, band: 100 }
+  expect [80, 81, 96, 97].map(count => wide.charge(Measure(count)).fixed)
+    == [2000, 1940, 1040, 1000]
+}
+
 test "an underrun still recovers the fixed costs" {
   expect pits.charge(10) == Charge { variance: :underrun, amount: 1600, labor: 600, fixed: 1000 }
   expect pits.charge(0) == Charge { variance: :underrun, amount: 1000, labor: 0, fixed: 1000 }
