@@ -62,22 +62,49 @@ bag (`bag,material,pieces,kg`). Other columns are ignored.
 - **Anything else** is measured and listed, with no price, and isn't in the total.
 
 ## What's proved, and what's tested
-These are proved for any input that yields an account:
-- Each recorded feature is in exactly one line. Each bag is in exactly one line of each of cleaning,
-  reporting and storage.
+The proofs start from a `Draft` and lists of features and bags, and end at the `Account`.
+
+**What's accepted**
+- A quote is refused just when it repeats a code or a material, or has two items for the same kind
+  at the same depth. The registers are refused just when one repeats a number. What's accepted is
+  kept as it was given.
+- A dig within all of these limits is never refused as too large. They aren't enforced, but
+  nothing is proved about which larger digs are accepted.
+  - The quote has up to 1,000 items and 1,000 materials, rates up to 1,000,000, quantities up to 10
+    million, boxes that hold at least 0.1 kg, and a `max_size_ratio` up to 100.
+  - Each feature is up to 10 km long, 1 km wide and 100 m deep. Their number, their lengths in m and
+    their areas in m2 add up to at most 10 million.
+  - The bags in all, and each material as quoted, have up to 10 million pieces and 1,000 tonnes.
+
+**Each line of any account**
+- Each recorded feature is in exactly one line, which is that of the item that covers it, if there
+  is one. Each bag is likewise in exactly one line of each of cleaning, reporting and storage.
+- A line's quantity is what its records measure. The boxes hold all of a material's finds, and one
+  fewer wouldn't.
+- A quoted line has its own item's rate and quantity, and the quote's band. Its basis, amount, new
+  rate, split into labor and fixed costs, and the edge that it's held at are as described above.
+- Unlisted work is unpriced just when nothing is comparable, and gives the right reason. Otherwise
+  it names the closest item, the earlier in a tie, and is charged at that item's labor rate, scaled
+  by soil for a feature.
 - Each total is the sum of its priced lines, and counts the unpriced ones.
 
-It's also proved that no input makes this project's own code overflow an amount or read out of range.
-
-These are proved of the functions that apply each rule:
-- A quantity within the band is charged at the quoted rate.
+**What never happens to either side**
+- A quantity within the band is never charged at anything but the quoted rate.
 - An overrun recovers exactly the quoted fixed costs, or else costs just what the top of the band
-  does. A larger overrun never recovers more fixed costs.
-- More of an item never costs less, and its labor is always paid for.
-- The item that's chosen for unlisted work is comparable, and no comparable item is closer. None is
-  chosen only if none is comparable.
-- The boxes hold all of a material's finds, and one fewer wouldn't.
+  does, which can recover more (see NOTES.md). A larger overrun never recovers more fixed costs, and
+  none costs over a penny more than it would at the quoted rate.
+- An underrun never costs more than was quoted, nor recovers more fixed costs.
+- More of a quoted item or treatment never costs less, and its labor is always paid for.
+- A derived rate is never more than `max_size_ratio` times the labor rate that it's from, to the
+  nearest penny.
+- No input makes this project's own code overflow an amount or read out of range.
 
-That each line gives those functions the right records, rates and sizes is only tested, against a
-separate model on generated digs. Also only tested are reading the files, accepting good input,
-breaking ties, the new rate that's shown beyond the band, and the text and JSON output.
+**Only tested**
+- Reading the JSON and CSV, and which spellings count as the same name.
+- Writing the text and JSON, and all of the command: its arguments, messages and exit codes.
+- Each line's description, the order of unlisted materials, and the two small tables that name the
+  unit of an item and of a treatment, which the proofs share with the code.
+- That recording one more feature never lowers the total.
+
+A separate model checks every figure, and the printed text, on generated quotes and digs. The rules
+on a single value, such as that a price's parts add up, are checked at run time as it's read or made.
