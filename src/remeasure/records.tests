@@ -48,3 +48,19 @@ test "a number that's used twice is refused, however it's typed" {
   expect Records.new(features, []) fails :feature(Name { written: "f1", .. })
   expect Records.new([], bags) fails :bag(Name { written: "B1", .. })
 }
+
+test "ditto marks, which CSV takes for quotes, don't hide a bag" {
+  typed = """
+    bag,feature,material,pieces,kg
+    B1,F1,pottery,100,2
+    B2,",pottery,300,6
+    B3,",animal bone,100,2
+    """
+
+  bags = read_bags(typed) catch e {
+    expect "{e}".contains("line 3")
+    return
+  }
+
+  expect bags.map(bag => bag.number.written) == ["B1", "B2", "B3"]
+}
