@@ -64,3 +64,67 @@ test "ditto marks, which CSV takes for quotes, don't hide a bag" {
 
   expect bags.map(bag => bag.number.written) == ["B1", "B2", "B3"]
 }
+
+// What may be typed by hand in a cell of text.
+table Jotting | typed: Str {
+  word        | "ash"
+  nothing     | ""
+  ditto       | `"`
+  left_open   | `"ash`
+  inches      | `6"`
+  quoted      | `"ash, bone"`
+}
+
+type Column = Int where 0 <= it <= 5
+
+fn with_cell(take cells: List<Text>, at: Column, cell: Str) -> List<Text> {
+  cells.insert(at, cell)
+  cells
+}
+
+const feature_columns: List<Text> = ["feature", "kind", "length", "width", "depth"]
+
+test "each typed line is read as its own feature, or else the register is refused" (
+  at: Column,
+  is_in_kind: Bool,
+  jottings: List<Jotting>,
+) {
+  var lines: List<Text> = [with_cell(feature_columns, at, "notes").join(",")]
+  var expected = List<Text>()
+  for row, jotting in jottings {
+    (kind, note) = if is_in_kind { (jotting.typed, "") } else { ("pit", jotting.typed) }
+    lines.push(with_cell(["F{row}", kind, "{row + 1}", "1", "0.5"], at, note).join(","))
+    expected.push("F{row} {row + 1}.000")
+  }
+
+  features = read_features(lines.join("\n")) catch _ {
+    expect jottings.any(jotting => jotting is not :word | :quoted)
+    return
+  }
+
+  expect features.map(feature => "{feature.number} {feature.length}") == expected
+}
+
+table Scrap | typed: Str {
+  word      | "ash"
+  count     | " 12 sherds"
+  comma     | ","
+  commas    | ", bone, flint, shell, tile"
+  quote     | `"`
+  new_line  | "\n"
+}
+
+test "a spreadsheet's notes may have commas, quotes and several lines" (
+  at: Column,
+  notes: List<List<Scrap>>,
+) {
+  var sheet = csv.Writer.for_programs(',')
+  sheet.write_row(with_cell(feature_columns, at, "notes"))
+  for row, scraps in notes {
+    note = scraps.map(scrap => scrap.typed).join("")
+    sheet.write_row(with_cell(["F{row}", "pit", "1", "1", "0.5"], at, note))
+  }
+
+  expect read_features(sheet.take_text()).map(feature => feature.number.written)
+    == List.filled_by(notes.size, row => "F{row}")
+}
