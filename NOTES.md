@@ -32,6 +32,8 @@
 - Codes, numbers, kinds and materials are compared without regard to case or outer spaces. Nothing
   else is guessed, so "pits" isn't "pit", and is left unpriced.
 - A feature or bag number that's recorded twice is refused. Give each slot through a ditch its own.
+- A register is refused if quote marks, such as dittos, join two lines that are full rows, with numbers
+  in the same column. A note of several lines that looks just like that is refused too.
 - A quote is refused if two items cover the same kind at the same depth, if a code or a material is
   repeated, or if it has an unknown field.
 - An item may be quoted with a quantity of 0 only if its rate has no fixed part. A material has to

@@ -80,6 +80,11 @@ test "a mistake in the input is named, and no account is printed" with scenarios
     expect run_command(files) == failure(1, "feature f101 is recorded twice")
     write_file("features", demo_features.replace("0.35", "-0.35"))
     expect run_command(files) == failure(1, "features: depth: must be more than 0, on line 2")
+    write_file("features", demo_features.replace("0.25,", `0.25,"`).replace("0.45,", `0.45,"`))
+    expect run_command(files) == failure(
+      1,
+      "features: a quote mark on line 5 joins rows (write out a ditto, or put a note on one line)",
+    )
     write_file("quote", demo_quote.replace(`"deeper_than": 0.5`, `"deeper_than": 0.4`))
     expect run_command(files)
       == failure(1, "quote: items P1 and P2 cover the same kind at the same depth")

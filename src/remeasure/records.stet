@@ -53,14 +53,24 @@ pub MissingColumn is Shown {
   fn text(self) -> Text { "the first row has no column called {@heading}" }
 }
 
+// `line` is where the first of the rows starts.
+pub data JoinedRows { line: Size }
+
+pub JoinedRows is Shown {
+  fn text(self) -> Text {
+    "a quote mark on line {@line} joins rows (write out a ditto, or put a note on one line)"
+  }
+}
+
 // Reads CSV with the columns feature, kind, length, width and depth.
 pub fn read_features(text: Str) -> List<Feature>
-    fails MissingColumn | csv.ParseError | csv.RecordError {
+    fails MissingColumn | JoinedRows | csv.ParseError | csv.RecordError {
   read_register<Feature>(text)
 }
 
 // Reads CSV with the columns bag, material, pieces and kg.
-pub fn read_bags(text: Str) -> List<Bag> fails MissingColumn | csv.ParseError | csv.RecordError {
+pub fn read_bags(text: Str) -> List<Bag>
+    fails MissingColumn | JoinedRows | csv.ParseError | csv.RecordError {
   read_register<Bag>(text)
 }
 
@@ -75,8 +85,27 @@ fn read_register<Row: csv.Csv + Owned>(text: Str) -> List<Row> {
 
   while reader.next() {
     if reader.row.all(cell => cell.is_blank()) { continue }
+    if holds_several_rows(reader.row) { fail JoinedRows { line: reader.line } }
     rows.push(reader.decode<Row>(csv.RecordOptions { trim_cells: true }))
   }
 
   rows
+}
+
+// CSV takes all that's between two stray quotes, such as ditto marks, for one cell. A spreadsheet's
+// note can have several lines too, but those aren't full rows with numbers in the same column.
+fn holds_several_rows(cells: [Text]) -> Bool {
+  if not cells.any(cell => cell.has('\n')) { return false }
+  typed = cells.map(cell => if cell.has('\n') { cell } else { cell.replace(",", " ") }).join(",")
+  var columns_with_numbers = Set<Int>()
+  for line in typed.lines() {
+    parts = line.split(',').list()
+    if parts.size != cells.size { continue }
+    for column, part in parts {
+      if part.trim().to_float() is none { continue }
+      if not columns_with_numbers.add(column) { return true }
+    }
+  }
+
+  false
 }

@@ -57,12 +57,12 @@ test "ditto marks, which CSV takes for quotes, don't hide a bag" {
     B3,",animal bone,100,2
     """
 
-  bags = read_bags(typed) catch e {
-    expect "{e}".contains("line 3")
-    return
-  }
+  expect read_bags(typed) fails JoinedRows { line: 3 }
+}
 
-  expect bags.map(bag => bag.number.written) == ["B1", "B2", "B3"]
+test "a note may fill out its lines with commas" {
+  sheet = "feature,kind,length,width,notes,depth\nF1,pit,1,1,\"ash,\n1 pin, a, b, c, d\",0.5\n"
+  expect read_features(sheet).map(feature => feature.depth) == [0.5]
 }
 
 // What may be typed by hand in a cell of text.
