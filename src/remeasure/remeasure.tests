@@ -89,3 +89,11 @@ test "the extra cleaning, reporting and storage each have a total" {
     == [(:excavation, 0), (:cleaning, 270), (:reporting, 55), (:storage, 210)]
   expect account.total == Total { quoted: 1380, revised: 1915, change: 535, unpriced_lines: 3 }
 }
+
+test "a feature isn't charged twice because one copy of its number has an invisible mark" {
+  expect account_of(["F1,pit,1,1,0.3", "F1\u{200e},pit,1,1,0.3"]) fails :feature(_)
+}
+
+test "a pit with an invisible mark in its kind is still a pit" {
+  expect account_of(["F1,pit\u{200b},1,1,0.3"]).total == account_of(["F1,pit,1,1,0.3"]).total
+}
