@@ -29,8 +29,9 @@
 6. The total is the sum of the priced lines, to the penny.
 
 ## Other rules that a user would notice
-- Codes, numbers, kinds and materials are compared without regard to case or outer spaces. Nothing
-  else is guessed, so "pits" isn't "pit", and is left unpriced.
+- Codes, numbers, kinds, materials and headings are compared without regard to case, outer spaces or
+  invisible characters, and any run of spaces counts as one. Nothing else is guessed, so "pits" isn't
+  "pit", and is left unpriced, and "F 1" isn't "F1".
 - A feature or bag number that's recorded twice is refused. Give each slot through a ditch its own.
 - A register is refused if quote marks, such as dittos, join two lines that are full rows, with numbers
   in the same column. A note of several lines that looks just like that is refused too.

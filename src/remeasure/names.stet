@@ -4,14 +4,24 @@ pub module
 
 import unicode
 
-// Two names mean the same thing if their keys are equal, so case and outer spaces don't matter.
+// Two names mean the same thing if their keys are equal.
 pub type Name { pub readonly written: Text, pub readonly key: Text }
 
 // Returns none if the text is blank.
 pub fn Name.of(text: Str) -> Name? {
-  written = unicode.trim(text)
-  if written.is_empty() { return none }
-  Name { written, key: unicode.name_key(written) }
+  key = key_of(text)
+  if key.is_empty() { return none }
+  Name { written: unicode.trim(text), key }
+}
+
+// Leaves out case and spacing, and the invisible marks that come with pasted text.
+internal fn key_of(text: Str) -> Text {
+  var visible = ""
+  for char in text.chars {
+    if not unicode.is_default_ignorable(char) { visible.push_char(char) }
+  }
+
+  unicode.name_key(unicode.words(visible).join(" "))
 }
 
 pub Name is Shown, FromText {

@@ -4,7 +4,7 @@ pub module
 
 import csv
 import ./amounts { Kilograms, Meters }
-import ./names { Name, are_distinct, first_repeat }
+import ./names { Name, are_distinct, first_repeat, key_of }
 
 pub data Feature { number: Name, kind: Name, length: Meters, width: Meters, depth: Meters }
 
@@ -78,7 +78,7 @@ pub fn read_bags(text: Str) -> List<Bag>
 // cells, further columns and rows of empty cells.
 fn read_register<Row: csv.Csv + Owned>(text: Str) -> List<Row> {
   var reader = csv.named_reader(text, ','), rows = List<Row>()
-  reader.rename_columns(heading => heading.trim().lower_ascii())
+  reader.rename_columns(key_of)
   for heading in csv.column_names<Row>() {
     if not reader.names.has(heading) { fail MissingColumn { heading } }
   }
