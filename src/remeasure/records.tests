@@ -128,3 +128,9 @@ test "a spreadsheet's notes may have commas, quotes and several lines" (
   expect read_features(sheet.take_text()).map(feature => feature.number.written)
     == List.filled_by(notes.size, row => "F{row}")
 }
+
+test "columns that aren't used may share a heading" {
+  sheet =
+    "feature,kind,length,width,depth,Dug by,Date,Checked by,Date\nF1,pit,1,1,0.3,AB,4/1,CD,5/1\n"
+  expect read_features(sheet).map(feature => feature.depth) == [0.3]
+}
