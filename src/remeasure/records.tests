@@ -134,3 +134,36 @@ test "columns that aren't used may share a heading" {
     "feature,kind,length,width,depth,Dug by,Date,Checked by,Date\nF1,pit,1,1,0.3,AB,4/1,CD,5/1\n"
   expect read_features(sheet).map(feature => feature.depth) == [0.3]
 }
+
+table Extra | heading: Str {
+  date      | "date"
+  capital   | "Date "
+  unnamed   | ""
+  wrapped   | "Checked\nby"
+  needed    | "KG"
+}
+
+test "other columns change nothing, but a second column of weights is refused" (
+  extras: List<(Column, Extra)>,
+) {
+  var headings: List<Text> = ["bag", "material", "pieces", "kg"]
+  var cells: List<Text> = ["B1", "bone", "3", "0.5"]
+  for (column, extra) in extras {
+    at = min(column, headings.size)
+    headings.insert(at, extra.heading)
+    cells.insert(at, "7")
+  }
+
+  var sheet = csv.Writer.for_programs(',')
+  sheet.write_row(headings)
+  sheet.write_row(cells)
+  text = sheet.take_text()
+  if extras.any(((_, extra)) => extra == :needed) {
+    expect read_bags(text) fails csv.ParseError { kind: :duplicate_column, .. }
+    return
+  }
+
+  expect read_bags(text) == read_bags("{bag_headings}B1,bone,3,0.5\n")
+  expect read_bags(text.replace("0.5", "heavy")) fails csv.RecordError(mistake)
+    and mistake.line == text.lines().size
+}
