@@ -77,12 +77,8 @@ pub fn read_bags(text: Str) -> List<Bag>
 // Registers are typed into spreadsheets, so this allows for capitals in headings, spaces around
 // cells, further columns and rows of empty cells.
 fn read_register<Row: csv.Csv + Owned>(text: Str) -> List<Row> {
-  var reader = csv.named_reader(text, ','), rows = List<Row>()
-  reader.rename_columns(key_of)
-  for heading in csv.column_names<Row>() {
-    if not reader.names.has(heading) { fail MissingColumn { heading } }
-  }
-
+  register = with_plain_headings(text, csv.column_names<Row>())
+  var reader = csv.named_reader(register, ','), rows = List<Row>()
   while reader.next() {
     if reader.row.all(cell => cell.is_blank()) { continue }
     if holds_several_rows(reader.row) { fail JoinedRows { line: reader.line } }
@@ -90,6 +86,27 @@ fn read_register<Row: csv.Csv + Owned>(text: Str) -> List<Row> {
   }
 
   rows
+}
+
+// Respells the needed headings as their keys. The others are numbered, since a reader refuses any
+// heading that's repeated, and they keep their line breaks, so that mistakes keep their lines.
+fn with_plain_headings(text: Str, needed: [Text]) -> Text {
+  var reader = csv.reader(text, ',')
+  headings: List<Text> = if reader.next() { reader.row } else { [] }
+  keys = headings.map(heading => key_of(heading))
+  if needed.first_where(each => not keys.has(each)) is some(heading) {
+    fail MissingColumn { heading }
+  }
+
+  var changes = List<csv.Change>()
+  for column, key in keys {
+    heading = if needed.has(key) { key } else { "{column} {headings[column]}" }
+    changes.push(:set(reader.row_number, column, heading))
+  }
+
+  csv.with_changes(text, csv.Writer.for_programs(','), changes) catch csv.MissingRow(_) {
+    panic("the row of headings was just read")
+  }
 }
 
 // CSV takes all that's between two stray quotes, such as ditto marks, for one cell. A spreadsheet's

@@ -35,11 +35,8 @@ test "an empty or unnumbered bag is refused" {
 }
 
 test "a register without its headings is refused, and not taken for an empty one" {
-  expect read_features(each("", "F1,pit,3,2,1\n", bag_headings)) fails MissingColumn {
-    heading: "feature",
-  }
-
-  expect read_features("F1,pit,1,1,1\n") fails csv.ParseError { line: 1, kind: :duplicate_column }
+  text = each("", "F1,pit,3,2,1\n", "F1,pit,1,1,1\n", bag_headings)
+  expect read_features(text) fails MissingColumn { heading: "feature" }
 }
 
 test "a number that's used twice is refused, however it's typed" {
