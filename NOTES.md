@@ -1,27 +1,31 @@
 # Notes
 
 ## Open questions about the spec
-- **What does an overrun cost just past the band?** Inside the band the quoted rate holds, so the top
-  of the band already recovers more than the quoted fixed costs. Dropping straight to "labor, plus
-  fixed costs once" would make 49 pits cheaper than 48. So the amount stays at the price of the
-  band's top until labor has used up that surplus. If the contract lets the firm keep the surplus,
-  this undercharges by at most the band's share of the fixed costs. But if rule 2 forbids any surplus
-  past the band, this overcharges by up to as much. With a band of 100%, 81 pits against 40 recover
-  1,940 of fixed costs that were quoted at 1,000.
+- **What does an overrun cost just past the band?** Today it can recover more than the quoted fixed
+  costs, which a strict reading of the spec's "never twice" forbids. The demo quotes 40 m of ditch
+  with 400 of fixed costs, and 48 m, the top of the band, costs 2,400. So 49 m could cost:
+  - 2,360, which is labor plus the 400 once. That's the strict reading, but 49 m costs less than 48.
+  - 2,440, if the first 48 m keep the quoted rate and the rest is labor. Every overrun recovers 480.
+  - 2,400, as it does today, which recovers 440. The amount stays at the price of the band's top
+    until labor has used up the surplus. With a band of 100%, that can be nearly twice the fixed costs.
 - **Does an underrun raise the rate?** The spec only says "large variances". Here the firm still
   recovers its fixed costs, even if nothing was found, but never charges more than the bottom of the
   band would have cost.
 - **What is "comparable"?** The spec doesn't say, and a program can't know that a posthole is dug like
   a pit. The quote says which kinds are alike, and how far apart in size they may be.
 - **Does unlisted work carry fixed costs?** Here it doesn't, since the item that lends its rate
-  already recovers them.
+  already recovers them. So an item whose rate is all fixed costs lends a rate of 0.
+- **Should a quoted item have a limit on size?** Here only kind and depth decide what it covers, while
+  unlisted work goes by its soil. In the demo, a pit of 20 x 20 x 0.5 m counts as one pit at 85. One
+  of 1 x 1 x 1.2 m counts as one at 300, but a millimeter deeper it's unlisted, and costs 144.12.
 - **May more of an unlisted material cost less?** Here it may, so rule 3 covers only what the quote
   lists. A material's bags are compared as one lot, so another bag can shift the mean weight of a
   piece toward a cheaper material, or leave the whole lot unpriced.
 
 ## Rules that must always hold
 1. A quantity within the band is charged at the quoted rate.
-2. An overrun never recovers the same fixed cost twice.
+2. An overrun recovers the quoted fixed costs just once, unless that would cost less than the top of
+   the band (see the first question).
 3. More of an item never costs less, and its labor is always paid for.
 4. Each recorded feature is measured under exactly one item, and each bag of finds is cleaned,
    reported and stored once.

@@ -46,8 +46,8 @@ Start from the files in demo/. The quote is JSON, and a field marked ? can be le
 A price is `{"rate": 85, "labor": 60, "fixed": 25}`, all per unit, and the parts have to add up. Put
 all that grows with the quantity under `labor`, even a museum's fee per box.
 
-The registers are CSV, with a row for each feature (`feature,kind,length,width,depth`, in meters) or
-bag (`bag,material,pieces,kg`). Other columns are ignored.
+The registers are CSV in UTF-8, with a row for each feature (`feature,kind,length,width,depth`, in
+meters) or bag (`bag,material,pieces,kg`). Other columns are ignored.
 
 ## How work is priced
 - **Within the band,** edges included, an item keeps its quoted rate.
@@ -91,8 +91,9 @@ The proofs start from a `Draft` and lists of features and bags, and end at the `
 **What never happens to either side**
 - A quantity within the band is never charged at anything but the quoted rate.
 - An overrun recovers exactly the quoted fixed costs, or else costs just what the top of the band
-  does, which can recover more (see NOTES.md). A larger overrun never recovers more fixed costs, and
-  none costs over a penny more than it would at the quoted rate.
+  does. **That second case recovers some fixed costs twice,** and is an open question in NOTES.md.
+- A larger overrun never recovers more fixed costs, and no overrun costs over a penny more than it
+  would at the quoted rate.
 - An underrun never costs more than was quoted, nor recovers more fixed costs.
 - More of a quoted item or treatment never costs less, and its labor is always paid for.
 - A derived rate is never more than `max_size_ratio` times the labor rate that it's from, to the
@@ -100,11 +101,12 @@ The proofs start from a `Draft` and lists of features and bags, and end at the `
 - No input makes this project's own code overflow an amount or read out of range.
 
 **Only tested**
-- Reading the JSON and CSV, and which spellings count as the same name.
+- Reading the JSON and CSV, including that each row becomes one record, and which spellings count as
+  the same name.
 - Writing the text and JSON, and all of the command: its arguments, messages and exit codes.
 - Each line's description, the order of unlisted materials, and the two small tables that name the
   unit of an item and of a treatment, which the proofs share with the code.
-- That recording one more feature never lowers the total.
+- That recording one more feature never lowers the total. One more bag of an unlisted material can.
 
 A separate model checks every figure, and the printed text, on generated quotes and digs. The rules
 on a single value, such as that a price's parts add up, are checked at run time as it's read or made.
