@@ -5,7 +5,7 @@ Excavation
 Item  Description                  Unit  Quoted    Rate  Measured  New rate    Amount  Basis
 P1    Pits to 0.5 m deep           each       5   85.00         9     73.89    665.00  overrun
 P2    Pits 0.5 to 1.2 m deep       each       2  300.00         2    300.00    600.00  within band
-D1    Ditches                      m         40   50.00        49     48.98  2,400.00  overrun
+D1    Ditches                      m         40   50.00        49     48.16  2,360.00  overrun
 L1    Occupation layers            m2        60   12.00        27     14.44    390.00  underrun
 F112  pit, 1.8 x 1.6 x 1.5 m       each       -       -         1    518.40    518.40  derived
 F203  gully, 9 x 0.7 x 0.4 m       m          -       -         9     16.00    144.00  derived
@@ -36,7 +36,7 @@ leather  1 bag        kg         -      -      0.42         -       -  unpriced
 
 How the new rates were reached
 P1    excavation  labor 540.00 + fixed costs 125.00
-D1    excavation  held at the price of 48, the edge of the band: labor 1,960.00 + fixed costs 440.00
+D1    excavation  labor 1,960.00 + fixed costs 400.00
 L1    excavation  labor 270.00 + fixed costs 120.00
 F112  excavation  labor rate of P2, 240.00 x 4.32 m3 found / 2 m3 assumed per unit
 F203  excavation  labor rate of D1, 40.00 x 0.28 m3 found / 0.7 m3 assumed per unit
@@ -57,8 +57,8 @@ leather  storage     1 bag: the quote has nothing of a comparable kind
 
 Summary
                       Quoted   Revised     Change
-Excavation          3,745.00  4,739.00    +994.00  and 2 unpriced lines
+Excavation          3,745.00  4,699.00    +954.00  and 2 unpriced lines
 Cleaning of finds     436.00    683.00    +247.00  and 1 unpriced line
 Reporting on finds  1,240.00  1,878.20    +638.20  and 1 unpriced line
 Storage of finds      475.00    685.00    +210.00  and 1 unpriced line
-Total               5,896.00  7,985.20  +2,089.20  and 5 unpriced lines
+Total               5,896.00  7,945.20  +2,049.20  and 5 unpriced lines

@@ -21,9 +21,25 @@ fn failure(exit_code: u8, message: Str) -> CommandResult {
   CommandResult { exit_code, stderr: "remeasure: {message}\n" }
 }
 
+// The lines of the account that begin with this item, with one space between columns.
+fn printed_for(item: Str) -> List<Text> {
+  lines = run_command(files).stdout.lines().filter(line => line.starts_with("{item} "))
+  lines.map(line => line.words().list().join(" "))
+}
+
 test "the demo's account" with scenarios {
   with_demo(() => {
     expect run_command(files) == CommandResult { stdout: demo_account }
+  })
+}
+
+test "one piece past the band, reporting recovers its fixed costs once" with scenarios {
+  with_demo(() => {
+    write_file("finds", "bag,material,pieces,kg\nB1,pottery,960,14\n")
+    expect printed_for("M1").has("M1 pottery each 800 1.10 960 1.10 1,056.00 within band")
+    write_file("finds", "bag,material,pieces,kg\nB1,pottery,961,14\n")
+    expect printed_for("M1").has("M1 pottery each 800 1.10 961 1.05 1,008.80 overrun")
+    expect printed_for("M1").has("M1 reporting labor 768.80 + fixed costs 240.00")
   })
 }
 
@@ -42,7 +58,7 @@ test "--json holds the whole account, with no amount for an unpriced line" with 
 
     account = json.parse(output)
     expect account.at("total").decode<json.Tree>() == json.decode<json.Tree>(
-      `{"quoted":5896.00,"revised":7985.20,"change":2089.20,"unpriced_lines":5}`
+      `{"quoted":5896.00,"revised":7945.20,"change":2049.20,"unpriced_lines":5}`
     )
     grave = account.at("sections").item(0).at("lines").item(8)
     expect grave.at("price").at("unpriced").text() == "nothing_alike"
@@ -55,8 +71,8 @@ const ditches_json = `
      "terms": {"unit": "m", "quantity": 40.000,
                "price": {"rate": 50.00, "labor": 40.00, "fixed": 10.00}, "band_percent": 20.00},
      "quoted_amount": 2000.00,
-     "charge": {"variance": "overrun", "amount": 2400.00, "labor": 1960.00, "fixed": 440.00},
-     "revised_rate": 48.98, "held_at": 48.000}},
+     "charge": {"variance": "overrun", "amount": 2360.00, "labor": 1960.00, "fixed": 400.00},
+     "revised_rate": 48.16}},
    "records": ["F201", "F202"]}
   `
 

@@ -15,19 +15,21 @@ test "both edges of the band keep the quoted rate" {
 }
 
 test "an overrun recovers the fixed costs once" {
+  expect pits.charge(49) == Charge { variance: :overrun, amount: 3940, labor: 2940, fixed: 1000 }
+  expect pits.charge(51) == Charge { variance: :overrun, amount: 4060, labor: 3060, fixed: 1000 }
   expect pits.charge(52) == Charge { variance: :overrun, amount: 4120, labor: 3120, fixed: 1000 }
   expect pits.charge(80) == Charge { variance: :overrun, amount: 5800, labor: 4800, fixed: 1000 }
 }
 
-test "just outside the band, the amount stays at the price of its edge" {
-  expect pits.charge(49) == Charge { variance: :overrun, amount: 4080, labor: 2940, fixed: 1140 }
+test "just below the band, the amount stays at the price of its edge" {
   expect pits.charge(31) == Charge { variance: :underrun, amount: 2720, labor: 1860, fixed: 860 }
 }
 
-test "with the widest band, its top recovers the fixed costs twice, and an overrun winds that back" {
+test "the widest band keeps the quoted rate to its top, and past that the fixed costs count once" {
   wide = Terms { ..pits, band: 100 }
-  expect [80, 81, 96, 97].map(count => wide.charge(Measure(count)).fixed)
-    == [2000, 1940, 1040, 1000]
+  charges = [80, 81, 96, 97].map(count => wide.charge(Measure(count)))
+  expect charges.map(charge => charge.amount) == [6800, 5860, 6760, 6820]
+  expect charges.map(charge => charge.fixed) == [2000, 1000, 1000, 1000]
 }
 
 test "an underrun still recovers the fixed costs" {
