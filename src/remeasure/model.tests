@@ -199,7 +199,7 @@ fn Deal.remeasured(self, split: Split, quoted: Int, measured: Int, unit: Str) ->
 
   if edge == measured { return :agreed(within) }
   at_cost = labor + nearest(quoted * split.fixed, 1000)
-  amount = if measured > quoted { max(at_cost, at_edge) } else { min(at_cost, at_edge) }
+  amount = if measured > quoted { at_cost } else { min(at_cost, at_edge) }
   :agreed(Agreed {
     ..within,
     variance: if measured > quoted { "overrun" } else { "underrun" },

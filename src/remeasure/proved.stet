@@ -50,8 +50,11 @@ spec fn is_fair(line: Line) -> Bool {
   }
 
   if line.quantity < terms.quantity { return amount <= labor + fixed_costs }
+
+  // An overrun pays for the quoted fixed costs just once, and its working says so.
   amount == labor + fixed_costs
-    or amount == pennies(terms.price.rate, terms.quantity + terms.leeway())
+    and price.charge.fixed.units == fixed_costs
+    and price.held_at is none
 }
 
 // Whatever else differs between two digs, the one with more of an item doesn't pay less for it.

@@ -101,10 +101,9 @@ pub fn Terms.charge(self, measured: Quantity) -> Charge fails TooLarge {
     result.amount.units == pennies(@price.rate, measured)
   }
 
-  // An overrun recovers the quoted fixed costs exactly, or else adds nothing to the bill.
+  // An overrun recovers the quoted fixed costs exactly.
   claim if succeeds and not is_within_band(self, measured) and measured > @quantity {
     result.fixed.units == pennies(@price.fixed, @quantity)
-      or result.amount.units == pennies(@price.rate, @quantity + @leeway())
   }
 
   // An underrun recovers them too, unless that would cost more than the bottom of the band.
