@@ -1,13 +1,6 @@
 # Notes
 
 ## Open questions about the spec
-- **What does an overrun cost just past the band?** Today it can recover more than the quoted fixed
-  costs, which a strict reading of the spec's "never twice" forbids. The demo quotes 40 m of ditch
-  with 400 of fixed costs, and 48 m, the top of the band, costs 2,400. So 49 m could cost:
-  - 2,360, which is labor plus the 400 once. That's the strict reading, but 49 m costs less than 48.
-  - 2,440, if the first 48 m keep the quoted rate and the rest is labor. Every overrun recovers 480.
-  - 2,400, as it does today, which recovers 440. The amount stays at the price of the band's top
-    until labor has used up the surplus. With a band of 100%, that can be nearly twice the fixed costs.
 - **Does an underrun raise the rate?** The spec only says "large variances". Here the firm still
   recovers its fixed costs, even if nothing was found, but never charges more than the bottom of the
   band would have cost.
@@ -24,9 +17,9 @@
 
 ## Rules that must always hold
 1. A quantity within the band is charged at the quoted rate.
-2. An overrun recovers the quoted fixed costs just once, unless that would cost less than the top of
-   the band (see the first question).
-3. More of an item never costs less, and its labor is always paid for.
+2. An overrun recovers the quoted fixed costs exactly once, with no exception.
+3. More of a quoted item never costs less, unless it takes the item from within the band to above it.
+   Its labor is always paid for.
 4. Each recorded feature is measured under exactly one item, and each bag of finds is cleaned,
    reported and stored once.
 5. Unlisted work is priced from the closest comparable item. With none, it's listed unpriced.
@@ -48,7 +41,7 @@
 - Amounts, derived rates and each feature's area are rounded half up. A ratio of sizes is rounded up
   to three places before it's compared.
 - Beyond the band, labor and fixed costs are rounded separately, so an overrun can cost a penny more
-  than it would at the quoted rate.
+  than it would at the quoted rate, or a penny less than was quoted.
 - Beyond the band, the new rate is the amount divided by the quantity, to the penny. The amount is
   what's charged, so the two may not multiply out exactly.
 - The band of a counted item holds whole numbers only: 7 pits with a band of 20% is 6 to 8.

@@ -51,9 +51,13 @@ meters) or bag (`bag,material,pieces,kg`). Other columns are ignored.
 
 ## How work is priced
 - **Within the band,** edges included, an item keeps its quoted rate.
-- **Beyond the band,** it costs its labor plus the quoted fixed costs, once. But an overrun never
-  costs less than the top of the band, nor an underrun more than the bottom. With 40 pits quoted at
-  the price above and a band of 20%, 48 to 51 pits cost 4,080, 80 cost 5,800, and 10 cost 1,600.
+- **Beyond the band,** it costs its labor plus the quoted fixed costs, once. But an underrun never
+  costs more than the bottom of the band. With 40 pits quoted at the price above and a band of 20%,
+  80 pits cost 5,800 and 10 cost 1,600, while 31 are held at 2,720, the price of 32.
+- **The amount can step down just above the band.** The quoted rate has a share of the fixed costs in
+  every unit, and an overrun pays them only once. So 48 of those pits cost 48 x 85 = 4,080, but 49
+  cost 49 x 60 + 1,000 = 3,940, and it takes 52 to pass 4,080 again. The firm is still paid all of
+  its labor and fixed costs.
 - **An unlisted feature** takes the labor rate of the closest comparable item, scaled by its soil per
   unit. An item is comparable if it's of the same kind or group, and within the size ratio. The same
   kind comes first, then the closest size, then the earlier item.
@@ -90,12 +94,12 @@ The proofs start from a `Draft` and lists of features and bags, and end at the `
 
 **What never happens to either side**
 - A quantity within the band is never charged at anything but the quoted rate.
-- An overrun recovers exactly the quoted fixed costs, or else costs just what the top of the band
-  does. **That second case recovers some fixed costs twice,** and is an open question in NOTES.md.
-- A larger overrun never recovers more fixed costs, and no overrun costs over a penny more than it
-  would at the quoted rate.
+- An overrun recovers exactly the quoted fixed costs, and is never held at the top of the band.
+- No overrun costs over a penny more than it would at the quoted rate, or over a penny less than was
+  quoted.
 - An underrun never costs more than was quoted, nor recovers more fixed costs.
-- More of a quoted item or treatment never costs less, and its labor is always paid for.
+- More of a quoted item or treatment never costs less, unless it goes from within the band to above
+  it. Its labor is always paid for.
 - A derived rate is never more than `max_size_ratio` times the labor rate that it's from, to the
   nearest penny.
 - No input makes this project's own code overflow an amount or read out of range.
@@ -106,7 +110,9 @@ The proofs start from a `Draft` and lists of features and bags, and end at the `
 - Writing the text and JSON, and all of the command: its arguments, messages and exit codes.
 - Each line's description, the order of unlisted materials, and the two small tables that name the
   unit of an item and of a treatment, which the proofs share with the code.
-- That recording one more feature never lowers the total. One more bag of an unlisted material can.
+- That recording one more feature never lowers the total, unless it takes an item from within the
+  band to above it, and then by no more than the extra fixed costs that the item had recovered. One
+  more bag can lower it by the same step, or if its material is unlisted.
 
 A separate model checks every figure, and the printed text, on generated quotes and digs. The rules
 on a single value, such as that a price's parts add up, are checked at run time as it's read or made.

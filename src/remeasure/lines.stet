@@ -5,7 +5,7 @@ pub module
 import ./amounts { Cost, Measure, Quantity, TooLarge, Unit, Volume, cost_of, pennies }
 import ./comparables { RatioLimit, Reason }
 import ./names { Name }
-import ./rates { Charge, Terms, is_charge_for, nearest_in_band }
+import ./rates { Charge, Terms, is_charge_for }
 
 pub data Line {
   // The item's code in the quote, or for unlisted work, the feature's number or the material.
@@ -32,7 +32,7 @@ pub data Repriced {
   // Beyond the band, this is the amount per unit, to the nearest penny, or none if nothing was
   // found.
   revised_rate: Cost?,
-  // The edge of the band, if the amount is held at its price.
+  // The bottom of the band, if an underrun is held at its price.
   held_at: Quantity?,
 }
 
@@ -65,13 +65,14 @@ pub spec fn is_repriced(price: Repriced, terms: Terms, measured: Quantity) -> Bo
     measured == 0
   }
 
-  is_held = not is_within and price.charge.fixed.units != pennies(terms.price.fixed, terms.quantity)
+  is_held = price.charge.variance == :underrun
+    and price.charge.fixed.units != pennies(terms.price.fixed, terms.quantity)
   price.terms == terms
     and price.quoted_amount.units == pennies(terms.price.rate, terms.quantity)
     and is_charge_for(price.charge, terms, measured)
     and has_new_rate
     and if is_held {
-      price.held_at == nearest_in_band(terms, measured)
+      price.held_at == terms.quantity - terms.leeway()
     } else {
       price.held_at is none
     }
@@ -127,19 +128,14 @@ pub fn reprice(terms: Terms, measured: Quantity) -> Repriced fails TooLarge {
       :within_band => terms.price.rate
       :overrun | :underrun => per_unit(charge.amount, measured)
     },
-    held_at: held_at(terms, measured, charge),
+    held_at: held_at(terms, charge),
   }
 }
 
-fn held_at(terms: Terms, measured: Quantity, charge: Charge) -> Quantity? {
-  require terms.unit.can_measure(measured)
-
+fn held_at(terms: Terms, charge: Charge) -> Quantity? {
+  if charge.variance != :underrun { return none }
   if charge.fixed == cost_of(terms.price.fixed, terms.quantity) { return none }
-  match terms.variance(measured) {
-    :within_band => none
-    :overrun => terms.quantity + terms.leeway()
-    :underrun => terms.quantity - terms.leeway()
-  }
+  terms.quantity - terms.leeway()
 }
 
 pub fn derive(from: Name, labor: Cost, scale: Scale?, quantity: Quantity) -> Derived

@@ -449,10 +449,28 @@ test "a quote is refused just when two of its items or materials compete" (deal:
   }
 }
 
-test "recording one more feature never lowers the bill" (deal: Deal, cuts: List<Cut>, extra: Cut) {
-  quote = read_quote(deal.sound().json())
-  expect revise(quote, records_of(cuts, [])).total.revised
-    <= revise(quote, records_of(cuts + [extra], [])).total.revised
+// If the extra cut takes an item from within the band to above it, this is what that item had
+// recovered beyond its quoted fixed costs. Otherwise it's 0.
+fn Deal.given_back(self, cuts: [Cut], extra: Cut) -> Int {
+  before = @excavation(cuts)
+  after = @excavation(cuts + [extra])
+  positions(@bids.size).sum(at => {
+    :agreed(was) = before[at].basis else panic("the quote's items come first")
+    :agreed(now) = after[at].basis else panic("the quote's items come first")
+    rises_out = was.variance == "within_band" and now.variance == "overrun"
+    if rises_out { max(was.fixed - now.fixed, 0) } else { 0 }
+  })
+}
+
+test "one more feature lowers the bill only as an item rises out of its band" (
+  draft: Deal,
+  cuts: List<Cut>,
+  extra: Cut,
+) {
+  deal = draft.sound()
+  quote = read_quote(deal.json())
+  expect revise(quote, records_of(cuts, [])).total.revised.units - deal.given_back(cuts, extra)
+    <= revise(quote, records_of(cuts + [extra], [])).total.revised.units
 }
 
 fn money(pennies: Int) -> Text {

@@ -7,7 +7,7 @@ import ./items { falls_under }
 import ./lines { Line, is_repriced, stays_near_its_source }
 import ./names { listed_once }
 import ./quotes { Quote }
-import ./rates { amount_due_never_falls, is_within_band }
+import ./rates { amount_due_never_falls, is_within_band, rises_out_of_band }
 import ./records { Records }
 import ./remeasure { revise }
 
@@ -57,7 +57,8 @@ spec fn is_fair(line: Line) -> Bool {
     and price.held_at is none
 }
 
-// Whatever else differs between two digs, the one with more of an item doesn't pay less for it.
+// Whatever else differs between two digs, the one with more of an item doesn't pay less for it,
+// unless it's above the band and the other is within it.
 pub proof fn more_of_an_item_never_costs_less(
   quote: Quote,
   one: Records,
@@ -82,7 +83,10 @@ pub proof fn more_of_an_item_never_costs_less(
 spec fn is_in_order(a: Line, b: Line) -> Bool {
   a.amount() is some(amount_a)
     and b.amount() is some(amount_b)
-    and if a.quantity <= b.quantity { amount_a <= amount_b }
+    and a.price is :quoted(price)
+    and if a.quantity <= b.quantity and not rises_out_of_band(price.terms, a.quantity, b.quantity) {
+      amount_a <= amount_b
+    }
 }
 
 pub proof fn a_feature_is_listed_just_under_its_own_item(quote: Quote, found: Records) {

@@ -36,23 +36,18 @@ pub spec fn variance_of(terms: Terms, measured: Quantity) -> Variance {
   if measured > terms.quantity { :overrun } else { :underrun }
 }
 
-// The quantity within the band that's nearest to the measured one.
-pub spec fn nearest_in_band(terms: Terms, measured: Quantity) -> Quantity {
-  match variance_of(terms, measured) {
-    :within_band => measured
-    :overrun => Measure.units(min(measured.units, terms.quantity.units + terms.leeway().units))
-    :underrun => terms.quantity - terms.leeway()
-  }
+// The one step on which more may cost less: from within the band to above it.
+pub spec fn rises_out_of_band(terms: Terms, less: Quantity, more: Quantity) -> Bool {
+  variance_of(terms, less) == :within_band and variance_of(terms, more) == :overrun
 }
 
 // What a quantity costs, in pennies.
 pub spec fn amount_due(terms: Terms, measured: Quantity) -> Int {
-  at_quoted_rate = pennies(terms.price.rate, nearest_in_band(terms, measured))
   at_cost = pennies(terms.price.labor, measured) + pennies(terms.price.fixed, terms.quantity)
   match variance_of(terms, measured) {
-    :within_band => at_quoted_rate
-    :overrun => if at_cost < at_quoted_rate { at_quoted_rate } else { at_cost }
-    :underrun => if at_cost > at_quoted_rate { at_quoted_rate } else { at_cost }
+    :within_band => pennies(terms.price.rate, measured)
+    :overrun => at_cost
+    :underrun => min(at_cost, pennies(terms.price.rate, terms.quantity - terms.leeway()))
   }
 }
 
@@ -86,7 +81,7 @@ pub fn Terms.variance(self, measured: Quantity) -> Variance {
 }
 
 // Beyond the band, an item costs its labor plus the quoted fixed costs, once. The price of the
-// band's edge limits that, or one more pit could lower the bill and one fewer could raise it.
+// band's bottom limits an underrun, or one pit fewer could raise the bill.
 pub fn Terms.charge(self, measured: Quantity) -> Charge fails TooLarge {
   require @unit.can_measure(measured)
 
@@ -123,6 +118,11 @@ pub fn Terms.charge(self, measured: Quantity) -> Charge fails TooLarge {
     result.amount.units <= pennies(@price.rate, measured) + 1
   }
 
+  // Nor does it leave the firm with less than was quoted, apart from that penny.
+  claim if succeeds and measured > @quantity {
+    result.amount.units >= pennies(@price.rate, @quantity) - 1
+  }
+
   // Finding just what was quoted costs just what was quoted.
   claim if succeeds and measured == @quantity {
     result.amount.units == pennies(@price.rate, @quantity)
@@ -136,7 +136,7 @@ pub fn Terms.charge(self, measured: Quantity) -> Charge fails TooLarge {
   labor = cost_of(@price.labor, measured)
   amount = match variance {
     :within_band => cost_of(@price.rate, measured)
-    :overrun => max(@with_fixed_costs(labor), cost_of(@price.rate, @quantity + @leeway()))
+    :overrun => @with_fixed_costs(labor)
     :underrun => min(@with_fixed_costs(labor), cost_of(@price.rate, @quantity - @leeway()))
   }
 
@@ -149,6 +149,7 @@ fn Terms.with_fixed_costs(self, labor: Cost) -> Cost {
 
 pub proof fn more_never_costs_less(terms: Terms, less: Quantity, more: Quantity) {
   require terms.unit.can_measure(less), terms.unit.can_measure(more), less <= more
+  require not rises_out_of_band(terms, less, more)
 
   claim if terms.charge(less) returns smaller and terms.charge(more) returns larger {
     smaller.amount <= larger.amount
@@ -157,7 +158,7 @@ pub proof fn more_never_costs_less(terms: Terms, less: Quantity, more: Quantity)
 
 pub proof fn amount_due_never_falls(terms: Terms, a: Quantity, b: Quantity) {
   claim if terms.unit.can_measure(a) and terms.unit.can_measure(b) and a <= b {
-    amount_due(terms, a) <= amount_due(terms, b)
+    amount_due(terms, a) <= amount_due(terms, b) or rises_out_of_band(terms, a, b)
   }
 }
 

@@ -37,6 +37,12 @@ test "the revised rate is the amount per unit, if there are any units" {
   expect rates == [122.50, 300, 45, none]
 }
 
+test "a feature that takes its item above the band can lower the total" {
+  at_the_top = account_of(["F1,ditch,12,1,0.5"])                      // 12 x 50.00
+  above_it = account_of(["F1,ditch,12,1,0.5", "F2,ditch,0.1,1,0.5"])  // 12.1 x 40.00 + 100.00
+  expect above_it.total.revised - at_the_top.total.revised == -16
+}
+
 test "an empty site costs the fixed costs" {
   expect account_of([]).total
     == Total { quoted: 1765, revised: 385, change: -1380, unpriced_lines: 0 }
