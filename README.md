@@ -39,7 +39,7 @@ Start from the files in demo/. The quote is JSON, and a field marked ? can be le
 |-|-|
 | `title`? | The name of the dig |
 | `band_percent` | How far a quantity may vary, either way, and keep its rate: 0 to 100 |
-| `items` | The excavation. Each has a `code`, `description`?, `kind`, `unit` (`each`, `m` or `m2`), `quantity` and `price`. It covers the features of its kind that are `deeper_than`? one depth, with a `depth_up_to`? another. `m3_per_unit` is the soil that it assumes in one unit, as length x width x depth |
+| `items` | The excavation. Each has a `code`, `description`?, `kind`, `unit` (`each`, `m` or `m2`), `quantity` and `price`. It covers the features of its kind that are `deeper_than`? one depth, with a `depth_up_to`? another. `m3_per_unit` is the soil that it assumes in one unit, as length x width x depth, and `m3_up_to`? is the most that it covers, which can't be less |
 | `finds`? | The materials. Each has a `code`, `material`, the assumed `pieces` and `kg`, `kg_per_box`, and a price each for `cleaning` (per kg), `reporting` (per piece) and `storage` (per box) |
 | `comparable`? | `groups`? lists the kinds or materials that are worked alike. `max_size_ratio`? is how many times larger or smaller comparable work may be, 2 by default |
 
@@ -58,6 +58,9 @@ meters) or bag (`bag,material,pieces,kg`). Other columns are ignored.
   every unit, and an overrun pays them only once. So 48 of those pits cost 48 x 85 = 4,080, but 49
   cost 49 x 60 + 1,000 = 3,940, and it takes 52 to pass 4,080 again. The firm is still paid all of
   its labor and fixed costs.
+- **A feature that's too large for its item** is unlisted, and doesn't count toward that item. That's
+  when the soil in one unit is over the item's `m3_up_to`: all of a counted feature, a meter of its
+  length, or a square meter of its plan. An item with no `m3_up_to` covers any size.
 - **An unlisted feature** takes the labor rate of the closest comparable item, scaled by its soil per
   unit. An item is comparable if it's of the same kind or group, and within the size ratio. The same
   kind comes first, then the closest size, then the earlier item.

@@ -1,4 +1,5 @@
 // These tests run the real main on a simulated machine.
+import remeasure/samples { with_size_limit }
 import server/scenarios { CommandResult, run_command, write_file }
 
 const demo_quote: Str = embed "../demo/quote.json"
@@ -21,6 +22,10 @@ fn failure(exit_code: u8, message: Str) -> CommandResult {
   CommandResult { exit_code, stderr: "remeasure: {message}\n" }
 }
 
+fn write_features(rows: [Text]) {
+  write_file("features", "feature,kind,length,width,depth\n" + rows.join("\n"))
+}
+
 // The lines of the account that begin with this item, with one space between columns.
 fn printed_for(item: Str) -> List<Text> {
   lines = run_command(files).stdout.lines().filter(line => line.starts_with("{item} "))
@@ -40,6 +45,45 @@ test "one piece past the band, reporting recovers its fixed costs once" with sce
     write_file("finds", "bag,material,pieces,kg\nB1,pottery,961,14\n")
     expect printed_for("M1").has("M1 pottery each 800 1.10 961 1.05 1,008.80 overrun")
     expect printed_for("M1").has("M1 reporting labor 768.80 + fixed costs 240.00")
+  })
+}
+
+test "a pit that outgrows its item is priced from the closest, or left unpriced" with scenarios {
+  with_demo(() => {
+    write_file("quote", with_size_limit(demo_quote, "P1", "1"))
+    write_features(["F1,pit,2,1,0.5", "F2,pit,2,1.1,0.5", "F3,pit,20,20,0.5"])
+    expect printed_for("P1")[0] == "P1 Pits to 0.5 m deep each 5 85.00 1 185.00 185.00 underrun"
+    expect printed_for("F1").is_empty()
+    expect printed_for("F2") == [
+      "F2 pit, 2 x 1.1 x 0.5 m each - - 1 132.00 132.00 derived",
+      "F2 excavation labor rate of P2, 240.00 x 1.1 m3 found / 2 m3 assumed per unit",
+    ]
+    expect printed_for("F3") == [
+      "F3 pit, 20 x 20 x 0.5 m each - - 1 - - unpriced",
+      "F3 excavation pit, 20 x 20 x 0.5 m: it differs too much in size from the comparable items",
+    ]
+  })
+}
+
+test "the item that a ditch outgrew may lend it a rate" with scenarios {
+  with_demo(() => {
+    write_file("quote", with_size_limit(demo_quote, "D1", "1"))
+    write_features(["F1,ditch,40,1,0.6", "F2,ditch,10,2,0.6"])
+    expect printed_for("D1") == ["D1 Ditches m 40 50.00 40 50.00 2,000.00 within band"]
+    expect printed_for("F2") == [
+      "F2 ditch, 10 x 2 x 0.6 m m - - 10 68.57 685.70 derived",
+      "F2 excavation labor rate of D1, 40.00 x 1.2 m3 found / 0.7 m3 assumed per unit",
+    ]
+  })
+}
+
+test "a size limit can't be less than the soil that its item assumes" with scenarios {
+  with_demo(() => {
+    write_file("quote", with_size_limit(demo_quote, "P1", "0.4"))
+    expect run_command(files).exit_code == 0
+    write_file("quote", with_size_limit(demo_quote, "P1", "0.399"))
+    expect run_command(files)
+      == failure(1, `quote: "items[0]": must have an m3_up_to that's at least its m3_per_unit`)
   })
 }
 

@@ -26,11 +26,14 @@ pub data Item {
   price: Rate,
   // The soil that the rate assumes in one unit, as length x width x depth.
   m3_per_unit: Volume,
+  m3_up_to: Volume?,  // The most soil in one unit that's covered. None means any size.
 }
   where not (depth_up_to is some(limit) and limit <= deeper_than),
     "must have a depth_up_to that's greater than its deeper_than",
     measured_by.unit.can_measure(quantity), "must have a whole quantity, since it's counted",
-    quantity > 0 or price.fixed == 0, "can't spread fixed costs over a quantity of 0"
+    quantity > 0 or price.fixed == 0, "can't spread fixed costs over a quantity of 0",
+    not (m3_up_to is some(most) and most < m3_per_unit),
+    "must have an m3_up_to that's at least its m3_per_unit"
 
 pub Item is Json { measured_by as "unit" }
 
@@ -39,9 +42,16 @@ spec fn spans(item: Item, millimeters: Int) -> Bool {
     and if item.depth_up_to is some(limit) { millimeters <= limit.units }
 }
 
-// The feature is of the item's kind, and within its range of depths.
+// The item has a size limit, and one unit of the feature has more soil than that.
+pub spec fn outgrows(feature: Feature, item: Item) -> Bool {
+  item.m3_up_to is some(limit) and cubic_mm_per_unit(item.measured_by, feature) > limit.units
+}
+
+// The feature is of the item's kind, within its range of depths, and not too large for it.
 pub spec fn falls_under(feature: Feature, item: Item) -> Bool {
-  feature.kind.key == item.kind.key and spans(item, feature.depth.units)
+  feature.kind.key == item.kind.key
+    and spans(item, feature.depth.units)
+    and not outgrows(feature, item)
 }
 
 // Two items are of one kind, and both take the shallowest depth that's deep enough for both.
@@ -53,10 +63,13 @@ pub spec fn clash(a: Item, b: Item) -> Bool {
 pub fn Item.covers(self, feature: Feature) -> Bool {
   claim result == falls_under(feature, self)
 
-  feature.kind.key == @kind.key and feature.depth > @deeper_than and @reaches(feature.depth)
+  feature.kind.key == @kind.key
+    and feature.depth > @deeper_than
+    and @reaches(feature.depth)
+    and @has_room_for(feature)
 }
 
-// Tells whether some feature could be covered by both items.
+// Tells whether both items take the same kind at some depth, whatever their size limits.
 pub fn Item.overlaps(self, other: Item) -> Bool {
   claim result == clash(self, other)
   claim every feature: Feature {
@@ -69,6 +82,14 @@ pub fn Item.overlaps(self, other: Item) -> Bool {
 fn Item.reaches(self, depth: Meters) -> Bool { depth <= (@depth_up_to else return true) }
 
 fn Item.goes_below(self, depth: Quantity) -> Bool { depth < (@depth_up_to else return true) }
+
+fn Item.has_room_for(self, feature: Feature) -> Bool {
+  limit = @m3_up_to else return true
+
+  // Soil that's too much to work out is over any limit.
+  soil = @measured_by.volume_per_unit(feature) catch TooLarge(_) { return false }
+  soil <= limit
+}
 
 // How much a feature counts for, in thousandths of the unit.
 pub spec fn thousandths(unit: FeatureUnit, feature: Feature) -> Int {

@@ -95,7 +95,7 @@ pub fn Quote.new(take draft: Draft) -> Quote fails Conflict {
   Quote { title, band, items, materials, comparable }
 }
 
-// Reads a Draft from JSON. An unknown field is refused, since it may be a misspelled depth limit.
+// Reads a Draft from JSON. An unknown field is refused, since it may be a misspelled limit.
 pub fn read_quote(text: Str) -> Quote fails Conflict | json.Error {
   Quote.new(json.decode_strict<Draft>(text))
 }

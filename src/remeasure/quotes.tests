@@ -1,8 +1,8 @@
-import ./samples { feature_of, features_of, finds_quote, sample_quote }
+import ./samples { feature_of, features_of, finds_quote, sample_quote, with_size_limit }
 
-fn codes_covering(row: Str) -> List<Text> {
+fn codes_covering(row: Str, quote: Str = sample_quote) -> List<Text> {
   feature = feature_of(row)
-  read_quote(sample_quote).items.filter(item => item.covers(feature)).map(item => item.code.written)
+  read_quote(quote).items.filter(item => item.covers(feature)).map(item => item.code.written)
 }
 
 test "a feature goes by its kind and its depth, and a limit belongs to the shallower item" {
@@ -12,6 +12,30 @@ test "a feature goes by its kind and its depth, and a limit belongs to the shall
   expect codes_covering("F1,pit,1,1,1.201").is_empty()
   expect codes_covering("F1,ditch,1,1,9") == ["D1"]
   expect codes_covering("F1,kiln,1,1,0.5").is_empty()
+}
+
+test "a size limit is on all of a pit, a meter of a ditch or a square meter of a layer" {
+  pits = with_size_limit(sample_quote, "P1", "1")
+  expect codes_covering("F1,pit,2,1,0.5", pits) == ["P1"]
+  expect codes_covering("F1,pit,2.001,1,0.5", pits).is_empty()
+  ditches = with_size_limit(sample_quote, "D1", "1")
+  expect codes_covering("F1,ditch,900,2,0.5", ditches) == ["D1"]
+  expect codes_covering("F1,ditch,0.1,2.001,0.5", ditches).is_empty()
+  layers = with_size_limit(sample_quote, "L1", "0.25")
+  expect codes_covering("F1,layer,900,900,0.25", layers) == ["L1"]
+  expect codes_covering("F1,layer,0.1,0.1,0.251", layers).is_empty()
+}
+
+test "a size limit is exact to the cubic millimeter" {
+  pit = "F1,pit,1.001,1.001,0.499"
+  expect codes_covering(pit, with_size_limit(sample_quote, "P1", "0.499998499")) == ["P1"]
+  expect codes_covering(pit, with_size_limit(sample_quote, "P1", "0.499998498")).is_empty()
+}
+
+test "a feature with too much soil to work out is covered only if there's no size limit" {
+  pit = "F1,pit,9000000000,9000000000,0.5"
+  expect codes_covering(pit) == ["P1"]
+  expect codes_covering(pit, with_size_limit(sample_quote, "P1", "9000000000")).is_empty()
 }
 
 test "features are counted, or measured by length or by area" {
@@ -27,6 +51,12 @@ test "items that could both claim a feature are refused" {
     Name { written: "P2", .. },
   )
   expect read_quote(sample_quote.replace(`"layer"`, `"Ditch "`)) fails :overlap(_, _)
+}
+
+test "size limits don't let two items share a kind and a depth" {
+  overlapping = sample_quote.replace(`"deeper_than": 0.5, `, "")
+  limited = with_size_limit(with_size_limit(overlapping, "P1", "1"), "P2", "5")
+  expect read_quote(limited) fails :overlap(_, _)
 }
 
 test "a code is used once" {

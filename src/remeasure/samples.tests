@@ -25,6 +25,11 @@ pub const sample_quote = `
   }
   `
 
+// Gives the item with this code an m3_up_to.
+pub fn with_size_limit(quote: Str, code: Str, m3: Str) -> Text {
+  quote.replace("\"{code}\",", "\"{code}\", \"m3_up_to\": {m3},")
+}
+
 pub fn features_of(rows: [Text]) -> List<Feature> {
   read_features("feature,kind,length,width,depth\n" + rows.join("\n"))
 }
