@@ -44,13 +44,15 @@ type Ratio = Int where 1000 <= it <= 6000
 
 data Split { labor: Pennies, fixed: Pennies }
 
-// An item of excavation. With no `thickness`, it has no depth limit.
+// An item of excavation. With no `thickness`, it has no depth limit, and with no `most`, no
+// size limit.
 data Bid {
   kind: Kind,
   unit: Counted,
   top: Top,
   thickness: Side?,
   soil: Soil,
+  most: Soil?,
   size: Thousandths,
   split: Split,
 }
@@ -119,8 +121,16 @@ fn Bid.price(self) -> Split {
   if @quantity() == 0 { Split { ..@split, fixed: 0 } } else { @split }
 }
 
+// In liters. A size limit is never less than the soil that's assumed.
+fn Bid.size_limit(self) -> Int? { @most.map(most => max(most.liters, @soil.liters)) }
+
 fn Bid.takes(self, kind: Kind, depth: Int) -> Bool {
   kind == @kind and depth > @top.mm and depth <= @top.mm + (@thickness?.mm else depth)
+}
+
+fn Bid.measures(self, cut: Cut) -> Bool {
+  is_too_large = @size_limit() is some(liters) and cut.soil(self) > liters * 1_000_000
+  @takes(cut.kind, cut.depth.mm) and not is_too_large
 }
 
 fn Bid.competes_with(self, other: Bid) -> Bool {
@@ -146,10 +156,11 @@ fn Deal.json(self) -> Text {
   var items = List<Text>(), finds = List<Text>()
   for at, bid in @bids {
     limit = bid.thickness.map(side => `"depth_up_to": ` + decimal(bid.top.mm + side.mm, 3) + ",")
+    most = bid.size_limit().map(liters => `"m3_up_to": ` + decimal(liters, 3) + ",")
     items.push("""
       \{"code": "I{at}", "kind": "{bid.kind.name.upper_ascii()}", "unit": "{bid.unit.name}",
         "deeper_than": {decimal(bid.top.mm, 3)}, {limit else ""}
-        "m3_per_unit": {decimal(bid.soil.liters, 3)},
+        "m3_per_unit": {decimal(bid.soil.liters, 3)}, {most else ""}
         "quantity": {decimal(bid.quantity(), 3)}, "price": {bid.price().json()}}
       """)
   }
@@ -238,7 +249,7 @@ fn Deal.excavation(self, cuts: [Cut]) -> List<Row> {
   for position, bid in @bids {
     var quantity = 0, records = List<Text>()
     for at, cut in cuts {
-      if bid.takes(cut.kind, cut.depth.mm) {
+      if bid.measures(cut) {
         quantity += cut.quantity(bid)
         records.push("F{at}")
       }
@@ -255,9 +266,7 @@ fn Deal.excavation(self, cuts: [Cut]) -> List<Row> {
   }
 
   for at, cut in cuts {
-    if not @bids.any(bid => bid.takes(cut.kind, cut.depth.mm)) {
-      rows.push(@unlisted_cut("F{at}", cut))
-    }
+    if not @bids.any(bid => bid.measures(cut)) { rows.push(@unlisted_cut("F{at}", cut)) }
   }
 
   rows
