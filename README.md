@@ -73,7 +73,7 @@ The proofs start from a `Draft` and lists of features and bags, and end at the `
 
 **What's accepted**
 - A quote is refused just when it repeats a code or a material, or has two items for the same kind
-  at the same depth. The registers are refused just when one repeats a number. What's accepted is
+  at the same depth, whatever their size limits. The registers are refused just when one repeats a number. What's accepted is
   kept as it was given.
 - A dig within all of these limits is never refused as too large. They aren't enforced, but
   nothing is proved about which larger digs are accepted.
@@ -103,6 +103,7 @@ The proofs start from a `Draft` and lists of features and bags, and end at the `
 - An underrun never costs more than was quoted, nor recovers more fixed costs.
 - More of a quoted item or treatment never costs less, unless it goes from within the band to above
   it. Its labor is always paid for.
+- No feature is measured under a quoted item whose size limit it exceeds.
 - A derived rate is never more than `max_size_ratio` times the labor rate that it's from, to the
   nearest penny.
 - No input makes this project's own code overflow an amount or read out of range.
@@ -118,4 +119,5 @@ The proofs start from a `Draft` and lists of features and bags, and end at the `
   more bag can lower it by the same step, or if its material is unlisted.
 
 A separate model checks every figure, and the printed text, on generated quotes and digs. The rules
-on a single value, such as that a price's parts add up, are checked at run time as it's read or made.
+on a single value, such as that a price's parts add up or that `m3_up_to` is at least `m3_per_unit`,
+are checked at run time as it's read or made.

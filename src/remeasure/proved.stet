@@ -3,12 +3,12 @@
 
 import ./amounts { pennies }
 import ./excavation { scaling_is_limited }
-import ./items { falls_under }
+import ./items { Item, falls_under }
 import ./lines { Line, is_repriced, stays_near_its_source }
 import ./names { listed_once }
 import ./quotes { Quote }
 import ./rates { amount_due_never_falls, is_within_band, rises_out_of_band }
-import ./records { Records }
+import ./records { Feature, Records }
 import ./remeasure { revise }
 
 pub proof fn quoted_work_is_charged_fairly(quote: Quote, found: Records) {
@@ -108,6 +108,43 @@ pub proof fn a_feature_is_listed_just_under_its_own_item(quote: Quote, found: Re
     }
   } by {
     listed_once(found.features, each => each.number, each => falls_under(each, item))
+  }
+}
+
+// The firm never digs more soil at a quoted item's rate than the item's limit allows.
+pub proof fn no_item_measures_a_feature_over_its_limit(quote: Quote, found: Records) {
+  claim if revise(quote, found) returns account {
+    every at, item in quote.items {
+      every feature in found.features {
+        if account.sections[0].lines[at].records.has(feature.number) { is_allowed(feature, item) }
+      }
+    }
+  }
+
+  a_feature_is_listed_just_under_its_own_item(quote, found)
+  prove every item in quote.items {
+    every feature in found.features {
+      if falls_under(feature, item) { is_allowed(feature, item) }
+    }
+  } by {
+    covered_is_allowed(feature, item)
+  }
+}
+
+proof fn covered_is_allowed(feature: Feature, item: Item) {
+  claim if falls_under(feature, item) { is_allowed(feature, item) }
+}
+
+// All of the feature's soil is at most the limit times its exact number of units.
+spec fn is_allowed(feature: Feature, item: Item) -> Bool {
+  opaque
+
+  limit = item.m3_up_to else return true
+  cubic_mm = feature.length.units * feature.width.units * feature.depth.units
+  match item.measured_by {
+    :each => cubic_mm <= limit.units
+    :m => cubic_mm * 1000 <= limit.units * feature.length.units
+    :m2 => cubic_mm * 1_000_000 <= limit.units * feature.length.units * feature.width.units
   }
 }
 
