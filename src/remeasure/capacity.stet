@@ -2,7 +2,7 @@
 // a larger dig is still priced if its figures fit in 64 bits.
 
 import ./amounts { Cost, Quantity, pennies }
-import ./items { thousandths }
+import ./items { FeatureUnit, cubic_mm_per_unit, thousandths }
 import ./materials { Material, Treatment, need }
 import ./quotes { Quote }
 import ./records { Bag, Feature, Records }
@@ -42,6 +42,14 @@ pub spec fn extent(feature: Feature) -> Int {
   claim result >= 0
 
   thousandths(:each, feature) + thousandths(:m, feature) + thousandths(:m2, feature)
+}
+
+pub proof fn one_feature_fits(unit: FeatureUnit, feature: Feature) {
+  claim thousandths(unit, feature) <= extent(feature)
+  claim if feature_fits(feature) {
+    thousandths(unit, feature) <= 10_000_000 * 1000
+      and cubic_mm_per_unit(unit, feature) <= 1_000_000_000_000_000_000
+  }
 }
 
 pub spec fn bags_fit(bags: [Bag]) -> Bool {

@@ -2,7 +2,8 @@
 
 import ./amounts { Quantity, Unit }
 import ./capacity {
-  cost_is_at_most, extent, feature_fits, features_fit, most_per_line, most_per_section, quote_fits,
+  cost_is_at_most, extent, feature_fits, features_fit, most_per_line, most_per_section,
+  one_feature_fits, quote_fits,
 }
 import ./comparables {
   Candidate, Likeness, choose, gap, is_closest, kinship_of, likeness, why_unpriced,
@@ -190,6 +191,7 @@ fn derived_line(item: Item, feature: Feature) -> Line {
     }
   }
 
+  proof one_feature_fits(item.measured_by, feature)
   quantity = item.measured_by.measure(feature)
   scale = Scale { found: item.measured_by.volume_per_unit(feature), assumed: item.m3_per_unit }
   derived = derive(item.code, item.price.labor, scale, quantity)
