@@ -6,7 +6,7 @@ cat > quote.json <<'END'
 {
   "band_percent": 20,
   "items": [{"code": "P1", "kind": "pit", "unit": "each", "quantity": 1000, "m3_per_unit": 0.4,
-             "price": {"rate": 85, "labor": 60, "fixed": 25}}],
+             "m3_up_to": 0.5, "price": {"rate": 85, "labor": 60, "fixed": 25}}],
   "finds": [{"code": "M1", "material": "pottery", "pieces": 500, "kg": 10, "kg_per_box": 5,
              "cleaning": {"rate": 22, "labor": 18, "fixed": 4},
              "reporting": {"rate": 1.1, "labor": 0.8, "fixed": 0.3},
@@ -18,6 +18,7 @@ END
 awk 'BEGIN {
   print "feature,kind,length,width,depth"
   for (i = 0; i < 100000; i++) print "F" i ",pit,1,1,0.4"
+  for (i = 0; i < 20000; i++) print "Q" i ",pit,1.5,1,0.4"
   for (i = 0; i < 20000; i++) print "G" i ",posthole,1,0.5,0.4"
   for (i = 0; i < 20000; i++) print "H" i ",kiln,2,2,1"
 }' > features.csv
@@ -28,10 +29,11 @@ awk 'BEGIN {
   for (i = 0; i < 10000; i++) print "C" i ",oddity " i ",1,0.1"
 }' > finds.csv
 
-# Pits 6,025,000, postholes 600,000, cleaning 180,040, reporting 400,150 and storage 140,050.
+# Pits 6,025,000, pits over the size limit 1,800,000, postholes 600,000, cleaning 180,040,
+# reporting 400,150 and storage 140,050.
 "$PROGRAM" quote.json features.csv finds.csv --records > account.txt
 tail -n 1 account.txt | tr -s ' ' > total
-echo 'Total 85,960.00 7,345,240.00 +7,259,280.00 and 50,000 unpriced lines' | diff - total
+echo 'Total 85,960.00 9,145,240.00 +9,059,280.00 and 50,000 unpriced lines' | diff - total
 
 "$PROGRAM" quote.json features.csv finds.csv --json > account.json
-grep -qF '"revised": 7345240.00' account.json
+grep -qF '"revised": 9145240.00' account.json
