@@ -39,7 +39,7 @@ Start from the files in demo/. The quote is JSON, and a field marked ? can be le
 |-|-|
 | `title`? | The name of the dig |
 | `band_percent` | How far a quantity may vary, either way, and keep its rate: 0 to 100 |
-| `items` | The excavation. Each has a `code`, `description`?, `kind`, `unit` (`each`, `m` or `m2`), `quantity` and `price`. It covers the features of its kind that are `deeper_than`? one depth, with a `depth_up_to`? another. `m3_per_unit` is the soil that it assumes in one unit, as length x width x depth, and `m3_up_to`? is the most that it covers, which can't be less |
+| `items` | The excavation. Each has a `code`, `description`?, `kind`, `unit` (`each`, `m` or `m2`), `quantity` and `price`. It covers the features of its kind that are `deeper_than`? one depth, with a `depth_up_to`? another. `m3_per_unit` is the soil that it assumes in one unit, as length x width x depth, and `m3_up_to`? is the most soil in one unit that it covers, which has to be at least `m3_per_unit` |
 | `finds`? | The materials. Each has a `code`, `material`, the assumed `pieces` and `kg`, `kg_per_box`, and a price each for `cleaning` (per kg), `reporting` (per piece) and `storage` (per box) |
 | `comparable`? | `groups`? lists the kinds or materials that are worked alike. `max_size_ratio`? is how many times larger or smaller comparable work may be, 2 by default |
 
@@ -73,8 +73,8 @@ The proofs start from a `Draft` and lists of features and bags, and end at the `
 
 **What's accepted**
 - A quote is refused just when it repeats a code or a material, or has two items for the same kind
-  at the same depth, whatever their size limits. The registers are refused just when one repeats a number. What's accepted is
-  kept as it was given.
+  at the same depth, whatever their size limits. The registers are refused just when one repeats a
+  number. What's accepted is kept as it was given.
 - A dig within all of these limits is never refused as too large. They aren't enforced, but
   nothing is proved about which larger digs are accepted.
   - The quote has up to 1,000 items and 1,000 materials, rates up to 1,000,000, quantities up to 10
