@@ -8,10 +8,13 @@ None.
 2. An overrun recovers the quoted fixed costs exactly once, with no exception.
 3. More of a quoted item never costs less, unless it takes the item from within the band to above it.
    Its labor is always paid for.
-4. Each recorded feature is measured under exactly one item, and never under a quoted item whose size
-   limit it exceeds. Each bag of finds is cleaned, reported and stored once.
-5. Unlisted work is priced from the closest comparable item. With none, it's listed unpriced.
+4. Each recorded feature is in exactly one line, and never under a quoted item whose size limit it
+   exceeds. Each bag of finds is in exactly one line of each of cleaning, reporting and storage.
+5. Unlisted work is priced by its agreement, or else from the closest comparable item. With neither,
+   it's listed unpriced.
 6. The total is the sum of the priced lines, to the penny.
+7. An agreement never changes a quoted item's line, or the price of work that it doesn't cover.
+8. A final account has no unpriced work.
 
 ## Other rules that a user would notice
 - An underrun recovers its fixed costs, even on an empty site, but never costs more than the bottom of
@@ -23,9 +26,9 @@ None.
   leave it for negotiation.
 - An item's `m3_up_to` is compared exactly with the soil in one unit of a feature, and a feature at the
   limit is covered. A larger one is unlisted work, and the item that it outgrew may lend it a rate.
-- Codes, numbers, kinds, materials and headings are compared without regard to case, outer spaces or
-  invisible characters, and any run of spaces counts as one. Nothing else is guessed, so "pits" isn't
-  "pit", and is left unpriced, and "F 1" isn't "F1".
+- Codes, numbers, kinds, materials and headings, and an agreement's reference, work and unit, are
+  compared without regard to case, outer spaces or invisible characters, and any run of spaces counts
+  as one. Nothing else is guessed, so "pits" isn't "pit", and is left unpriced, and "F 1" isn't "F1".
 - A feature or bag number that's recorded twice is refused. Give each slot through a ditch its own.
 - A register is refused if quote marks, such as dittos, join two lines that are full rows, with numbers
   in the same column. A note of several lines that looks just like that is refused too.
@@ -36,8 +39,8 @@ None.
   assume some pieces and some weight, which give its size of piece.
 - Money has two decimal places, and lengths and weights three. Finer input is refused, and so is a
   feature or a bag that measures 0.
-- Amounts, derived rates and each feature's area are rounded half up. A ratio of sizes is rounded up
-  to three places before it's compared.
+- Amounts, derived rates and each feature's area and m3 are rounded half up. A ratio of sizes is
+  rounded up to three places before it's compared.
 - Beyond the band, labor and fixed costs are rounded separately, so an overrun can cost a penny more
   than it would at the quoted rate, or a penny less than was quoted.
 - Beyond the band, the new rate is the amount divided by the quantity, to the penny. The amount is
@@ -47,4 +50,13 @@ None.
 - Materials don't share boxes, and part of a box is charged as a whole one.
 - Unlisted work doesn't count toward the quantity of the item that lends its rate.
 - An unpriced feature is listed as 1 each, and an unpriced material's storage by weight.
-- A quantity or an amount that doesn't fit in 64 bits is refused.
+- An agreement's unit says whether `covers` is a feature's number or a kind. So a sum for "grave" is
+  refused as not recorded, and a rate for "F402" finds no work.
+- An agreement's reference only has to differ from the other references. It may be an item's code.
+- A rate for a kind that the quote lists is accepted, and takes just what no item covers. Any agreement
+  for a quoted material is refused, even if none of it was found.
+- A rate that finds no work doesn't stop a final account, and nor does a derived rate.
+- The figures to negotiate on leave out a feature that has its own sum, and spell a kind as its first
+  unpriced feature does.
+- A quantity or an amount that doesn't fit in 64 bits is refused, even if it's only a figure to
+  negotiate on.
