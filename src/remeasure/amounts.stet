@@ -2,6 +2,8 @@
 
 pub module
 
+import ./names { key_of }
+
 // In the quote's currency. Only a change in price can be negative.
 pub type Money = Decimal(2)
 pub type Cost = Money where it >= 0
@@ -18,16 +20,25 @@ pub type Volume = Cubic where it > 0
 
 // `step` is the least that can be measured, in thousandths of the unit.
 pub table Unit | step: Int {
+  sum          | 1000
   each         | 1000
   box          | 1000
   m            | 1
   m2           | 1
+  m3           | 1
   kg           | 1
+}
+
+pub Unit is Shown, FromText {
+  misfit = "must be sum, each, m, m2, m3, kg or box"
+
+  fn text(self) -> Text { @name }
+  fn read(text: Str) -> Unit? { Unit.from_name(key_of(text)) }
 }
 
 // Tells whether a quantity can be measured in this unit, as half a pit can't.
 pub fn Unit.can_measure(self, quantity: Quantity) -> Bool {
-  claim result == (self is :m | :m2 | :kg or quantity.units % 1000 == 0)
+  claim result == (self is :m | :m2 | :m3 | :kg or quantity.units % 1000 == 0)
 
   quantity.units % @step == 0
 }

@@ -75,32 +75,32 @@ pub fn read_bags(text: Str) -> List<Bag>
 }
 
 // Registers are typed into spreadsheets, so this allows for capitals in headings, spaces around
-// cells, further columns and rows of empty cells.
-fn read_register<Row: csv.Csv + Owned>(text: Str) -> List<Row> {
-  register = with_plain_headings(text, csv.column_names<Row>())
+// cells, further columns and rows of empty cells. The `optional` columns may be left out.
+internal fn read_register<Row: csv.Csv + Owned>(text: Str, optional: [Str] = []) -> List<Row> {
+  register = with_plain_headings(text, csv.column_names<Row>(), optional)
   var reader = csv.named_reader(register, ','), rows = List<Row>()
   while reader.next() {
     if reader.row.all(cell => cell.is_blank()) { continue }
     if holds_several_rows(reader.row) { fail JoinedRows { line: reader.line } }
-    rows.push(reader.decode<Row>(csv.RecordOptions { trim_cells: true }))
+    rows.push(reader.decode<Row>(csv.RecordOptions { allow_missing: optional, trim_cells: true }))
   }
 
   rows
 }
 
-// Respells the needed headings as their keys. The others are numbered, since a reader refuses any
+// Respells the used headings as their keys. The others are numbered, since a reader refuses any
 // heading that's repeated, and they keep their line breaks, so that mistakes keep their lines.
-fn with_plain_headings(text: Str, needed: [Text]) -> Text {
+fn with_plain_headings(text: Str, used: [Text], optional: [Str]) -> Text {
   var reader = csv.reader(text, ',')
   headings: List<Text> = if reader.next() { reader.row } else { [] }
   keys = headings.map(heading => key_of(heading))
-  if needed.first_where(each => not keys.has(each)) is some(heading) {
+  if used.first_where(each => not keys.has(each) and not optional.has(each)) is some(heading) {
     fail MissingColumn { heading }
   }
 
   var changes = List<csv.Change>()
   for column, key in keys {
-    heading = if needed.has(key) { key } else { "{column} {headings[column]}" }
+    heading = if used.has(key) { key } else { "{column} {headings[column]}" }
     changes.push(:set(reader.row_number, column, heading))
   }
 

@@ -12,6 +12,7 @@ import ./capacity { is_within_capacity }
 import ./excavation { excavation_lines, is_excavation }
 import ./finds { finds_lines, is_treatment }
 import ./lines { Line, larger_amount, times_measured }
+import ./names { key_of }
 import ./quotes { Quote }
 import ./rates { Band }
 import ./records { Records }
@@ -25,6 +26,13 @@ pub table Work | title: Str {
   cleaning     | "Cleaning of finds"
   reporting    | "Reporting on finds"
   storage      | "Storage of finds"
+}
+
+pub Work is Shown, FromText {
+  misfit = "must be excavation, cleaning, reporting or storage"
+
+  fn text(self) -> Text { @name }
+  fn read(text: Str) -> Work? { Work.from_name(key_of(text)) }
 }
 
 // An account has a section for each kind of work, even if it has no lines.

@@ -1,5 +1,6 @@
 // A small quote, and short ways to write records, for the other tests.
 
+import ./agreements { Agreement, read_agreements }
 import ./lines { Line }
 import ./records { Bag, Feature, read_bags, read_features }
 
@@ -57,6 +58,10 @@ pub const finds_quote = `
 
 pub fn bags_of(rows: [Text]) -> List<Bag> {
   read_bags("bag,material,pieces,kg\n" + rows.join("\n"))
+}
+
+pub fn agreements_of(rows: [Text]) -> List<Agreement> {
+  read_agreements("agreement,work,covers,unit,price,kg_per_box\n" + rows.join("\n"))
 }
 
 // One short text for each line, such as "P1 2.000 each 245.00 [F1 F2]".
