@@ -4,8 +4,10 @@ pub module
 
 import csv
 import ./amounts { Cost, Kilograms, Unit }
-import ./names { Name }
-import ./records { JoinedRows, MissingColumn, read_register }
+import ./items { falls_under }
+import ./names { Name, are_distinct, first_repeat }
+import ./quotes { Quote }
+import ./records { JoinedRows, MissingColumn, Records, read_register }
 import ./remeasure { Work }
 
 pub data Agreement {
@@ -35,4 +37,116 @@ pub table suits(work: Work, unit: Unit) -> Bool {
 pub fn read_agreements(text: Str) -> List<Agreement>
     fails MissingColumn | JoinedRows | csv.ParseError | csv.RecordError {
   read_register<Agreement>(text, ["kg_per_box"])
+}
+
+// What an agreement prices, by the key of its name. A feature may be numbered as a kind is called.
+internal type Subject = feature(Text) | kind(Text) | material(Work, Text)
+
+internal fn Agreement.subject(self) -> Subject {
+  if @work != :excavation { return :material(@work, @covers.key) }
+  if @unit == :sum { :feature(@covers.key) } else { :kind(@covers.key) }
+}
+
+// Both are for the same feature, the same kind, or the same work on a material.
+pub spec fn compete(a: Agreement, b: Agreement) -> Bool {
+  a.work == b.work
+    and a.covers.key == b.covers.key
+    and if a.work == :excavation { (a.unit == :sum) == (b.unit == :sum) }
+}
+
+pub spec fn are_compatible(agreements: [Agreement]) -> Bool {
+  are_distinct(agreements.map(agreement => agreement.reference)) and every i in 0..agreements.size {
+    every j in 0..i { not compete(agreements[j], agreements[i]) }
+  }
+}
+
+// The agreement isn't for a quoted feature or material, and a sum is for something that's recorded.
+pub spec fn applies(agreement: Agreement, quote: Quote, found: Records) -> Bool {
+  key = agreement.covers.key
+  if agreement.work == :excavation {
+    agreement.unit != :sum or any feature in found.features {
+      feature.number.key == key and every item in quote.items { not falls_under(feature, item) }
+    }
+  } else {
+    (every material in quote.materials { material.name.key != key })
+      and (agreement.unit != :sum or any bag in found.bags { bag.material.key == key })
+  }
+}
+
+// Each case names the agreement first.
+pub type Unusable =
+  | repeated_reference(Name)
+  | already_agreed(reference: Name, earlier: Name)
+  | not_recorded(reference: Name, covers: Name)
+  | already_quoted(reference: Name, covers: Name)
+
+pub Unusable is Shown {
+  fn text(self) -> Text {
+    match self {
+      :repeated_reference(reference) => "the reference {reference} is used for two agreements"
+      :already_agreed(reference, earlier) =>
+        "agreements {earlier} and {reference} price the same work"
+      :not_recorded(reference, covers) =>
+        "agreement {reference} is a sum for {covers}, which isn't a recorded feature or material"
+      :already_quoted(reference, covers) =>
+        "agreement {reference} is for {covers}, which the quote already covers"
+    }
+  }
+}
+
+// Agreements that have been checked against each other, in the register's order.
+internal type Agreements { pub readonly list: List<Agreement>, references: Map<Subject, Name> }
+  claim every i in 0..@list.size {
+    every j in 0..i { not compete(@list[j], @list[i]) }
+  }
+  claim every agreement in @list { @references.has(agreement.subject()) }
+  claim every subject, _ in @references {
+    any agreement in @list { agreement.subject() == subject }
+  }
+
+internal fn Agreements.new(list: [Agreement]) -> Agreements fails Unusable {
+  claim succeeds == are_compatible(list)
+  claim if succeeds { result.list == list }
+
+  if first_repeat(list.map(agreement => agreement.reference)) is some(reference) {
+    fail :repeated_reference(reference)
+  }
+
+  var references = Map<Subject, Name>()
+  for agreement in list {
+    if references.get(agreement.subject()) is some(earlier) {
+      fail :already_agreed(agreement.reference, earlier)
+    }
+
+    references[agreement.subject()] = agreement.reference
+  }
+
+  Agreements { list, references }
+}
+
+internal fn Agreements.has(self, subject: Subject) -> Bool {
+  claim result == any agreement in @list { agreement.subject() == subject }
+
+  @references.has(subject)
+}
+
+// Refuses an agreement for a quoted feature or material, and a sum for one that isn't recorded.
+internal fn Agreements.check_against(self, quote: Quote, found: Records) fails Unusable {
+  claim succeeds == every agreement in @list { applies(agreement, quote, found) }
+
+  summed = found.features.filter(feature => @has(:feature(feature.number.key)))
+  features = Map.of(summed, feature => (feature.number.key, feature))
+  materials = Set.of(found.bags.map(bag => bag.material.key))
+  for agreement in @list {
+    (reference, covers) = (agreement.reference, agreement.covers)
+    if agreement.work != :excavation {
+      if quote.lists_material(covers) { fail :already_quoted(reference, covers) }
+      if agreement.unit == :sum and not materials.has(covers.key) {
+        fail :not_recorded(reference, covers)
+      }
+    } else if agreement.unit == :sum {
+      feature = features.get(covers.key) else fail :not_recorded(reference, covers)
+      if quote.lists(feature) { fail :already_quoted(reference, covers) }
+    }
+  }
 }
