@@ -3,11 +3,12 @@
 pub module
 
 import csv
-import ./amounts { Cost, Kilograms, Unit }
+import ./amounts { Cost, Kilograms, Quantity, TooLarge, Unit, cost_of, pennies }
 import ./items { falls_under }
+import ./lines { Agreed, Line }
 import ./names { Name, are_distinct, first_repeat }
 import ./quotes { Quote }
-import ./records { JoinedRows, MissingColumn, Records, read_register }
+import ./records { Feature, JoinedRows, MissingColumn, Records, read_register }
 import ./remeasure { Work }
 
 pub data Agreement {
@@ -37,6 +38,62 @@ pub table suits(work: Work, unit: Unit) -> Bool {
 pub fn read_agreements(text: Str) -> List<Agreement>
     fails MissingColumn | JoinedRows | csv.ParseError | csv.RecordError {
   read_register<Agreement>(text, ["kg_per_box"])
+}
+
+// The line lists these records, measures this many thousandths, and charges the agreed price.
+pub spec fn is_agreed_line(
+  line: Line,
+  agreement: Agreement,
+  numbers: [Name],
+  thousandths: Int,
+) -> Bool {
+  line.item == agreement.reference
+    and line.records == numbers
+    and line.unit == agreement.unit
+    and line.quantity.units == thousandths
+    and line.price is :agreed(price)
+    and price.covers == agreement.covers
+    and price.rate == agreement.price
+    and price.kg_per_box == agreement.kg_per_box
+    and price.amount.units == pennies(agreement.price, line.quantity)
+}
+
+internal fn Agreement.line(self, quantity: Quantity, take records: List<Name>) -> Line
+    fails TooLarge {
+  claim fails == (pennies(@price, quantity) > Int.max_value())
+  claim if succeeds { is_agreed_line(result, self, old records, quantity.units) }
+
+  amount = cost_of(@price, quantity)
+  Line {
+    item: @reference,
+    description: @covers.written,
+    quantity,
+    unit: @unit,
+    price: :agreed(Agreed { covers: @covers, rate: @price, kg_per_box: @kg_per_box, amount }),
+    records,
+  }
+}
+
+pub spec fn for_work(agreements: [Agreement], work: Work) -> [Agreement] {
+  agreements.filter(agreement => agreement.work == work)
+}
+
+pub spec fn has_sum(feature: Feature, agreements: [Agreement]) -> Bool {
+  any agreement in agreements {
+    agreement.work == :excavation
+      and agreement.unit == :sum
+      and agreement.covers.key == feature.number.key
+  }
+}
+
+// The agreement prices this feature, if no quoted item covers it. A sum comes before a rate.
+pub spec fn takes(agreement: Agreement, feature: Feature, agreements: [Agreement]) -> Bool {
+  agreement.work == :excavation
+    and if agreement.unit == :sum {
+      agreement.covers.key == feature.number.key
+    } else {
+      agreement.covers.key == feature.kind.key and not has_sum(feature, agreements)
+    }
 }
 
 // What an agreement prices, by the key of its name. A feature may be numbered as a kind is called.
@@ -128,6 +185,16 @@ internal fn Agreements.has(self, subject: Subject) -> Bool {
   claim result == any agreement in @list { agreement.subject() == subject }
 
   @references.has(subject)
+}
+
+// An unlisted feature goes by its own number if it has a sum, and otherwise with its kind.
+internal fn Agreements.subject_of(self, feature: Feature) -> Subject {
+  claim every agreement in @list {
+    (agreement.subject() == result) == takes(agreement, feature, @list)
+  }
+
+  own = Subject.feature(feature.number.key)
+  if @has(own) { own } else { :kind(feature.kind.key) }
 }
 
 // Refuses an agreement for a quoted feature or material, and a sum for one that isn't recorded.

@@ -1,14 +1,26 @@
 // A size of dig that's proved never to be refused as too large. Nothing enforces these limits, and
 // a larger dig is still priced if its figures fit in 64 bits.
 
+import ./agreements { Agreement }
 import ./amounts { Cost, Quantity, pennies }
 import ./items { FeatureUnit, cubic_mm_per_unit, thousandths }
 import ./materials { Material, Treatment, need }
 import ./quotes { Quote }
 import ./records { Bag, Feature, Records }
 
-pub spec fn is_within_capacity(quote: Quote, found: Records) -> Bool {
-  quote_fits(quote) and features_fit(found.features) and bags_fit(found.bags)
+pub spec fn is_within_capacity(quote: Quote, found: Records, agreements: [Agreement]) -> Bool {
+  quote_fits(quote)
+    and features_fit(found.features)
+    and bags_fit(found.bags)
+    and prices_fit(agreements)
+}
+
+pub spec fn prices_fit(agreements: [Agreement]) -> Bool {
+  every agreement in agreements { price_fits(agreement) }
+}
+
+pub spec fn price_fits(agreement: Agreement) -> Bool {
+  agreement.price <= 1_000_000 and if agreement.kg_per_box is some(kg) { kg >= 0.1 }
 }
 
 pub spec fn quote_fits(quote: Quote) -> Bool {

@@ -1,14 +1,15 @@
 // Measures and prices the features that were dug.
 
+import ./agreements { Agreement, Agreements, for_work, is_agreed_line, takes }
 import ./amounts { Quantity, Unit }
 import ./capacity {
   cost_is_at_most, extent, feature_fits, features_fit, most_per_line, most_per_section,
-  one_feature_fits, quote_fits,
+  one_feature_fits, prices_fit, quote_fits,
 }
 import ./comparables {
   Candidate, Likeness, choose, gap, is_closest, kinship_of, likeness, why_unpriced,
 }
-import ./items { Item, cubic_mm_per_unit, falls_under, thousandths }
+import ./items { FeatureUnit, Item, cubic_mm_per_unit, falls_under, liters, m3_of_all, thousandths }
 import ./lines {
   Line, Price, Scale, derive, is_derived, is_quoted_line, larger_amount, reprice, rounded,
   stays_near_its_source, times_measured,
@@ -18,18 +19,54 @@ import ./quotes { Quote }
 import ./rates { Band, Terms }
 import ./records { Feature, Records }
 
-// The lines are those of the quote's items, and then those of the features that no item covers.
-pub spec fn is_excavation(lines: [Line], quote: Quote, features: [Feature]) -> Bool {
-  others = unlisted(quote, features)
-  lines.size == quote.items.size + others.size
+// The lines are those of the quote's items, then those of the agreements, and then those of the
+// features that neither covers.
+pub spec fn is_excavation(
+  lines: [Line],
+  quote: Quote,
+  features: [Feature],
+  agreements: [Agreement],
+) -> Bool {
+  own = for_work(agreements, :excavation)
+  others = left_over(unlisted(quote, features), agreements)
+  lines.size == quote.items.size + own.size + others.size
     and (every at, item in quote.items { is_item_line(lines[at], item, quote.band, features) })
+    and (every at, agreement in own {
+      is_line_for(
+        lines[quote.items.size + at],
+        agreement,
+        taken(agreement, unlisted(quote, features), agreements),
+      )
+    })
     and every at, feature in others {
-      is_unlisted_line(lines[quote.items.size + at], quote, feature)
+      is_unlisted_line(lines[quote.items.size + own.size + at], quote, feature)
     }
 }
 
 spec fn unlisted(quote: Quote, features: [Feature]) -> [Feature] {
   features.filter(feature => not quote.items.any(item => falls_under(feature, item)))
+}
+
+spec fn taken(agreement: Agreement, features: [Feature], agreements: [Agreement]) -> [Feature] {
+  features.filter(feature => takes(agreement, feature, agreements))
+}
+
+spec fn left_over(features: [Feature], agreements: [Agreement]) -> [Feature] {
+  features.filter(feature => not agreements.any(agreement => takes(agreement, feature, agreements)))
+}
+
+// The line lists and measures just these features, at the agreed price.
+spec fn is_line_for(line: Line, agreement: Agreement, features: [Feature]) -> Bool {
+  measured = match agreement.unit {
+    :sum => 1000
+    :each => 1000 * features.size
+    :m => features.sum(feature => thousandths(:m, feature))
+    :m2 => features.sum(feature => thousandths(:m2, feature))
+    :m3 => features.sum(liters)
+    :kg | :box => return false
+  }
+
+  is_agreed_line(line, agreement, features.map(feature => feature.number), measured)
 }
 
 // The line lists and measures just the item's features, and has its quantity, price and band.
@@ -74,14 +111,39 @@ spec fn is_derived_line(line: Line, item: Item, feature: Feature) -> Bool {
     and soil.found.units == cubic_mm_per_unit(item.measured_by, feature)
 }
 
-// Returns a line for each item of the quote, and then one for each feature that no item covers.
-pub fn excavation_lines(quote: Quote, found: Records) -> List<Line> {
-  spec fits = quote_fits(quote) and features_fit(found.features)
+// Returns a line for each item of the quote, then one for each agreement, and then one for each
+// feature that neither covers.
+internal fn excavation_lines(quote: Quote, found: Records, agreed: Agreements) -> List<Line> {
+  spec fits = quote_fits(quote) and features_fit(found.features) and prices_fit(agreed.list)
 
   claim if fits { succeeds and result.sum(larger_amount) <= most_per_section }
-  claim if succeeds { is_excavation(result, quote, found.features) }
+  claim if succeeds { is_excavation(result, quote, found.features, agreed.list) }
   claim if succeeds {
     every feature in found.features { times_measured(result, feature.number) == 1 }
+  }
+
+  extra = found.features.filter(feature => not quote.lists(feature))
+  others = extra.filter(feature => not agreed.has(agreed.subject_of(feature)))
+  item_lines(quote, found) + agreed_lines(agreed, extra) + unlisted_lines(quote, others)
+}
+
+fn item_lines(quote: Quote, found: Records) -> List<Line> {
+  spec fits = quote_fits(quote) and features_fit(found.features)
+
+  claim if fits {
+    succeeds and result.sum(larger_amount) <= 1000 * most_per_line
+  }
+
+  claim if succeeds {
+    result.size == quote.items.size and every at, item in quote.items {
+      is_item_line(result[at], item, quote.band, found.features)
+    }
+  }
+
+  claim if succeeds {
+    every feature in found.features {
+      times_measured(result, feature.number) == if quote.lists(feature) { 1 } else { 0 }
+    }
   }
 
   var lines = List<Line>()
@@ -99,29 +161,23 @@ pub fn excavation_lines(quote: Quote, found: Records) -> List<Line> {
     lines.push(item_line(item, quote.band, found))
   }
 
-  for at, feature in found.features {
-    invariant if fits {
-      lines.sum(larger_amount)
-        <= 1000 * most_per_line + 10_000_000 * found.features[..at].sum(extent)
-    }
+  lines
+}
 
-    invariant lines.size == quote.items.size + unlisted(quote, found.features[..at]).size
-    invariant every i, item in quote.items {
-      is_item_line(lines[i], item, quote.band, found.features)
-    }
-
-    invariant every i, done in unlisted(quote, found.features[..at]) {
-      is_unlisted_line(lines[quote.items.size + i], quote, done)
-    }
-
-    invariant every i, each in found.features {
-      times_measured(lines, each.number) == if i < at or quote.lists(each) { 1 } else { 0 }
-    }
-
-    if not quote.lists(feature) { lines.push(unlisted_line(quote, feature)) }
+// No item covers any of these features.
+fn agreed_lines(agreed: Agreements, features: [Feature]) -> List<Line> {
+  by_subject = features.group_by(feature => agreed.subject_of(feature))
+  var lines = List<Line>()
+  for agreement in agreed.list {
+    if agreement.work != :excavation { continue }
+    lines.push(agreed_line(agreement, by_subject.get(agreement.subject()) else []))
   }
 
   lines
+}
+
+fn unlisted_lines(quote: Quote, features: [Feature]) -> List<Line> {
+  features.map(feature => unlisted_line(quote, feature))
 }
 
 fn item_line(item: Item, band: Band, found: Records) -> Line {
@@ -153,6 +209,23 @@ fn item_line(item: Item, band: Band, found: Records) -> Line {
     price: :quoted(reprice(terms, quantity)),
     records: covered.map(feature => feature.number),
   }
+}
+
+fn agreed_line(agreement: Agreement, features: [Feature]) -> Line {
+  require agreement.work == :excavation
+
+  claim if succeeds { is_line_for(result, agreement, features) }
+
+  quantity: Quantity = match agreement.unit {
+    :sum => 1
+    :each => FeatureUnit.each.measure_all(features)
+    :m => FeatureUnit.m.measure_all(features)
+    :m2 => FeatureUnit.m2.measure_all(features)
+    :m3 => m3_of_all(features)
+    :kg | :box => never
+  }
+
+  agreement.line(quantity, features.map(feature => feature.number))
 }
 
 fn unlisted_line(quote: Quote, feature: Feature) -> Line {
@@ -216,16 +289,26 @@ fn describe(feature: Feature) -> Text {
   "{feature.kind}, {size} m"
 }
 
-pub proof fn scaling_is_limited(lines: [Line], quote: Quote, features: [Feature]) {
-  require is_excavation(lines, quote, features)
+pub proof fn scaling_is_limited(
+  lines: [Line],
+  quote: Quote,
+  features: [Feature],
+  agreements: [Agreement],
+) {
+  require is_excavation(lines, quote, features, agreements)
 
   claim every line in lines { stays_near_its_source(line, quote.comparable.max_size_ratio) }
 
   prove every at, line in lines {
     stays_near_its_source(line, quote.comparable.max_size_ratio)
   } by {
-    if at >= quote.items.size {
-      scaling_of_one_is_limited(line, quote, unlisted(quote, features)[at - quote.items.size])
+    first = quote.items.size + for_work(agreements, :excavation).size
+    if at >= first {
+      scaling_of_one_is_limited(
+        line,
+        quote,
+        left_over(unlisted(quote, features), agreements)[at - first],
+      )
     }
   }
 }

@@ -3,7 +3,7 @@
 pub module
 
 import json { Json }
-import ./amounts { Cubic, Meters, Quantity, TooLarge, Unit, Volume }
+import ./amounts { Cubic, Measure, Meters, Quantity, TooLarge, Unit, Volume }
 import ./names { Name }
 import ./rates { Rate }
 import ./records { Feature }
@@ -148,4 +148,34 @@ pub fn FeatureUnit.volume_per_unit(self, feature: Feature) -> Volume fails TooLa
   width: Meters = if self == :m2 { 1 } else { feature.width }
   area = length.units.checked_mul(width.units) else fail TooLarge {}
   Cubic.units(area.checked_mul(feature.depth.units) else fail TooLarge {})
+}
+
+// All of a feature's soil, in thousandths of a cubic meter, with a half rounded up.
+pub spec fn liters(feature: Feature) -> Int {
+  (feature.length.units * feature.width.units * feature.depth.units + 500_000) / 1_000_000
+}
+
+// Each feature's m3 is rounded before it's added.
+pub fn m3_of_all(features: [Feature]) -> Quantity fails TooLarge {
+  claim fails == (features.sum(liters) > Int.max_value())
+  claim if succeeds { result.units == features.sum(liters) }
+
+  var total: Quantity = 0
+  for at, feature in features {
+    invariant total.units == features[..at].sum(liters)
+
+    total = total.checked_add(m3_of(feature)) else fail TooLarge {}
+  }
+
+  total
+}
+
+fn m3_of(feature: Feature) -> Quantity fails TooLarge {
+  claim fails == (liters(feature) > Int.max_value())
+  claim if succeeds { result.units == liters(feature) }
+
+  area = i128(feature.length.units) * feature.width.units
+  cubic_mm = area.checked_mul(feature.depth.units) else fail TooLarge {}
+  rounded = cubic_mm.div_round(1_000_000, :half_up) else never
+  Measure.units(Int.of(rounded) else fail TooLarge {})
 }

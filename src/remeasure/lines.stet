@@ -2,13 +2,14 @@
 
 pub module
 
-import ./amounts { Cost, Measure, Quantity, TooLarge, Unit, Volume, cost_of, pennies }
+import ./amounts { Cost, Kilograms, Measure, Quantity, TooLarge, Unit, Volume, cost_of, pennies }
 import ./comparables { RatioLimit, Reason }
 import ./names { Name }
 import ./rates { Charge, Terms, is_charge_for }
 
 pub data Line {
-  // The item's code in the quote, or for unlisted work, the feature's number or the material.
+  // The item's code in the quote or the agreement's reference. For other work, it's the feature's
+  // number or the material.
   item: Name,
   description: Text,
   quantity: Quantity,
@@ -23,7 +24,7 @@ pub spec fn times_measured(lines: [Line], number: Name) -> Int {
   lines.sum(line => line.records.count_of(number))
 }
 
-pub type Price = quoted(Repriced) | derived(Derived) | unpriced(Reason)
+pub type Price = quoted(Repriced) | agreed(Agreed) | derived(Derived) | unpriced(Reason)
 
 pub data Repriced {
   terms: Terms,
@@ -35,6 +36,9 @@ pub data Repriced {
   // The bottom of the band, if an underrun is held at its price.
   held_at: Quantity?,
 }
+
+// The price in an agreement. It has no band and no fixed costs.
+pub data Agreed { covers: Name, rate: Cost, kg_per_box: Kilograms?, amount: Cost }
 
 // A price for unlisted work. It has no fixed costs, which the comparable item already recovers.
 pub data Derived {
@@ -174,7 +178,7 @@ pub fn Line.quoted_amount(self) -> Cost {
 
   match @price {
     :quoted(repriced) => repriced.quoted_amount
-    :derived(_) | :unpriced(_) => 0
+    :agreed(_) | :derived(_) | :unpriced(_) => 0
   }
 }
 
@@ -182,10 +186,12 @@ pub fn Line.quoted_amount(self) -> Cost {
 pub fn Line.amount(self) -> Cost? {
   claim (result is none) == (@price is :unpriced(_))
   claim if @price is :quoted(repriced) { result == repriced.charge.amount }
+  claim if @price is :agreed(agreed) { result == agreed.amount }
   claim if @price is :derived(derived) { result == derived.amount }
 
   match @price {
     :quoted(repriced) => repriced.charge.amount
+    :agreed(agreed) => agreed.amount
     :derived(derived) => derived.amount
     :unpriced(_) => none
   }

@@ -397,6 +397,7 @@ fn row_of(line: Line) -> Row {
       fixed: price.charge.fixed.units,
       held_at: price.held_at?.units,
     })
+    :agreed(_) => panic("the model has no agreements yet")
     :derived(price) => :lent(Lent {
       lender: price.from.written,
       labor: price.labor.units,

@@ -1,6 +1,7 @@
 // What the client and the firm can rely on in any account. `revise` claims what each line is. These
 // laws say what must never happen to either side, in case that definition is itself mistaken.
 
+import ./agreements { Agreement }
 import ./amounts { pennies }
 import ./excavation { scaling_is_limited }
 import ./items { Item, falls_under }
@@ -11,14 +12,14 @@ import ./rates { amount_due_never_falls, is_within_band, rises_out_of_band }
 import ./records { Feature, Records }
 import ./remeasure { revise }
 
-pub proof fn quoted_work_is_charged_fairly(quote: Quote, found: Records) {
-  claim if revise(quote, found) returns account {
+pub proof fn quoted_work_is_charged_fairly(quote: Quote, found: Records, agreed: [Agreement]) {
+  claim if revise(quote, found, agreed) returns account {
     every section in account.sections {
       every line in section.lines { is_fair(line) }
     }
   }
 
-  if revise(quote, found) returns account {
+  if revise(quote, found, agreed) returns account {
     prove every section in account.sections {
       every line in section.lines { is_fair(line) }
     } by {
@@ -63,16 +64,18 @@ pub proof fn more_of_an_item_never_costs_less(
   quote: Quote,
   one: Records,
   other: Records,
+  agreed: [Agreement],
   work: Size,
   at: Size,
 ) {
   require work < 4, at < if work == 0 { quote.items.size } else { quote.materials.size }
 
-  claim if revise(quote, one) returns first and revise(quote, other) returns second {
+  claim if revise(quote, one, agreed) returns first
+      and revise(quote, other, agreed) returns second {
     is_in_order(first.sections[work].lines[at], second.sections[work].lines[at])
   }
 
-  if revise(quote, one) returns first and revise(quote, other) returns second {
+  if revise(quote, one, agreed) returns first and revise(quote, other, agreed) returns second {
     a = first.sections[work].lines[at]
     b = second.sections[work].lines[at]
     prove a.price is :quoted(x) and b.price is :quoted(y) and x.terms == y.terms
@@ -89,8 +92,12 @@ spec fn is_in_order(a: Line, b: Line) -> Bool {
     }
 }
 
-pub proof fn a_feature_is_listed_just_under_its_own_item(quote: Quote, found: Records) {
-  claim if revise(quote, found) returns account {
+pub proof fn a_feature_is_listed_just_under_its_own_item(
+  quote: Quote,
+  found: Records,
+  agreed: [Agreement],
+) {
+  claim if revise(quote, found, agreed) returns account {
     every at, item in quote.items {
       every feature in found.features {
         account.sections[0].lines[at].records.has(feature.number) == falls_under(feature, item)
@@ -112,8 +119,12 @@ pub proof fn a_feature_is_listed_just_under_its_own_item(quote: Quote, found: Re
 }
 
 // The firm never digs more soil at a quoted item's rate than the item's limit allows.
-pub proof fn no_item_measures_a_feature_over_its_limit(quote: Quote, found: Records) {
-  claim if revise(quote, found) returns account {
+pub proof fn no_item_measures_a_feature_over_its_limit(
+  quote: Quote,
+  found: Records,
+  agreed: [Agreement],
+) {
+  claim if revise(quote, found, agreed) returns account {
     every at, item in quote.items {
       every feature in found.features {
         if account.sections[0].lines[at].records.has(feature.number) { is_allowed(feature, item) }
@@ -121,7 +132,7 @@ pub proof fn no_item_measures_a_feature_over_its_limit(quote: Quote, found: Reco
     }
   }
 
-  a_feature_is_listed_just_under_its_own_item(quote, found)
+  a_feature_is_listed_just_under_its_own_item(quote, found, agreed)
   prove every item in quote.items {
     every feature in found.features {
       if falls_under(feature, item) { is_allowed(feature, item) }
@@ -148,14 +159,18 @@ spec fn is_allowed(feature: Feature, item: Item) -> Bool {
   }
 }
 
-pub proof fn a_derived_rate_stays_near_its_source(quote: Quote, found: Records) {
-  claim if revise(quote, found) returns account {
+pub proof fn a_derived_rate_stays_near_its_source(
+  quote: Quote,
+  found: Records,
+  agreed: [Agreement],
+) {
+  claim if revise(quote, found, agreed) returns account {
     every section in account.sections {
       every line in section.lines { stays_near_its_source(line, quote.comparable.max_size_ratio) }
     }
   }
 
-  if revise(quote, found) returns account {
-    scaling_is_limited(account.sections[0].lines, quote, found.features)
+  if revise(quote, found, agreed) returns account {
+    scaling_is_limited(account.sections[0].lines, quote, found.features, agreed)
   }
 }

@@ -7,6 +7,7 @@
 pub module
 
 import json { Json }
+import ./agreements { Agreement, Agreements, Unusable, applies, are_compatible }
 import ./amounts { Cost, Money, TooLarge }
 import ./capacity { is_within_capacity }
 import ./excavation { excavation_lines, is_excavation }
@@ -41,8 +42,13 @@ pub data Section { work: Work, lines: List<Line>, total: Total }
 // `revised` leaves out the unpriced lines, which `unpriced_lines` counts.
 pub data Total { quoted: Cost, revised: Cost, change: Money, unpriced_lines: Size }
 
-pub fn revise(quote: Quote, found: Records) -> Account fails TooLarge {
-  claim if is_within_capacity(quote, found) { succeeds }
+pub fn revise(quote: Quote, found: Records, agreements: [Agreement] = []) -> Account
+    fails TooLarge | Unusable {
+  spec are_usable = are_compatible(agreements)
+    and every agreement in agreements { applies(agreement, quote, found) }
+
+  claim (fails Unusable) == not are_usable
+  claim if are_usable and is_within_capacity(quote, found, agreements) { succeeds }
 
   claim if succeeds {
     is_total_of(result.total, result.sections.flat_map(section => section.lines))
@@ -66,10 +72,10 @@ pub fn revise(quote: Quote, found: Records) -> Account fails TooLarge {
     }
   }
 
-  // Each line has the records, the quantity and the price that the quote gives it.
+  // Each line has the records, the quantity and the price that the quote or an agreement gives it.
   claim if succeeds { result.title == quote.title and result.band == quote.band }
   claim if succeeds {
-    is_excavation(result.sections[0].lines, quote, found.features)
+    is_excavation(result.sections[0].lines, quote, found.features, agreements)
   }
 
   claim if succeeds {
@@ -78,8 +84,10 @@ pub fn revise(quote: Quote, found: Records) -> Account fails TooLarge {
       and is_treatment(result.sections[3].lines, quote, found.bags, :storage)
   }
 
+  agreed = Agreements.new(agreements)
+  agreed.check_against(quote, found)
   sections: List<Section> = [
-    section_of(:excavation, excavation_lines(quote, found)),
+    section_of(:excavation, excavation_lines(quote, found, agreed)),
     section_of(:cleaning, finds_lines(quote, found, :cleaning)),
     section_of(:reporting, finds_lines(quote, found, :reporting)),
     section_of(:storage, finds_lines(quote, found, :storage)),

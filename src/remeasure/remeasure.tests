@@ -1,5 +1,5 @@
 import ./quotes { read_quote }
-import ./samples { bags_of, features_of, finds_quote, sample_quote, summaries }
+import ./samples { agreements_of, bags_of, features_of, finds_quote, sample_quote, summaries }
 
 fn account_of(features: [Text], quote: Str = sample_quote) -> Account {
   revise(read_quote(quote), Records.new(features_of(features), []))
@@ -102,4 +102,42 @@ test "a feature isn't charged twice because one copy of its number has an invisi
 
 test "a pit with an invisible mark in its kind is still a pit" {
   expect account_of(["F1,pit\u{200b},1,1,0.3"]).total == account_of(["F1,pit,1,1,0.3"]).total
+}
+
+// The lines that follow the quote's four items.
+fn beyond_the_quote(features: [Text], agreed: [Text]) -> List<Text> {
+  found = Records.new(features_of(features), [])
+  account = revise(read_quote(sample_quote), found, agreements_of(agreed))
+  summaries(account.sections[0].lines[4..])
+}
+
+test "a rate takes what no item covers, but not a feature that has a sum" {
+  pits: List<Text> = [
+    "F1,pit,1,1,0.3", "F2,pit,2,1,1.5", "F3,Pit,2,1,2", "F4,well,1,1,1", "F5,pit,9,9,9",
+  ]
+  expect beyond_the_quote(pits, ["A1,excavation,pit,each,100,", "A2,excavation,f3,sum,0,"])
+    == ["A1 2.000 each 200.00 [F2 F5]", "A2 1.000 sum 0.00 [F3]", "F4 1.000 each unpriced [F4]"]
+}
+
+test "each feature is rounded as it's measured, and the amount just once" {
+  stakes: List<Text> = ["F1,stake,0.25,0.25,0.2", "F2,stake,0.25,0.25,0.2"]
+  (unit, expected) = each(("m", "0.500 m 0.25"), ("m2", "0.126 m2 0.06"), ("m3", "0.026 m3 0.01"))
+  expect beyond_the_quote(stakes, ["A1,excavation,stake,{unit},0.5,"]) == ["A1 {expected} [F1 F2]"]
+}
+
+test "a rate that finds no work keeps its line" {
+  expect beyond_the_quote(["F1,kiln,1,1,1"], ["A1,excavation,kilns,m3,50,"])
+    == ["A1 0.000 m3 0.00 []", "F1 1.000 each unpriced [F1]"]
+}
+
+test "an agreed line is refused only if its own figures don't fit" {
+  vast = "F1,cave,100000,100000,100000"
+  expect beyond_the_quote([vast], ["A1,excavation,cave,m3,1,"])
+    == ["A1 1000000000000000.000 m3 1000000000000000.00 [F1]"]
+  expect beyond_the_quote([vast], ["A1,excavation,cave,m3,100,"]) fails TooLarge {}
+  side = each("1000000", "9000000000000000")
+  expect beyond_the_quote(
+    ["F1,cave,{side},{side},{side}"],
+    ["A1,excavation,cave,m3,0,"],
+  ) fails TooLarge {}
 }

@@ -53,6 +53,7 @@ fn row_of(line: Line) -> List<Text> {
       money(repriced.charge.amount),
       repriced.charge.variance.name.replace("_", " "),
     ]
+    :agreed(agreed) => ["-", "-", measured, money(agreed.rate), money(agreed.amount), "agreed"]
     :derived(derived) => ["-", "-", measured, money(derived.rate), money(derived.amount), "derived"]
     :unpriced(_) => ["-", "-", measured, "-", "-", "unpriced"]
   }
@@ -76,7 +77,7 @@ fn working(line: Line) -> Text? {
   match line.price {
     :quoted(repriced) => explain_variance(repriced)
     :derived(derived) => explain_derivation(derived)
-    :unpriced(_) => none
+    :agreed(_) | :unpriced(_) => none
   }
 }
 
