@@ -1,9 +1,10 @@
 // Measures and prices the cleaning, reporting and storage that the finds need.
 
+import ./agreements { Agreement, Agreements, applies, for_work, is_agreed_line }
 import ./amounts { Quantity, TooLarge, Unit }
 import ./capacity {
   bags_fit, bulk, bulk_of, cost_is_at_most, material_fits, need_is_at_most, one_material_fits,
-  one_more_material, most_per_line, most_per_section, quote_fits,
+  one_more_material, most_per_line, most_per_section, prices_fit, quote_fits,
 }
 import ./comparables {
   Candidate, Kinship, Likeness, choose, gap, is_closest, kinship_of, likeness, why_unpriced,
@@ -17,16 +18,58 @@ import ./quotes { Quote }
 import ./rates { Band, Terms }
 import ./records { Bag, Records }
 
-// The lines are those of the quote's materials, and then those of other materials that were found.
-pub spec fn is_treatment(lines: [Line], quote: Quote, bags: [Bag], treatment: Treatment) -> Bool {
-  lines.size >= quote.materials.size and every at, line in lines {
+// The lines are those of the quote's materials, then those of the agreements for this treatment,
+// and then those of other materials that were found.
+pub spec fn is_treatment(
+  lines: [Line],
+  quote: Quote,
+  bags: [Bag],
+  treatment: Treatment,
+  agreements: [Agreement],
+) -> Bool {
+  own = for_work(agreements, treatment.work)
+  lines.size >= quote.materials.size + own.size and every at, line in lines {
     if at < quote.materials.size {
       is_material_line(line, quote.materials[at], quote.band, bags, treatment)
+    } else if at < quote.materials.size + own.size {
+      is_line_for(line, own[at - quote.materials.size], bags)
     } else {
-      (every material in quote.materials { material.name.key != line.item.key })
-        and is_unlisted_line(line, quote, holding(bags, line.item), treatment)
+      is_other_line(line, quote, bags, treatment, agreements)
     }
   }
+}
+
+// The line is for a material that has no item, and no agreement for this treatment.
+spec fn is_other_line(
+  line: Line,
+  quote: Quote,
+  bags: [Bag],
+  treatment: Treatment,
+  agreements: [Agreement],
+) -> Bool {
+  (every material in quote.materials { material.name.key != line.item.key })
+    and not is_agreed(line.item, treatment, agreements)
+    and is_unlisted_line(line, quote, holding(bags, line.item), treatment)
+}
+
+spec fn is_agreed(material: Name, treatment: Treatment, agreements: [Agreement]) -> Bool {
+  any agreement in agreements {
+    agreement.work == treatment.work and agreement.covers.key == material.key
+  }
+}
+
+// The line lists and measures just the bags of the agreement's material, at the agreed price.
+spec fn is_line_for(line: Line, agreement: Agreement, bags: [Bag]) -> Bool {
+  covered = holding(bags, agreement.covers)
+  measured = match (agreement.unit, agreement.kg_per_box) {
+    (:sum, _) => 1000
+    (:each, _) => 1000 * pieces_in(covered)
+    (:kg, _) => grams_in(covered)
+    (:box, some(size)) => 1000 * grams_in(covered).ceil_div(size.units)
+    else => return false
+  }
+
+  is_agreed_line(line, agreement, covered.map(bag => bag.number), measured)
 }
 
 spec fn holding(bags: [Bag], material: Name) -> [Bag] {
@@ -98,12 +141,23 @@ spec fn is_derived_line(line: Line, material: Material, bags: [Bag], treatment: 
     and is_derived(price, material.code, rate_for(material, treatment).labor, line.quantity)
 }
 
-// Returns one treatment's line for each material of the quote, and then for each other material.
-pub fn finds_lines(quote: Quote, found: Records, treatment: Treatment) -> List<Line> {
-  spec fits = quote_fits(quote) and bags_fit(found.bags)
+// Returns one treatment's line for each material of the quote, then for each of its agreements, and
+// then for each other material.
+internal fn finds_lines(
+  quote: Quote,
+  found: Records,
+  treatment: Treatment,
+  agreed: Agreements,
+) -> List<Line> {
+  proved require every agreement in agreed.list { applies(agreement, quote, found) }
+
+  spec fits = quote_fits(quote) and bags_fit(found.bags) and prices_fit(agreed.list)
 
   claim if fits { succeeds and result.sum(larger_amount) <= most_per_section }
-  claim if succeeds { is_treatment(result, quote, found.bags, treatment) }
+  claim if succeeds {
+    is_treatment(result, quote, found.bags, treatment, agreed.list)
+  }
+
   claim if succeeds {
     every bag in found.bags { times_measured(result, bag.number) == 1 }
   }
@@ -124,6 +178,11 @@ pub fn finds_lines(quote: Quote, found: Records, treatment: Treatment) -> List<L
   }
 
   by_material = found.bags.group_by(bag => bag.material.key)
+  for agreement in agreed.list {
+    if agreement.work != treatment.work { continue }
+    lines.push(agreed_line(agreement, by_material.get(agreement.covers.key) else []))
+  }
+
   spec var keys_done: [Text] = []
   for key, group in by_material {
     invariant if fits {
@@ -132,7 +191,7 @@ pub fn finds_lines(quote: Quote, found: Records, treatment: Treatment) -> List<L
 
     invariant every done in keys_done { not _rest.has(done) }
 
-    invariant is_treatment(lines, quote, found.bags, treatment)
+    invariant is_treatment(lines, quote, found.bags, treatment, agreed.list)
     invariant every bag in found.bags {
       times_measured(lines, bag.number)
         == if quote.lists_material(bag.material) or not _rest.has(bag.material.key) { 1 } else { 0 }
@@ -143,7 +202,8 @@ pub fn finds_lines(quote: Quote, found: Records, treatment: Treatment) -> List<L
     proof one_more_material(found.bags, keys_done, key)
     spec keys_done = keys_done + [key]
     proof one_material_fits(found.bags, key)
-    if not quote.lists_material(group[0].material) {
+    if not quote.lists_material(group[0].material)
+        and not agreed.has(:material(treatment.work, key)) {
       lines.push(unlisted_line(quote, group, treatment))
     }
   }
@@ -193,6 +253,20 @@ fn material_line(material: Material, band: Band, found: Records, treatment: Trea
     price: :quoted(reprice(terms, quantity)),
     records: covered.map(bag => bag.number),
   }
+}
+
+fn agreed_line(agreement: Agreement, bags: [Bag]) -> Line {
+  require agreement.work != :excavation
+
+  quantity: Quantity = match agreement.unit {
+    :sum => 1
+    :each => whole(Assemblage.of(bags).pieces)
+    :kg => Assemblage.of(bags).kg
+    :box => Assemblage.of(bags).boxes(agreement.kg_per_box else never)
+    :m | :m2 | :m3 => never
+  }
+
+  agreement.line(quantity, bags.map(bag => bag.number))
 }
 
 // Prices the bags of one unlisted material. Its quantities already allow for the size of its

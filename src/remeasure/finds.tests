@@ -1,11 +1,16 @@
 import ./quotes { read_quote }
-import ./samples { bags_of, finds_quote, summaries }
+import ./samples { agreements_of, bags_of, finds_quote, summaries }
 
 // The lines of one item, for cleaning, reporting and storage.
 fn lines_of(item: Str, rows: [Text]) -> List<Line> {
-  found = Records.new([], bags_of(rows))
-  lines = Treatment.all.flat_map(each => finds_lines(read_quote(finds_quote), found, each))
-  lines.filter(line => line.item.written == item)
+  all_lines(rows, []).filter(line => line.item.written == item)
+}
+
+fn all_lines(rows: [Text], agreements: [Text]) -> List<Line> {
+  (quote, found) = (read_quote(finds_quote), Records.new([], bags_of(rows)))
+  agreed = Agreements.new(agreements_of(agreements))
+  agreed.check_against(quote, found)
+  Treatment.all.flat_map(each => finds_lines(quote, found, each, agreed))
 }
 
 test "the finds that were assumed cost what was quoted" {
@@ -64,4 +69,31 @@ test "a material with nothing comparable is measured, and left unpriced" {
 
 test "a count that doesn't fit is refused" {
   expect lines_of("M1", ["B1,pottery,{Int.max_value()},1"]) fails TooLarge {}
+}
+
+fn beyond_the_quote(rows: [Text], agreements: [Text]) -> List<Text> {
+  summaries(all_lines(rows, agreements).filter(line => line.price is not :quoted(_)))
+}
+
+test "an agreement prices just its own work, and its line comes before the other unlisted ones" {
+  bags: List<Text> = ["B1,iron,1,1", "B2,tile,200,6", "B3,Tile,100,3"]
+  expect beyond_the_quote(bags, ["A1,storage,iron,sum,40,", "A2,cleaning,TILE,each,0.1,"]) == [
+    "A2 300.000 each 30.00 [B2 B3]",
+    "iron 1.000 kg unpriced [B1]",
+    "iron 1.000 each unpriced [B1]",
+    "tile 300.000 each 240.00 [B2 B3]",
+    "A1 1.000 sum 40.00 [B1]",
+    "tile 2.000 box 140.00 [B2 B3]",
+  ]
+}
+
+test "an agreed box is shared by the bags, and one gram more needs another" {
+  (kg, expected) = each(("0.3", "2.000 box 240.00"), ("0.301", "3.000 box 360.00"))
+  lines = beyond_the_quote(["B1,iron,1,0.2", "B2,iron,1,{kg}"], ["A1,storage,iron,box,120,0.25"])
+  expect lines[2..] == ["A1 {expected} [B1 B2]"]
+}
+
+test "a rate for a material that wasn't found keeps its line" {
+  expect beyond_the_quote([], ["A1,storage,glass,box,9,1", "A2,reporting,glass,kg,9,"])
+    == ["A2 0.000 kg 0.00 []", "A1 0.000 box 0.00 []"]
 }

@@ -7,12 +7,13 @@ import ./amounts { Kilograms, Measure, Quantity, TooLarge, Unit }
 import ./names { Name }
 import ./rates { Rate }
 import ./records { Bag, Pieces }
+import ./remeasure { Work }
 
 // Finds are cleaned by weight, reported on by the piece, and stored by the box.
-pub table Treatment | unit: Unit {
-  cleaning          | :kg
-  reporting         | :each
-  storage           | :box
+pub table Treatment | unit: Unit | work: Work {
+  cleaning          | :kg        | :cleaning
+  reporting         | :each      | :reporting
+  storage           | :box       | :storage
 }
 
 // `pieces` and `kg` are what the quote assumed.
@@ -49,6 +50,11 @@ pub fn Assemblage.of(bags: [Bag]) -> Assemblage fails TooLarge {
   }
 
   total
+}
+
+// Part of a box counts as a whole one.
+pub fn Assemblage.boxes(self, kg_per_box: Kilograms) -> Quantity fails TooLarge {
+  whole(@kg.units.ceil_div(kg_per_box.units))
 }
 
 pub fn Material.assumed(self) -> Assemblage { Assemblage { pieces: @pieces, kg: @kg } }
@@ -98,7 +104,7 @@ pub fn Material.measure(self, treatment: Treatment, finds: Assemblage) -> Quanti
   match treatment {
     :cleaning => finds.kg
     :reporting => whole(finds.pieces)
-    :storage => whole(finds.kg.units.ceil_div(@kg_per_box.units))
+    :storage => finds.boxes(@kg_per_box)
   }
 }
 

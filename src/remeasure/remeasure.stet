@@ -79,18 +79,18 @@ pub fn revise(quote: Quote, found: Records, agreements: [Agreement] = []) -> Acc
   }
 
   claim if succeeds {
-    is_treatment(result.sections[1].lines, quote, found.bags, :cleaning)
-      and is_treatment(result.sections[2].lines, quote, found.bags, :reporting)
-      and is_treatment(result.sections[3].lines, quote, found.bags, :storage)
+    is_treatment(result.sections[1].lines, quote, found.bags, :cleaning, agreements)
+      and is_treatment(result.sections[2].lines, quote, found.bags, :reporting, agreements)
+      and is_treatment(result.sections[3].lines, quote, found.bags, :storage, agreements)
   }
 
   agreed = Agreements.new(agreements)
   agreed.check_against(quote, found)
   sections: List<Section> = [
     section_of(:excavation, excavation_lines(quote, found, agreed)),
-    section_of(:cleaning, finds_lines(quote, found, :cleaning)),
-    section_of(:reporting, finds_lines(quote, found, :reporting)),
-    section_of(:storage, finds_lines(quote, found, :storage)),
+    section_of(:cleaning, finds_lines(quote, found, :cleaning, agreed)),
+    section_of(:reporting, finds_lines(quote, found, :reporting, agreed)),
+    section_of(:storage, finds_lines(quote, found, :storage, agreed)),
   ]
 
   total = add_up(sections.flat_map(section => section.lines))
