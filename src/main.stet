@@ -7,6 +7,7 @@ import io
 import json
 import remeasure { Account, revise }
 import system
+import remeasure/agreements { Agreement, read_agreements }
 import remeasure/quotes { read_quote }
 import remeasure/records { Records, read_bags, read_features }
 import remeasure/report
@@ -16,6 +17,7 @@ data Options {
   quote: cli.File,      // the quote, as JSON
   features: cli.File,   // the register of features, as CSV
   finds: cli.File,      // the register of finds, as CSV
+  agreed: cli.File?,    // the register of agreed prices, as CSV
   as_json: Bool,        // print the whole account as JSON
   lists_records: Bool,  // list the records that each line was measured from
 }
@@ -24,6 +26,7 @@ Options is cli.Cli {
   quote as "QUOTE",
   features as "FEATURES",
   finds as "FINDS",
+  agreed as "--agreed FILE",
   as_json as "--json",
   lists_records as "--records"
 }
@@ -41,7 +44,16 @@ fn run(options: Options) {
   quote = load(options.quote, read_quote)
   features = load(options.features, read_features)
   bags = load(options.finds, read_bags)
-  account = revise(quote, Records.new(features, bags)) catch e { fail Failure.refused("{e}") }
+  agreed: List<Agreement> = if options.agreed is some(file) {
+    load(file, read_agreements)
+  } else {
+    []
+  }
+
+  account = revise(quote, Records.new(features, bags), agreed) catch e {
+    fail Failure.refused("{e}")
+  }
+
   output = if options.as_json {
     json.pretty(json.encode(account)) + "\n"
   } else {

@@ -5,15 +5,22 @@ import server/scenarios { CommandResult, run_command, write_file }
 const demo_quote: Str = embed "../demo/quote.json"
 const demo_features: Str = embed "../demo/features.csv"
 const demo_finds: Str = embed "../demo/finds.csv"
+const demo_agreed: Str = embed "../demo/agreed.csv"
 const demo_account: Str = embed "../demo/account.txt"
 
 const files = "quote features finds"
+const with_agreed = "quote features finds --agreed agreed"
 
 fn with_demo(scene: fn()) {
   scenarios.run(
     main,
     autostart: false,
-    files: [("quote", demo_quote), ("features", demo_features), ("finds", demo_finds)],
+    files: [
+      ("quote", demo_quote),
+      ("features", demo_features),
+      ("finds", demo_finds),
+      ("agreed", demo_agreed),
+    ],
     scene,
   )
 }
@@ -26,9 +33,13 @@ fn write_features(rows: [Text]) {
   write_file("features", "feature,kind,length,width,depth\n" + rows.join("\n"))
 }
 
+fn write_agreed(rows: [Text]) {
+  write_file("agreed", "agreement,work,covers,unit,price\n" + rows.join("\n"))
+}
+
 // The lines of the account that begin with this item, with one space between columns.
-fn printed_for(item: Str) -> List<Text> {
-  lines = run_command(files).stdout.lines().filter(line => line.starts_with("{item} "))
+fn printed_for(item: Str, args: Str = files) -> List<Text> {
+  lines = run_command(args).stdout.lines().filter(line => line.starts_with("{item} "))
   lines.map(line => line.words().list().join(" "))
 }
 
@@ -154,6 +165,7 @@ test "a mistake in the input is named, and no account is printed" with scenarios
 test "a missing file or argument exits with 2" with scenarios {
   with_demo(() => {
     expect run_command(files.replace("quote", "x")) == failure(2, `"x": no such file or folder`)
+    expect run_command("{files} --agreed x") == failure(2, `"x": no such file or folder`)
     expect run_command("quote").exit_code == 2
   })
 }
@@ -162,7 +174,136 @@ test "the input can't send escapes to the terminal" with scenarios {
   with_demo(() => {
     write_file("quote", demo_quote.replace("Mill", `\u001b[2J`))
     write_file("features", demo_features.replace("grave", "\u{1b}[2J"))
-    result = run_command("{files} --records")
+    write_agreed(["\u{1b}[2J,excavation,\u{1b}[3J,each,1"])
+    result = run_command("{each(files, with_agreed)} --records")
     expect result.exit_code == 0 and not result.stdout.contains("\u{1b}")
+  })
+}
+
+// The lines of the account with agreements that begin with any of these items.
+fn agreed_for(items: [Text]) -> List<Text> {
+  items.flat_map(item => printed_for(item, with_agreed))
+}
+
+test "the demo's agreements price all that was left" with scenarios {
+  with_demo(() => {
+    expect agreed_for(["A1", "A2", "A3", "A4", "A5", "F402", "F501", "leather", "Total"]) == [
+      "A1 F402 sum - - 1 3,200.00 3,200.00 agreed",
+      "A2 grave each - - 1 450.00 450.00 agreed",
+      "A3 leather each - - 3 35.00 105.00 agreed",
+      "A4 leather sum - - 1 180.00 180.00 agreed",
+      "A5 leather box - - 2 120.00 240.00 agreed",
+      "Total 5,896.00 12,120.20 +6,224.20",
+    ]
+    expect printed_for("A2", "{with_agreed} --records")[1..] == ["A2 excavation F501"]
+  })
+}
+
+const leather_boxes_json = `
+  {"item": "A5", "description": "leather", "quantity": 2.000, "unit": "box",
+   "price": {"agreed": {"covers": "leather", "rate": 120.00, "kg_per_box": 0.250,
+                        "amount": 240.00}},
+   "records": ["B8"]}
+  `
+
+test "--json gives an agreed line its price, what it covers and its records" with scenarios {
+  with_demo(() => {
+    storage = json.parse(run_command("{with_agreed} --json").stdout).at("sections").item(3)
+    expect storage.at("lines").item(2).decode<json.Tree>()
+      == json.decode<json.Tree>(leather_boxes_json)
+  })
+}
+
+test "a register with headings alone changes nothing" with scenarios {
+  with_demo(() => {
+    write_agreed([])
+    option = each("--records", "--json")
+    expect run_command("{with_agreed} {option}") == run_command("{files} {option}")
+  })
+}
+
+test "a rate for pits takes the one that no item covers, unless it has a sum" with scenarios {
+  with_demo(() => {
+    (rate, sum) = ("A1,excavation,pit,m3,130", "A2,excavation,f112,sum,600")
+    write_agreed([rate])
+    expect agreed_for(["P1", "P2"]) == printed_for("P1") + printed_for("P2")
+    expect agreed_for(["A1", "F112", "Total"]) == [
+      "A1 pit m3 - - 4.32 130.00 561.60 agreed",
+      "Total 5,896.00 7,988.40 +2,092.40 and 5 unpriced lines",
+    ]
+    write_agreed(if each(true, false) { [rate, sum] } else { [sum, rate] })
+    expect agreed_for(["A1", "A2", "F112", "Total"]) == [
+      "A1 pit m3 - - 0 130.00 0.00 agreed",
+      "A2 f112 sum - - 1 600.00 600.00 agreed",
+      "Total 5,896.00 8,026.80 +2,130.80 and 5 unpriced lines",
+    ]
+  })
+}
+
+test "cleaning tile is agreed, its other work stays derived, and a grave is waived" with scenarios {
+  with_demo(() => {
+    write_agreed(["A1,cleaning,tile,kg,30", "A2,excavation,F501,sum,0"])
+    expect agreed_for(["A1", "A2", "tile", "Total"]) == [
+      "A1 tile kg - - 2.6 30.00 78.00 agreed",
+      "A2 F501 sum - - 1 0.00 0.00 agreed",
+      "tile 1 bag each - - 64 0.80 51.20 derived",
+      "tile 1 bag box - - 1 70.00 70.00 derived",
+      "tile reporting labor rate of M1",
+      "tile storage labor rate of M1",
+      "Total 5,896.00 7,976.40 +2,080.40 and 4 unpriced lines",
+    ]
+  })
+}
+
+test "a rate for ditches takes only one that outgrew its item, and isn't lent" with scenarios {
+  with_demo(() => {
+    write_agreed(["A1,excavation,ditch,m,10"])
+    expect agreed_for(["A1"]) == ["A1 ditch m - - 0 10.00 0.00 agreed"]
+    expect agreed_for(["D1"])[0] == "D1 Ditches m 40 50.00 49 48.16 2,360.00 overrun"
+    expect agreed_for(["F203"]) == [
+      "F203 gully, 9 x 0.7 x 0.4 m m - - 9 16.00 144.00 derived",
+      "F203 excavation labor rate of D1, 40.00 x 0.28 m3 found / 0.7 m3 assumed per unit",
+    ]
+    write_file("quote", with_size_limit(demo_quote, "D1", "0.7"))
+    expect agreed_for(["A1", "F201"]) == ["A1 ditch m - - 31.5 10.00 315.00 agreed"]
+    expect agreed_for(["D1"])[0] == "D1 Ditches m 40 50.00 17.5 62.86 1,100.00 underrun"
+    expect agreed_for(["D1"]) == printed_for("D1")
+  })
+}
+
+fn run_with(rows: [Text]) -> CommandResult {
+  write_agreed(rows)
+  run_command(with_agreed)
+}
+
+test "an agreement that can't be used is refused by its reference" with scenarios {
+  with_demo(() => {
+    expect run_with(["A1,excavation,F101,sum,1"])
+      == failure(1, "agreement A1 is for F101, which the quote already covers")
+    expect run_with(["A1,excavation,F999,sum,1"])
+      == failure(1, "agreement A1 is a sum for F999, which isn't a recorded feature or material")
+    expect run_with(["A1,cleaning,pottery,kg,1"])
+      == failure(1, "agreement A1 is for pottery, which the quote already covers")
+    expect run_with(["A1,reporting,glass,sum,1"])
+      == failure(1, "agreement A1 is a sum for glass, which isn't a recorded feature or material")
+    expect run_with(["A1,excavation,grave,each,1", "A2,excavation,Grave,each,1"])
+      == failure(1, "agreements A1 and A2 price the same work")
+    expect run_with(["A1,cleaning,leather,sum,1", "A2,cleaning,leather,kg,1"])
+      == failure(1, "agreements A1 and A2 price the same work")
+    expect run_with(["A1,excavation,grave,each,1", "A1,cleaning,leather,kg,1"])
+      == failure(1, "the reference A1 is used for two agreements")
+  })
+}
+
+test "a mistake within an agreement is refused by its row" with scenarios {
+  with_demo(() => {
+    (row, message) = each(
+      ("A1,excavation,grave,kg,1", "must have a unit that suits its work"),
+      ("A1,cleaning,leather,box,1", "must have a unit that suits its work"),
+      ("A1,storage,leather,box,1", "must have a kg_per_box, since it's a rate per box"),
+      ("A1,excavation,grave,each,-1", "price: must be at least 0"),
+      ("A1,excavation,grave,each,1.005", "price: must be a number with at most 2 decimal places"),
+    )
+    expect run_with([row]) == failure(1, "agreed: {message}, on line 2")
   })
 }
