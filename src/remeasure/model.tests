@@ -82,9 +82,9 @@ data Row {
   records: List<Text>,
 }
 
-type Basis = agreed(Agreed) | lent(Lent) | open(reason: Text)
+type Basis = quoted(Quoted) | lent(Lent) | open(reason: Text)
 
-data Agreed {
+data Quoted {
   quantity: Int,
   rate: Int,
   quoted: Int,
@@ -196,7 +196,7 @@ fn Deal.remeasured(self, split: Split, quoted: Int, measured: Int, unit: Str) ->
   rate = split.labor + split.fixed
   at_edge = nearest(edge * rate, 1000)
   labor = nearest(measured * split.labor, 1000)
-  within = Agreed {
+  within = Quoted {
     quantity: quoted,
     rate,
     quoted: nearest(quoted * rate, 1000),
@@ -208,10 +208,10 @@ fn Deal.remeasured(self, split: Split, quoted: Int, measured: Int, unit: Str) ->
     held_at: none,
   }
 
-  if edge == measured { return :agreed(within) }
+  if edge == measured { return :quoted(within) }
   at_cost = labor + nearest(quoted * split.fixed, 1000)
   amount = if measured > quoted { at_cost } else { min(at_cost, at_edge) }
-  :agreed(Agreed {
+  :quoted(Quoted {
     ..within,
     variance: if measured > quoted { "overrun" } else { "underrun" },
     new_rate: if measured == 0 { none } else { nearest(amount * 1000, measured) },
@@ -372,12 +372,12 @@ fn Deal.sections(self, cuts: [Cut], finds: [Find]) -> List<List<Row>> {
 }
 
 fn Row.quoted(self) -> Int {
-  if @basis is :agreed(agreed) { agreed.quoted } else { 0 }
+  if @basis is :quoted(price) { price.quoted } else { 0 }
 }
 
 fn Row.revised(self) -> Int {
   match @basis {
-    :agreed(agreed) => agreed.amount
+    :quoted(price) => price.amount
     :lent(lent) => lent.amount
     :open(_) => 0
   }
@@ -386,7 +386,7 @@ fn Row.revised(self) -> Int {
 // Copies the figures of one of the library's lines, to compare them.
 fn row_of(line: Line) -> Row {
   basis: Basis = match line.price {
-    :quoted(price) => :agreed(Agreed {
+    :quoted(price) => :quoted(Quoted {
       quantity: price.terms.quantity.units,
       rate: price.terms.price.rate.units,
       quoted: price.quoted_amount.units,
@@ -465,8 +465,8 @@ fn Deal.given_back(self, cuts: [Cut], extra: Cut) -> Int {
   before = @excavation(cuts)
   after = @excavation(cuts + [extra])
   positions(@bids.size).sum(at => {
-    :agreed(was) = before[at].basis else panic("the quote's items come first")
-    :agreed(now) = after[at].basis else panic("the quote's items come first")
+    :quoted(was) = before[at].basis else panic("the quote's items come first")
+    :quoted(now) = after[at].basis else panic("the quote's items come first")
     rises_out = was.variance == "within_band" and now.variance == "overrun"
     if rises_out { max(was.fixed - now.fixed, 0) } else { 0 }
   })
@@ -492,7 +492,7 @@ fn measure(thousandths: Int) -> Text { short(thousandths, 3).with_commas() }
 fn Row.cells(self) -> Text {
   measured = measure(@quantity)
   figures = match @basis {
-    :agreed(price) => [
+    :quoted(price) => [
       measure(price.quantity),
       money(price.rate),
       measured,
@@ -509,7 +509,7 @@ fn Row.cells(self) -> Text {
 
 fn Row.working(self) -> Text? {
   match @basis {
-    :agreed(price) => {
+    :quoted(price) => {
       if price.variance == "within_band" { return none }
       held =
         price.held_at.map(edge => "held at the price of {measure(edge)}, the edge of the band: ")
