@@ -2,12 +2,13 @@
 // (pennies, millimeters and grams) and calls nothing of the library's.
 
 import json
+import ./agreements { Agreement, Unusable }
 import ./lines { Line }
 import ./quotes { read_quote }
 import ./records { Records }
 import ./remeasure { Account, revise }
 import ./report
-import ./samples { bags_of, features_of }
+import ./samples { agreements_of, bags_of, features_of }
 
 type Kind = pit | posthole | ditch | gully | layer | kiln
 type Stuff = pottery | brick | tile | leather
@@ -72,6 +73,17 @@ data Deal {
 data Cut { kind: Kind, length: Side, width: Side, depth: Side }
 data Find { stuff: Stuff, pieces: Few, grams: Grams }
 
+type Dug = each | m | m2 | m3
+type Handled = sum | each | kg
+type Task = Int where 0 <= it <= 2  // 0 is cleaning, 1 is reporting and 2 is storage.
+type Position = Int where 0 <= it <= 5
+
+// An agreement. `boxes` is a rate for storage, with the grams that a box holds.
+data Pact { scope: Scope, price: Pennies }
+type Scope = cut(Position) | kind(Kind, Dug) | stuff(Stuff, Task, Handled) | boxes(Stuff, Grams)
+
+const works: List<Text> = ["excavation", "cleaning", "reporting", "storage"]
+
 // A line of the account. The quantity is in thousandths.
 data Row {
   item: Text,
@@ -82,7 +94,7 @@ data Row {
   records: List<Text>,
 }
 
-type Basis = quoted(Quoted) | lent(Lent) | open(reason: Text)
+type Basis = quoted(Quoted) | agreed(Agreed) | lent(Lent) | open(reason: Text)
 
 data Quoted {
   quantity: Int,
@@ -95,6 +107,8 @@ data Quoted {
   fixed: Int,
   held_at: Int?,
 }
+
+data Agreed { covers: Text, rate: Int, per_box: Int?, amount: Int }
 
 // `soil` is what was found and what was assumed, in cubic millimeters.
 data Lent { lender: Text, labor: Int, soil: (Int, Int)?, rate: Int, amount: Int }
@@ -185,6 +199,62 @@ fn Deal.json(self) -> Text {
     """
 }
 
+// The position of its work in `works`, the name that it covers, and its unit.
+fn Pact.terms(self) -> (Int, Text, Text) {
+  match @scope {
+    :cut(at) => (0, "f{at}", "sum")
+    :kind(kind, unit) => (0, kind.name.upper_ascii(), unit.name)
+    :stuff(stuff, task, unit) => (task + 1, stuff.name.upper_ascii(), unit.name)
+    :boxes(stuff, _) => (3, stuff.name.upper_ascii(), "box")
+  }
+}
+
+fn Pact.per_box(self) -> Int? {
+  if @scope is :boxes(_, grams) { grams } else { none }
+}
+
+fn Pact.is_for(self, work: Int, name: Str) -> Bool {
+  @terms().0 == work and @terms().1.lower_ascii() == name.lower_ascii()
+}
+
+fn register_of(pacts: [Pact]) -> List<Agreement> {
+  var rows = List<Text>()
+  for at, pact in pacts {
+    (work, covers, unit) = pact.terms()
+    per_box = pact.per_box().map(grams => decimal(grams, 3)) else ""
+    rows.push("A{at},{works[work]},{covers},{unit},{decimal(pact.price, 2)},{per_box}")
+  }
+
+  agreements_of(rows)
+}
+
+// Leaves out each agreement that has to be refused.
+fn Deal.usable(self, pacts: [Pact], cuts: [Cut], finds: [Find]) -> List<Pact> {
+  var kept = List<Pact>()
+  for pact in pacts {
+    (work, covers, unit) = pact.terms()
+    is_allowed = match pact.scope {
+      :cut(at) => at < cuts.size and not @bids.any(bid => bid.measures(cuts[at]))
+      :kind(_, _) => true
+      :stuff(stuff, _, _) | :boxes(stuff, _) => {
+        is_found = finds.any(find => find.stuff == stuff)
+        not @allowances.any(each => each.stuff == stuff) and (is_found or unit != "sum")
+      }
+    }
+
+    if is_allowed and not kept.any(earlier => earlier.is_for(work, covers)) { kept.push(pact) }
+  }
+
+  kept
+}
+
+fn Pact.row(self, position: Int, quantity: Int, records: List<Text>) -> Row {
+  (_, covers, unit) = @terms()
+  amount = nearest(@price * quantity, 1000)
+  basis = Basis.agreed(Agreed { covers, rate: @price, per_box: @per_box(), amount })
+  Row { item: "A{position}", description: covers, quantity, unit, basis, records }
+}
+
 // Finds the edge of the band by walking from the quoted quantity toward the measured one.
 fn Deal.remeasured(self, split: Split, quoted: Int, measured: Int, unit: Str) -> Basis {
   step = (measured - quoted).sign() * if unit == "each" or unit == "box" { 1000 } else { 1 }
@@ -244,7 +314,25 @@ fn Cut.soil(self, bid: Bid) -> Int {
   }
 }
 
-fn Deal.excavation(self, cuts: [Cut]) -> List<Row> {
+fn Cut.measured(self, unit: Dug) -> Int {
+  match unit {
+    :each => 1000
+    :m => @length.mm
+    :m2 => nearest(@length.mm * @width.mm, 1000)
+    :m3 => nearest(@length.mm * @width.mm * @depth.mm, 1_000_000)
+  }
+}
+
+// The positions of the cuts that a rate for this kind takes.
+fn Deal.for_a_rate(self, kind: Kind, cuts: [Cut], pacts: [Pact]) -> List<Int> {
+  positions(cuts.size).filter(at => {
+    cuts[at].kind == kind
+      and not @bids.any(bid => bid.measures(cuts[at]))
+      and not pacts.any(pact => pact.is_for(0, "F{at}"))
+  })
+}
+
+fn Deal.excavation(self, cuts: [Cut], pacts: [Pact]) -> List<Row> {
   var rows = List<Row>()
   for position, bid in @bids {
     var quantity = 0, records = List<Text>()
@@ -265,8 +353,18 @@ fn Deal.excavation(self, cuts: [Cut]) -> List<Row> {
     })
   }
 
+  for position, pact in pacts {
+    if pact.scope is :cut(at) { rows.push(pact.row(position, 1000, ["F{at}"])) }
+    if pact.scope is :kind(kind, unit) {
+      taken = @for_a_rate(kind, cuts, pacts)
+      rows.push(
+        pact.row(position, taken.sum(at => cuts[at].measured(unit)), taken.map(at => "F{at}"))
+      )
+    }
+  }
+
   for at, cut in cuts {
-    if not @bids.any(bid => bid.measures(cut)) { rows.push(@unlisted_cut("F{at}", cut)) }
+    if not rows.any(row => row.records.has("F{at}")) { rows.push(@unlisted_cut("F{at}", cut)) }
   }
 
   rows
@@ -367,8 +465,32 @@ fn Deal.finds(self, finds: [Find], work: Int) -> List<Row> {
   })
 }
 
-fn Deal.sections(self, cuts: [Cut], finds: [Find]) -> List<List<Row>> {
-  [@excavation(cuts), @finds(finds, 0), @finds(finds, 1), @finds(finds, 2)]
+// Puts the agreed rows after the quoted ones, in place of their materials' own.
+fn Deal.treatment(self, finds: [Find], pacts: [Pact], task: Int) -> List<Row> {
+  without = @finds(finds, task)
+  var rows = without.filter(row => row.basis is :quoted(_))
+  for position, pact in pacts {
+    (work, _, unit) = pact.terms()
+    if work != task + 1 { continue }
+    taken = positions(finds.size).filter(at => pact.is_for(work, finds[at].stuff.name))
+    grams = taken.sum(at => finds[at].grams)
+    quantity = match unit {
+      "sum" => 1000
+      "each" => 1000 * taken.sum(at => finds[at].pieces)
+      "kg" => grams
+      else => 1000 * grams.ceil_div(pact.per_box() else panic("a box has a size"))
+    }
+
+    rows.push(pact.row(position, quantity, taken.map(at => "B{at}")))
+  }
+
+  rows + without.filter(
+    row => row.basis is not :quoted(_) and not pacts.any(pact => pact.is_for(task + 1, row.item))
+  )
+}
+
+fn Deal.sections(self, cuts: [Cut], finds: [Find], pacts: [Pact]) -> List<List<Row>> {
+  [@excavation(cuts, pacts)] + positions(3).map(task => @treatment(finds, pacts, task))
 }
 
 fn Row.quoted(self) -> Int {
@@ -378,6 +500,7 @@ fn Row.quoted(self) -> Int {
 fn Row.revised(self) -> Int {
   match @basis {
     :quoted(price) => price.amount
+    :agreed(price) => price.amount
     :lent(lent) => lent.amount
     :open(_) => 0
   }
@@ -397,7 +520,12 @@ fn row_of(line: Line) -> Row {
       fixed: price.charge.fixed.units,
       held_at: price.held_at?.units,
     })
-    :agreed(_) => panic("the model has no agreements yet")
+    :agreed(price) => :agreed(Agreed {
+      covers: price.covers.written,
+      rate: price.rate.units,
+      per_box: price.kg_per_box?.units,
+      amount: price.amount.units,
+    })
     :derived(price) => :lent(Lent {
       lender: price.from.written,
       labor: price.labor.units,
@@ -432,10 +560,16 @@ fn records_of(cuts: [Cut], finds: [Find]) -> Records {
   Records.new(features_of(features), bags_of(bags))
 }
 
-test "the account matches the model" (draft: Deal, cuts: List<Cut>, finds: List<Find>) {
+test "the account matches the model" (
+  draft: Deal,
+  cuts: List<Cut>,
+  finds: List<Find>,
+  offers: List<Pact>,
+) {
   deal = draft.sound()
-  account = revise(read_quote(deal.json()), records_of(cuts, finds))
-  expected = deal.sections(cuts, finds)
+  pacts = deal.usable(offers, cuts, finds)
+  account = revise(read_quote(deal.json()), records_of(cuts, finds), register_of(pacts))
+  expected = deal.sections(cuts, finds, pacts)
   for at, rows in expected { expect account.sections[at].lines.map(row_of) == rows }
   expect account.total.quoted.units == expected.sum(rows => rows.sum(row => row.quoted()))
   expect account.total.revised.units == expected.sum(rows => rows.sum(row => row.revised()))
@@ -459,11 +593,53 @@ test "a quote is refused just when two of its items or materials compete" (deal:
   }
 }
 
+test "an agreement is refused just when the model can't use it" (
+  draft: Deal,
+  cuts: List<Cut>,
+  finds: List<Find>,
+  offers: List<Pact>,
+  last: Pact,
+) {
+  deal = draft.sound()
+  pacts = deal.usable(offers, cuts, finds) + [last]
+  (quote, found) = (read_quote(deal.json()), records_of(cuts, finds))
+  if pacts == deal.usable(pacts, cuts, finds) {
+    expect revise(quote, found, register_of(pacts)) succeeds
+  } else {
+    expect revise(quote, found, register_of(pacts)) fails Unusable(reason)
+      and "{reason}".contains("A{pacts.size - 1} ")
+  }
+}
+
+test "one more agreement changes no line but those that its records leave" (
+  draft: Deal,
+  cuts: List<Cut>,
+  finds: List<Find>,
+  offers: List<Pact>,
+) {
+  deal = draft.sound()
+  agreed = register_of(deal.usable(offers, cuts, finds))
+  if agreed.is_empty() { return }
+  (quote, found) = (read_quote(deal.json()), records_of(cuts, finds))
+  before = revise(quote, found, agreed[..agreed.size - 1])
+  after = revise(quote, found, agreed)
+  expect after.total.quoted == before.total.quoted
+  for at, section in after.sections {
+    taken = section.lines
+      .filter(line => line.item == agreed[agreed.size - 1].reference)
+      .flat_map(line => line.records)
+    for line in before.sections[at].lines {
+      is_untouched = line.price is :quoted(_) or not line.records.any(number => taken.has(number))
+      expect section.lines.has(line) == is_untouched
+    }
+  }
+}
+
 // If the extra cut takes an item from within the band to above it, this is what that item had
 // recovered beyond its quoted fixed costs. Otherwise it's 0.
 fn Deal.given_back(self, cuts: [Cut], extra: Cut) -> Int {
-  before = @excavation(cuts)
-  after = @excavation(cuts + [extra])
+  before = @excavation(cuts, [])
+  after = @excavation(cuts + [extra], [])
   positions(@bids.size).sum(at => {
     :quoted(was) = before[at].basis else panic("the quote's items come first")
     :quoted(now) = after[at].basis else panic("the quote's items come first")
@@ -476,11 +652,14 @@ test "one more feature lowers the bill only as an item rises out of its band" (
   draft: Deal,
   cuts: List<Cut>,
   extra: Cut,
+  offers: List<Pact>,
 ) {
   deal = draft.sound()
   quote = read_quote(deal.json())
-  expect revise(quote, records_of(cuts, [])).total.revised.units - deal.given_back(cuts, extra)
-    <= revise(quote, records_of(cuts + [extra], [])).total.revised.units
+  agreed = register_of(deal.usable(offers, cuts, []))
+  expect revise(quote, records_of(cuts, []), agreed).total.revised.units
+      - deal.given_back(cuts, extra)
+    <= revise(quote, records_of(cuts + [extra], []), agreed).total.revised.units
 }
 
 fn money(pennies: Int) -> Text {
@@ -500,6 +679,7 @@ fn Row.cells(self) -> Text {
       money(price.amount),
       price.variance.replace("_", " "),
     ].join(" ")
+    :agreed(price) => "- - {measured} {money(price.rate)} {money(price.amount)} agreed"
     :lent(price) => "- - {measured} {money(price.rate)} {money(price.amount)} derived"
     :open(_) => "- - {measured} - - unpriced"
   }
@@ -520,7 +700,7 @@ fn Row.working(self) -> Text? {
       scale = "{short(found, 9)} m3 found / {short(assumed, 9)} m3 assumed per unit"
       "labor rate of {price.lender}, {money(price.labor)} x {scale}"
     }
-    :open(_) => none
+    :agreed(_) | :open(_) => none
   }
 }
 
@@ -538,7 +718,6 @@ fn Row.sources(self) -> Text? {
 }
 
 fn notes(title: Text, sections: [List<Row>], note_on: fn(Row) -> Text?) -> List<Text> {
-  works: List<Text> = ["excavation", "cleaning", "reporting", "storage"]
   var text: List<Text> = [title]
   for at, rows in sections {
     for row in rows {
@@ -580,14 +759,28 @@ fn Deal.printed(self, sections: [List<Row>]) -> List<Text> {
   text + [total_of("Total", sections.flat_map(rows => rows))]
 }
 
-test "the text shows the model's figures" (draft: Deal, cuts: List<Cut>, finds: List<Find>) {
+test "the text shows the model's figures" (
+  draft: Deal,
+  cuts: List<Cut>,
+  finds: List<Find>,
+  offers: List<Pact>,
+) {
   deal = draft.sound()
-  text = report.text_of(revise(read_quote(deal.json()), records_of(cuts, finds)), true)
+  pacts = deal.usable(offers, cuts, finds)
+  account = revise(read_quote(deal.json()), records_of(cuts, finds), register_of(pacts))
+  text = report.text_of(account, true)
   expect text.lines().filter(line => not line.is_blank()).map(line => line.words().list().join(" "))
-    == deal.printed(deal.sections(cuts, finds))
+    == deal.printed(deal.sections(cuts, finds, pacts))
 }
 
-test "the JSON loses nothing" (deal: Deal, cuts: List<Cut>, finds: List<Find>) {
-  account = revise(read_quote(deal.sound().json()), records_of(cuts, finds))
+test "the JSON loses nothing" (
+  draft: Deal,
+  cuts: List<Cut>,
+  finds: List<Find>,
+  offers: List<Pact>,
+) {
+  deal = draft.sound()
+  agreed = register_of(deal.usable(offers, cuts, finds))
+  account = revise(read_quote(deal.json()), records_of(cuts, finds), agreed)
   expect json.decode_strict<Account>(json.encode(account)) == account
 }
