@@ -55,6 +55,11 @@ leather  cleaning    1 bag: the quote has nothing of a comparable kind
 leather  reporting   1 bag: the quote has nothing of a comparable kind
 leather  storage     1 bag: the quote has nothing of a comparable kind
 
+Figures to negotiate on
+Kind   Number    m    m2     m3
+well        1  2.2  4.84  21.78
+grave       1  1.9  1.14  0.798
+
 Summary
                       Quoted   Revised     Change
 Excavation          3,745.00  4,699.00    +954.00  and 2 unpriced lines

@@ -307,3 +307,30 @@ test "a mistake within an agreement is refused by its row" with scenarios {
     expect run_with([row]) == failure(1, "agreed: {message}, on line 2")
   })
 }
+
+test "the figures for postholes are what a rate for them then takes" with scenarios {
+  with_demo(() => {
+    write_file(
+      "features",
+      demo_features + "F403,posthole,0.25,0.25,0.2,\nF404,posthole,0.3,0.25,0.1,\n",
+    )
+    write_agreed([])
+    expect printed_for("F403")[0].ends_with("unpriced")
+      and printed_for("F404")[0].ends_with("unpriced")
+    expect agreed_for(["well", "grave", "posthole"])
+      == ["well 1 2.2 4.84 21.78", "grave 1 1.9 1.14 0.798", "posthole 3 1.15 0.498 0.165"]
+    figures =
+      json.parse(run_command("{files} --json").stdout).at("to_negotiate").decode<json.Tree>()
+    expect figures == json.decode<json.Tree>(`
+      [{"kind": "well", "number": 1, "m": 2.200, "m2": 4.840, "m3": 21.780},
+       {"kind": "grave", "number": 1, "m": 1.900, "m2": 1.140, "m3": 0.798},
+       {"kind": "posthole", "number": 3, "m": 1.150, "m2": 0.498, "m3": 0.165}]
+      `)
+
+    write_agreed(["A1,excavation,Posthole,m3,203"])
+    expect agreed_for(["A1", "F401", "F403", "F404", "posthole", "Total"]) == [
+      "A1 Posthole m3 - - 0.165 203.00 33.50 agreed",
+      "Total 5,896.00 7,957.10 +2,061.10 and 5 unpriced lines",
+    ]
+  })
+}

@@ -15,6 +15,7 @@ import ./lines {
   stays_near_its_source, times_measured,
 }
 import ./names { listed_once }
+import ./negotiation { Figures, figures_to_negotiate }
 import ./quotes { Quote }
 import ./rates { Band, Terms }
 import ./records { Feature, Records }
@@ -111,20 +112,33 @@ spec fn is_derived_line(line: Line, item: Item, feature: Feature) -> Bool {
     and soil.found.units == cubic_mm_per_unit(item.measured_by, feature)
 }
 
+internal data Excavation { lines: List<Line>, to_negotiate: List<Figures> }
+
 // Returns a line for each item of the quote, then one for each agreement, and then one for each
 // feature that neither covers.
-internal fn excavation_lines(quote: Quote, found: Records, agreed: Agreements) -> List<Line> {
+internal fn price_excavation(quote: Quote, found: Records, agreed: Agreements) -> Excavation {
   spec fits = quote_fits(quote) and features_fit(found.features) and prices_fit(agreed.list)
 
-  claim if fits { succeeds and result.sum(larger_amount) <= most_per_section }
-  claim if succeeds { is_excavation(result, quote, found.features, agreed.list) }
+  claim if fits {
+    succeeds and result.lines.sum(larger_amount) <= most_per_section
+  }
+
   claim if succeeds {
-    every feature in found.features { times_measured(result, feature.number) == 1 }
+    is_excavation(result.lines, quote, found.features, agreed.list)
+  }
+
+  claim if succeeds {
+    every feature in found.features { times_measured(result.lines, feature.number) == 1 }
   }
 
   extra = found.features.filter(feature => not quote.lists(feature))
   others = extra.filter(feature => not agreed.has(agreed.subject_of(feature)))
-  item_lines(quote, found) + agreed_lines(agreed, extra) + unlisted_lines(quote, others)
+  own_lines = unlisted_lines(quote, others)
+  to_negotiate = figures_to_negotiate(others, own_lines)
+  Excavation {
+    lines: item_lines(quote, found) + agreed_lines(agreed, extra) + own_lines,
+    to_negotiate,
+  }
 }
 
 fn item_lines(quote: Quote, found: Records) -> List<Line> {

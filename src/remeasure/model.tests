@@ -728,6 +728,21 @@ fn notes(title: Text, sections: [List<Row>], note_on: fn(Row) -> Text?) -> List<
   if text.size == 1 { [] } else { text }
 }
 
+// What a rate would take, for each kind that has an open row.
+fn Deal.to_negotiate(self, cuts: [Cut], pacts: [Pact]) -> List<Text> {
+  open = @excavation(cuts, pacts).filter(row => row.basis is :open(_)).map(row => row.item)
+  var kinds = List<Kind>()
+  for at, cut in cuts {
+    if open.has("F{at}") { kinds.push_unique(cut.kind) }
+  }
+
+  kinds.map(kind => {
+    taken = @for_a_rate(kind, cuts, pacts)
+    "{kind.name} "
+      + Dug.all.map(unit => measure(taken.sum(at => cuts[at].measured(unit)))).join(" ")
+  })
+}
+
 fn total_of(title: Str, rows: [Row]) -> Text {
   quoted = rows.sum(row => row.quoted())
   revised = rows.sum(row => row.revised())
@@ -741,7 +756,7 @@ fn total_of(title: Str, rows: [Row]) -> Text {
 }
 
 // The lines of the text that aren't blank, with one space between columns.
-fn Deal.printed(self, sections: [List<Row>]) -> List<Text> {
+fn Deal.printed(self, sections: [List<Row>], figures: List<Text>) -> List<Text> {
   titles: List<Text> = ["Excavation", "Cleaning of finds", "Reporting on finds", "Storage of finds"]
   var text: List<Text> = ["Revised account"]
   text.push("Quoted rates hold within {short(@band, 2)}% of each quoted quantity.")
@@ -753,6 +768,8 @@ fn Deal.printed(self, sections: [List<Row>]) -> List<Text> {
 
   text += notes("How the new rates were reached", sections, row => row.working())
   text += notes("Left for negotiation", sections, row => row.open_point())
+  if not figures.is_empty() { text += ["Figures to negotiate on", "Kind Number m m2 m3"] }
+  text += figures
   text += notes("Measured from", sections, row => row.sources())
   text += ["Summary", "Quoted Revised Change"]
   for at, rows in sections { text.push(total_of(titles[at], rows)) }
@@ -770,7 +787,7 @@ test "the text shows the model's figures" (
   account = revise(read_quote(deal.json()), records_of(cuts, finds), register_of(pacts))
   text = report.text_of(account, true)
   expect text.lines().filter(line => not line.is_blank()).map(line => line.words().list().join(" "))
-    == deal.printed(deal.sections(cuts, finds, pacts))
+    == deal.printed(deal.sections(cuts, finds, pacts), deal.to_negotiate(cuts, pacts))
 }
 
 test "the JSON loses nothing" (

@@ -10,15 +10,22 @@ import json { Json }
 import ./agreements { Agreement, Agreements, Unusable, applies, are_compatible }
 import ./amounts { Cost, Money, TooLarge }
 import ./capacity { is_within_capacity }
-import ./excavation { excavation_lines, is_excavation }
+import ./excavation { Excavation, is_excavation, price_excavation }
 import ./finds { finds_lines, is_treatment }
 import ./lines { Line, larger_amount, times_measured }
 import ./names { key_of }
+import ./negotiation { Figures }
 import ./quotes { Quote }
 import ./rates { Band }
 import ./records { Records }
 
-pub data Account { title: Text, band: Band, sections: List<Section>, total: Total }
+pub data Account {
+  title: Text,
+  band: Band,
+  sections: List<Section>,
+  to_negotiate: List<Figures> = [],
+  total: Total,
+}
 
 pub Account is Json { band as "band_percent" }
 
@@ -86,15 +93,16 @@ pub fn revise(quote: Quote, found: Records, agreements: [Agreement] = []) -> Acc
 
   agreed = Agreements.new(agreements)
   agreed.check_against(quote, found)
+  Excavation { lines, to_negotiate } = price_excavation(quote, found, agreed)
   sections: List<Section> = [
-    section_of(:excavation, excavation_lines(quote, found, agreed)),
+    section_of(:excavation, lines),
     section_of(:cleaning, finds_lines(quote, found, :cleaning, agreed)),
     section_of(:reporting, finds_lines(quote, found, :reporting, agreed)),
     section_of(:storage, finds_lines(quote, found, :storage, agreed)),
   ]
 
   total = add_up(sections.flat_map(section => section.lines))
-  Account { title: quote.title, band: quote.band, sections, total }
+  Account { title: quote.title, band: quote.band, sections, to_negotiate, total }
 }
 
 fn section_of(work: Work, take lines: List<Line>) -> Section {

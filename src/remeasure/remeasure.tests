@@ -141,3 +141,18 @@ test "an agreed line is refused only if its own figures don't fit" {
     ["A1,excavation,cave,m3,0,"],
   ) fails TooLarge {}
 }
+
+test "kinds are negotiated in the order of their first unpriced feature, less any with a sum" {
+  features = features_of([
+    "F1,pit,2,1,1.5",  // derived
+    "F2,kiln,1,1,1",
+    "F3,pit,1,1,0.3",  // quoted
+    "F4,Pit,4,4,2",
+    "F5,pit,5,5,5",
+    "F6,well,9,9,9",
+  ])
+  agreed = agreements_of(["A1,excavation,F5,sum,1,", "A2,excavation,F6,sum,1,"])
+  account = revise(read_quote(sample_quote), Records.new(features, []), agreed)
+  expect account.to_negotiate.map(each => "{each.kind} {each.number} {each.m} {each.m2} {each.m3}")
+    == ["kiln 1 1.000 1.000 1.000", "Pit 2 6.000 18.000 35.000"]
+}

@@ -6,6 +6,7 @@ import printf
 import unicode { Align }
 import ./amounts { Cost, Money, Quantity }
 import ./lines { Derived, Line, Repriced }
+import ./negotiation { Figures }
 import ./remeasure { Account, Section, Total }
 
 // With `lists_records`, the text ends with the features and bags that each line was measured from.
@@ -13,6 +14,7 @@ pub fn text_of(account: Account, lists_records: Bool = false) -> Text {
   var parts = [heading(account)] + account.sections.map(table_of)
   parts.push(notes("How the new rates were reached", account, working))
   parts.push(notes("Left for negotiation", account, open_point))
+  parts.push(figures_table(account.to_negotiate))
   if lists_records { parts.push(notes("Measured from", account, records_of)) }
   parts.push(summary(account))
   parts.filter(part => not part.is_empty()).join("\n")
@@ -100,6 +102,22 @@ fn explain_derivation(derived: Derived) -> Text {
 fn open_point(line: Line) -> Text? {
   :unpriced(reason) = line.price else return none
   "{line.description}: {reason.explanation}"
+}
+
+fn figures_table(kinds: [Figures]) -> Text {
+  if kinds.is_empty() { return "" }
+  var rows: List<List<Text>> = [["Kind", "Number", "m", "m2", "m3"]]
+  for each in kinds {
+    rows.push([
+      each.kind.written,
+      each.number.with_commas(),
+      number(each.m),
+      number(each.m2),
+      number(each.m3),
+    ])
+  }
+
+  titled("Figures to negotiate on", rows, [:left, :right, :right, :right, :right])
 }
 
 fn records_of(line: Line) -> Text? {

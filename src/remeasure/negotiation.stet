@@ -1,0 +1,48 @@
+// The quantities on which to negotiate a rate for a kind of feature.
+
+pub module
+
+import ./amounts { Quantity, TooLarge }
+import ./items { FeatureUnit, liters, m3_of_all, thousandths }
+import ./lines { Line }
+import ./names { Name }
+import ./records { Feature }
+
+// What a rate for this kind would take, in each unit that it could have.
+pub data Figures { kind: Name, number: Size, m: Quantity, m2: Quantity, m3: Quantity }
+
+pub spec fn measures(figures: Figures, features: [Feature]) -> Bool {
+  figures.number == features.size
+    and figures.m.units == features.sum(feature => thousandths(:m, feature))
+    and figures.m2.units == features.sum(feature => thousandths(:m2, feature))
+    and figures.m3.units == features.sum(liters)
+}
+
+// Takes the features that have no item and no agreement, and the line of each. Returns figures for
+// each kind that has an unpriced feature. They count its derived features too, as a rate would.
+internal fn figures_to_negotiate(features: [Feature], lines: [Line]) -> List<Figures>
+    fails TooLarge {
+  require lines.size == features.size
+
+  by_kind = features.group_by(feature => feature.kind.key)
+  var seen = Set<Text>(), figures = List<Figures>()
+  for at, feature in features {
+    if lines[at].price is :unpriced(_) and seen.add(feature.kind.key) {
+      figures.push(figures_of(feature.kind, by_kind.get(feature.kind.key) else never))
+    }
+  }
+
+  figures
+}
+
+fn figures_of(kind: Name, features: [Feature]) -> Figures {
+  claim if succeeds { result.kind == kind and measures(result, features) }
+
+  Figures {
+    kind,
+    number: features.size,
+    m: FeatureUnit.m.measure_all(features),
+    m2: FeatureUnit.m2.measure_all(features),
+    m3: m3_of_all(features),
+  }
+}
