@@ -5,7 +5,7 @@ must only panic explicitly
 import cli
 import io
 import json
-import remeasure { Account, revise }
+import remeasure { Account, finalize, revise }
 import system
 import remeasure/agreements { Agreement, read_agreements }
 import remeasure/quotes { read_quote }
@@ -18,6 +18,7 @@ data Options {
   features: cli.File,   // the register of features, as CSV
   finds: cli.File,      // the register of finds, as CSV
   agreed: cli.File?,    // the register of agreed prices, as CSV
+  is_final: Bool,       // issue a final account, or refuse if any work is unpriced
   as_json: Bool,        // print the whole account as JSON
   lists_records: Bool,  // list the records that each line was measured from
 }
@@ -27,6 +28,7 @@ Options is cli.Cli {
   features as "FEATURES",
   finds as "FINDS",
   agreed as "--agreed FILE",
+  is_final as "--final",
   as_json as "--json",
   lists_records as "--records"
 }
@@ -50,8 +52,12 @@ fn run(options: Options) {
     []
   }
 
-  account = revise(quote, Records.new(features, bags), agreed) catch e {
+  var account = revise(quote, Records.new(features, bags), agreed) catch e {
     fail Failure.refused("{e}")
+  }
+
+  if options.is_final {
+    account = finalize(account) catch e { fail Failure.refused("{e}") }
   }
 
   output = if options.as_json {

@@ -177,6 +177,9 @@ test "the input can't send escapes to the terminal" with scenarios {
     write_agreed(["\u{1b}[2J,excavation,\u{1b}[3J,each,1"])
     result = run_command("{each(files, with_agreed)} --records")
     expect result.exit_code == 0 and not result.stdout.contains("\u{1b}")
+    write_features(["\u{1b}[2J,kiln,1,1,1"])
+    refusal = run_command("{files} --final")
+    expect refusal.exit_code == 1 and not refusal.stderr.contains("\u{1b}")
   })
 }
 
@@ -332,5 +335,35 @@ test "the figures for postholes are what a rate for them then takes" with scenar
       "A1 Posthole m3 - - 0.165 203.00 33.50 agreed",
       "Total 5,896.00 7,957.10 +2,061.10 and 5 unpriced lines",
     ]
+  })
+}
+
+test "--final changes just the heading of a settled account" with scenarios {
+  with_demo(() => {
+    revised = run_command(with_agreed).stdout
+    expect revised.starts_with("Revised account: Mill Lane, Area A\n")
+    expect run_command("{with_agreed} --final")
+      == CommandResult { stdout: revised.replace("Revised account", "Final account") }
+
+    as_json = run_command("{with_agreed} --json").stdout
+    expect as_json.count(`"final": false`) == 1
+    expect run_command("{with_agreed} --json --final")
+      == CommandResult { stdout: as_json.replace(`"final": false`, `"final": true`) }
+  })
+}
+
+test "--final prints no account while any work is unpriced" with scenarios {
+  with_demo(() => {
+    write_file("agreed", demo_agreed.replace("A5,storage,leather,box,120,0.25\n", ""))
+    expect agreed_for(["Total"]) == ["Total 5,896.00 11,880.20 +5,984.20 and 1 unpriced line"]
+    options = each("--final", "--final --json")
+    expect run_command("{with_agreed} {options}") == failure(
+      1,
+      "no final account, since it has 1 unpriced line, starting with leather (storage)",
+    )
+    expect run_command("{files} {options}") == failure(
+      1,
+      "no final account, since it has 5 unpriced lines, starting with F402 (excavation)",
+    )
   })
 }

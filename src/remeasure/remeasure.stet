@@ -13,7 +13,7 @@ import ./capacity { is_within_capacity }
 import ./excavation { Excavation, is_excavation, price_excavation }
 import ./finds { finds_lines, is_treatment }
 import ./lines { Line, larger_amount, times_measured }
-import ./names { key_of }
+import ./names { Name, key_of }
 import ./negotiation { Figures }
 import ./quotes { Quote }
 import ./rates { Band }
@@ -21,13 +21,20 @@ import ./records { Records }
 
 pub data Account {
   title: Text,
+  is_final: Bool = false,
   band: Band,
   sections: List<Section>,
   to_negotiate: List<Figures> = [],
   total: Total,
 }
+  where not is_final
+      or sections.all(section => section.lines.all(line => line.price is not :unpriced(_))),
+    "can't be final while it has unpriced work"
 
-pub Account is Json { band as "band_percent" }
+pub Account is Json {
+  is_final as "final"
+  band as "band_percent"
+}
 
 pub table Work | title: Str {
   excavation   | "Excavation"
@@ -103,6 +110,41 @@ pub fn revise(quote: Quote, found: Records, agreements: [Agreement] = []) -> Acc
 
   total = add_up(sections.flat_map(section => section.lines))
   Account { title: quote.title, band: quote.band, sections, to_negotiate, total }
+}
+
+// An account can't be final, since it has this many unpriced lines. `work` and `item` name the
+// first.
+pub data Unsettled { unpriced_lines: Size, work: Work, item: Name }
+
+pub Unsettled is Shown {
+  fn text(self) -> Text {
+    count = @unpriced_lines.with_noun("unpriced line", "unpriced lines")
+    "no final account, since it has {count}, starting with {@item} ({@work})"
+  }
+}
+
+pub fn finalize(take account: Account) -> Account fails Unsettled {
+  spec given = old account
+
+  claim succeeds == every section in given.sections {
+    every line in section.lines { line.amount() is not none }
+  }
+
+  claim if succeeds {
+    result.is_final and Account { ..result, is_final: given.is_final } == given
+  }
+
+  for section in account.sections {
+    if section.lines.first_where(line => line.price is :unpriced(_)) is some(line) {
+      fail Unsettled {
+        unpriced_lines: account.total.unpriced_lines,
+        work: section.work,
+        item: line.item,
+      }
+    }
+  }
+
+  Account { ..account, is_final: true }
 }
 
 fn section_of(work: Work, take lines: List<Line>) -> Section {

@@ -156,3 +156,21 @@ test "kinds are negotiated in the order of their first unpriced feature, less an
   expect account.to_negotiate.map(each => "{each.kind} {each.number} {each.m} {each.m2} {each.m3}")
     == ["kiln 1 1.000 1.000 1.000", "Pit 2 6.000 18.000 35.000"]
 }
+
+test "an account may be final with derived and waived work, and a rate that found none" {
+  found = Records.new(features_of(["F1,pit,2,1,1.5", "F2,kiln,1,1,1"]), [])
+  agreed = agreements_of(["A1,excavation,F2,sum,0,", "A2,excavation,well,m,5,"])
+  expect finalize(revise(read_quote(sample_quote), found, agreed)).is_final
+}
+
+test "JSON can't make a final account of one with unpriced work" {
+  forged = json.encode(account_of(dig)).replace(`"final":false`, `"final":true`)
+  expect json.decode<Account>(forged) fails json.Error { .. }
+}
+
+test "JSON from before there were agreements still reads" {
+  account = account_of(["F1,pit,1,1,0.3"])
+  older = json.encode(account).replace(`"final":false,`, "").replace(`"to_negotiate":[],`, "")
+  expect not older.contains("final") and not older.contains("to_negotiate")
+  expect json.decode_strict<Account>(older) == account
+}

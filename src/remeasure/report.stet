@@ -22,7 +22,8 @@ pub fn text_of(account: Account, lists_records: Bool = false) -> Text {
 
 fn heading(account: Account) -> Text {
   name = printf.replace_control_chars(account.title)
-  title = if name.is_blank() { "Revised account" } else { "Revised account: {name}" }
+  stage = if account.is_final { "Final" } else { "Revised" }
+  title = if name.is_blank() { "{stage} account" } else { "{stage} account: {name}" }
   band = account.band.text().without_trailing_zeros()
   "{title}\nQuoted rates hold within {band}% of each quoted quantity.\n"
 }
