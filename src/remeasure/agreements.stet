@@ -170,7 +170,20 @@ internal fn Agreements.new(list: [Agreement]) -> Agreements fails Unusable {
   }
 
   var references = Map<Subject, Name>()
-  for agreement in list {
+  for at, agreement in list {
+    invariant every i in 0..at { references.has(list[i].subject()) }
+    invariant every subject, _ in references {
+      any i in 0..at { list[i].subject() == subject }
+    }
+
+    invariant every i in 0..at {
+      every j in 0..i { not compete(list[j], list[i]) }
+    }
+
+    prove every j in 0..at {
+      compete(list[j], agreement) == (list[j].subject() == agreement.subject())
+    }
+
     if references.get(agreement.subject()) is some(earlier) {
       fail :already_agreed(agreement.reference, earlier)
     }

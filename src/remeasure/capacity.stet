@@ -3,7 +3,7 @@
 
 import ./agreements { Agreement }
 import ./amounts { Cost, Quantity, pennies }
-import ./items { FeatureUnit, cubic_mm_per_unit, thousandths }
+import ./items { FeatureUnit, cubic_mm_per_unit, liters, thousandths }
 import ./materials { Material, Treatment, need }
 import ./quotes { Quote }
 import ./records { Bag, Feature, Records }
@@ -62,6 +62,28 @@ pub proof fn one_feature_fits(unit: FeatureUnit, feature: Feature) {
     thousandths(unit, feature) <= 10_000_000 * 1000
       and cubic_mm_per_unit(unit, feature) <= 1_000_000_000_000_000_000
   }
+}
+
+pub proof fn all_features_fit(features: [Feature]) {
+  claim 1000 * features.size <= features.sum(extent)
+  claim every unit: FeatureUnit {
+    features.sum(feature => thousandths(unit, feature)) <= features.sum(extent)
+  }
+
+  claim if features_fit(features) { features.sum(liters) <= 100 * features.sum(extent) }
+
+  prove every feature in features {
+    if feature_fits(feature) { liters(feature) <= 100 * extent(feature) }
+  } by {
+    soil_fits(feature)
+  }
+}
+
+proof fn soil_fits(feature: Feature) {
+  claim if feature_fits(feature) { liters(feature) <= 100 * extent(feature) }
+
+  area = feature.length.units * feature.width.units
+  prove if feature_fits(feature) { area * feature.depth.units <= area * 100_000 }
 }
 
 pub spec fn bags_fit(bags: [Bag]) -> Bool {

@@ -1,10 +1,10 @@
 // Measures and prices the features that were dug.
 
-import ./agreements { Agreement, Agreements, for_work, is_agreed_line, takes }
+import ./agreements { Agreement, Agreements, applies, compete, for_work, is_agreed_line, takes }
 import ./amounts { Quantity, Unit }
 import ./capacity {
-  cost_is_at_most, extent, feature_fits, features_fit, most_per_line, most_per_section,
-  one_feature_fits, prices_fit, quote_fits,
+  all_features_fit, cost_is_at_most, extent, feature_fits, features_fit, most_per_line,
+  most_per_section, one_feature_fits, prices_fit, quote_fits,
 }
 import ./comparables {
   Candidate, Likeness, choose, gap, is_closest, kinship_of, likeness, why_unpriced,
@@ -14,7 +14,7 @@ import ./lines {
   Line, Price, Scale, derive, is_derived, is_quoted_line, larger_amount, reprice, rounded,
   stays_near_its_source, times_measured,
 }
-import ./names { listed_once }
+import ./names { Name, listed_once }
 import ./negotiation { Figures, figures_to_negotiate }
 import ./quotes { Quote }
 import ./rates { Band, Terms }
@@ -117,6 +117,8 @@ internal data Excavation { lines: List<Line>, to_negotiate: List<Figures> }
 // Returns a line for each item of the quote, then one for each agreement, and then one for each
 // feature that neither covers.
 internal fn price_excavation(quote: Quote, found: Records, agreed: Agreements) -> Excavation {
+  proved require every agreement in agreed.list { applies(agreement, quote, found) }
+
   spec fits = quote_fits(quote) and features_fit(found.features) and prices_fit(agreed.list)
 
   claim if fits {
@@ -133,6 +135,16 @@ internal fn price_excavation(quote: Quote, found: Records, agreed: Agreements) -
 
   extra = found.features.filter(feature => not quote.lists(feature))
   others = extra.filter(feature => not agreed.has(agreed.subject_of(feature)))
+  prove extra == unlisted(quote, found.features)
+  prove every feature in extra {
+    agreed.has(agreed.subject_of(feature))
+      == agreed.list.any(agreement => takes(agreement, feature, agreed.list))
+  }
+
+  prove others == left_over(extra, agreed.list)
+  prove if fits { features_fit(extra) }
+  prove if fits { features_fit(others) }
+  proof shared_out(quote, found, agreed.list)
   own_lines = unlisted_lines(quote, others)
   to_negotiate = figures_to_negotiate(others, own_lines)
   Excavation {
@@ -180,18 +192,162 @@ fn item_lines(quote: Quote, found: Records) -> List<Line> {
 
 // No item covers any of these features.
 fn agreed_lines(agreed: Agreements, features: [Feature]) -> List<Line> {
+  spec fits = features_fit(features)
+    and prices_fit(agreed.list)
+    and every agreement in agreed.list {
+      if agreement.work == :excavation and agreement.unit == :sum {
+        any feature in features { feature.number.key == agreement.covers.key }
+      }
+    }
+
+  claim if fits {
+    succeeds and result.sum(larger_amount) <= 10_000_000 * features.sum(extent)
+  }
+
+  claim if succeeds {
+    own = for_work(agreed.list, :excavation)
+    result.size == own.size and every at, agreement in own {
+      is_line_for(result[at], agreement, taken(agreement, features, agreed.list))
+    }
+  }
+
+  claim if succeeds {
+    every number: Name {
+      times_measured(result, number)
+        == times_recorded(taken_by_any(agreed.list, features, agreed.list), number)
+    }
+  }
+
   by_subject = features.group_by(feature => agreed.subject_of(feature))
   var lines = List<Line>()
-  for agreement in agreed.list {
+  for at, agreement in agreed.list {
+    invariant lines.size == for_work(agreed.list[..at], :excavation).size
+    invariant every i, done in for_work(agreed.list[..at], :excavation) {
+      is_line_for(lines[i], done, taken(done, features, agreed.list))
+    }
+
+    invariant if fits {
+      lines.sum(larger_amount)
+        <= 10_000_000 * taken_by_any(agreed.list[..at], features, agreed.list).sum(extent)
+    }
+
+    invariant every number: Name {
+      times_measured(lines, number)
+        == times_recorded(taken_by_any(agreed.list[..at], features, agreed.list), number)
+    }
+
+    proof one_more_agreement(agreed.list, at, features)
     if agreement.work != :excavation { continue }
-    lines.push(agreed_line(agreement, by_subject.get(agreement.subject()) else []))
+    covered: [Feature] = by_subject.get(agreement.subject()) else []
+    prove every feature in features {
+      (agreed.subject_of(feature) == agreement.subject()) == takes(agreement, feature, agreed.list)
+    }
+
+    prove covered == features.filter(feature => agreed.subject_of(feature) == agreement.subject())
+    prove covered == taken(agreement, features, agreed.list)
+    prove covered.sum(extent) <= features.sum(extent)
+    prove if fits { features_fit(covered) }
+    prove if fits and agreement.unit == :sum { covered.size > 0 }
+    lines.push(agreed_line(agreement, covered))
   }
 
   lines
 }
 
+spec fn taken_by_any(
+  chosen: [Agreement],
+  features: [Feature],
+  agreements: [Agreement],
+) -> [Feature] {
+  features.filter(feature => chosen.any(agreement => takes(agreement, feature, agreements)))
+}
+
+spec fn times_recorded(features: [Feature], number: Name) -> Int {
+  features.count(feature => feature.number == number)
+}
+
+// An agreement takes none of the features that the earlier ones took.
+proof fn one_more_agreement(agreements: [Agreement], at: Int, features: [Feature]) {
+  require 0 <= at < agreements.size, every j in 0..at { not compete(agreements[j], agreements[at]) }
+
+  spec before = taken_by_any(agreements[..at], features, agreements)
+  spec own = taken(agreements[at], features, agreements)
+  spec after = taken_by_any(agreements[..at + 1], features, agreements)
+
+  claim after.sum(extent) == before.sum(extent) + own.sum(extent)
+  claim every number: Name {
+    times_recorded(after, number) == times_recorded(before, number) + times_recorded(own, number)
+  }
+
+  if features.size > 0 {
+    one_more_agreement(agreements, at, features[..features.size - 1])
+    last = features[features.size - 1]
+    prove if takes(agreements[at], last, agreements) {
+      every j in 0..at { not takes(agreements[j], last, agreements) }
+    }
+  }
+}
+
 fn unlisted_lines(quote: Quote, features: [Feature]) -> List<Line> {
-  features.map(feature => unlisted_line(quote, feature))
+  spec fits = quote_fits(quote) and features_fit(features)
+
+  claim if fits {
+    succeeds and result.sum(larger_amount) <= 10_000_000 * features.sum(extent)
+  }
+
+  claim if succeeds {
+    result.size == features.size
+      and every at, feature in features { is_unlisted_line(result[at], quote, feature) }
+  }
+
+  claim if succeeds {
+    every number: Name {
+      times_measured(result, number) == times_recorded(features, number)
+    }
+  }
+
+  var lines = List<Line>()
+  for at, feature in features {
+    invariant if fits {
+      lines.sum(larger_amount) <= 10_000_000 * features[..at].sum(extent)
+    }
+
+    invariant lines.size == at
+      and every i in 0..at { is_unlisted_line(lines[i], quote, features[i]) }
+    invariant every number: Name {
+      times_measured(lines, number) == times_recorded(features[..at], number)
+    }
+
+    lines.push(unlisted_line(quote, feature))
+  }
+
+  lines
+}
+
+// Each feature is left to just one of an item, an agreement and a line of its own.
+proof fn shared_out(quote: Quote, found: Records, agreements: [Agreement]) {
+  spec extra = unlisted(quote, found.features)
+
+  claim every feature in found.features {
+    times_recorded(taken_by_any(agreements, extra, agreements), feature.number)
+        + times_recorded(left_over(extra, agreements), feature.number)
+      == if quote.items.any(item => falls_under(feature, item)) { 0 } else { 1 }
+  }
+
+  listed_once(
+    found.features,
+    feature => feature.number,
+    feature => not quote.items.any(item => falls_under(feature, item)),
+  )
+  prove every number: Name {
+    times_recorded(extra, number) == extra.map(feature => feature.number).count_of(number)
+  }
+
+  prove every number: Name {
+    times_recorded(taken_by_any(agreements, extra, agreements), number)
+        + times_recorded(left_over(extra, agreements), number)
+      == times_recorded(extra, number)
+  }
 }
 
 fn item_line(item: Item, band: Band, found: Records) -> Line {
@@ -229,6 +385,19 @@ fn agreed_line(agreement: Agreement, features: [Feature]) -> Line {
   require agreement.work == :excavation
 
   claim if succeeds { is_line_for(result, agreement, features) }
+  claim if succeeds {
+    every number: Name {
+      result.records.count_of(number) == times_recorded(features, number)
+    }
+  }
+
+  claim if agreement.price <= 1_000_000
+      and features_fit(features)
+      and (agreement.unit != :sum or features.size > 0) {
+    succeeds and larger_amount(result) <= 10_000_000 * features.sum(extent)
+  }
+
+  proof all_features_fit(features)
 
   quantity: Quantity = match agreement.unit {
     :sum => 1
@@ -239,6 +408,11 @@ fn agreed_line(agreement: Agreement, features: [Feature]) -> Line {
     :kg | :box => never
   }
 
+  prove if features_fit(features) and (agreement.unit != :sum or features.size > 0) {
+    quantity.units <= 100 * features.sum(extent)
+  }
+
+  proof cost_is_at_most(agreement.price, quantity, 100_000)
   agreement.line(quantity, features.map(feature => feature.number))
 }
 

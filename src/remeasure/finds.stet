@@ -4,7 +4,7 @@ import ./agreements { Agreement, Agreements, applies, for_work, is_agreed_line }
 import ./amounts { Quantity, TooLarge, Unit }
 import ./capacity {
   bags_fit, bulk, bulk_of, cost_is_at_most, material_fits, need_is_at_most, one_material_fits,
-  one_more_material, most_per_line, most_per_section, prices_fit, quote_fits,
+  one_more_material, most_per_line, most_per_section, price_fits, prices_fit, quote_fits,
 }
 import ./comparables {
   Candidate, Kinship, Likeness, choose, gap, is_closest, kinship_of, likeness, why_unpriced,
@@ -32,7 +32,8 @@ pub spec fn is_treatment(
     if at < quote.materials.size {
       is_material_line(line, quote.materials[at], quote.band, bags, treatment)
     } else if at < quote.materials.size + own.size {
-      is_line_for(line, own[at - quote.materials.size], bags)
+      agreement = own[at - quote.materials.size]
+      is_line_for(line, agreement, holding(bags, agreement.covers))
     } else {
       is_other_line(line, quote, bags, treatment, agreements)
     }
@@ -58,9 +59,8 @@ spec fn is_agreed(material: Name, treatment: Treatment, agreements: [Agreement])
   }
 }
 
-// The line lists and measures just the bags of the agreement's material, at the agreed price.
-spec fn is_line_for(line: Line, agreement: Agreement, bags: [Bag]) -> Bool {
-  covered = holding(bags, agreement.covers)
+// The line lists and measures just these bags, at the agreed price.
+spec fn is_line_for(line: Line, agreement: Agreement, covered: [Bag]) -> Bool {
   measured = match (agreement.unit, agreement.kg_per_box) {
     (:sum, _) => 1000
     (:each, _) => 1000 * pieces_in(covered)
@@ -162,6 +162,37 @@ internal fn finds_lines(
     every bag in found.bags { times_measured(result, bag.number) == 1 }
   }
 
+  by_material = found.bags.group_by(bag => bag.material.key)
+  material_lines(quote, found, treatment)
+    + agreed_lines(agreed, found, by_material, treatment)
+    + unlisted_lines(quote, agreed, found, by_material, treatment)
+}
+
+spec fn groups(by_material: Map<Text, List<Bag>>, bags: [Bag]) -> Bool {
+  (every bag in bags { by_material.has(bag.material.key) }) and every key, group in by_material {
+    group.size > 0 and group == bags.filter(bag => bag.material.key == key)
+  }
+}
+
+fn material_lines(quote: Quote, found: Records, treatment: Treatment) -> List<Line> {
+  spec fits = quote_fits(quote) and bags_fit(found.bags)
+
+  claim if fits {
+    succeeds and result.sum(larger_amount) <= 1000 * most_per_line
+  }
+
+  claim if succeeds {
+    result.size == quote.materials.size and every at, material in quote.materials {
+      is_material_line(result[at], material, quote.band, found.bags, treatment)
+    }
+  }
+
+  claim if succeeds {
+    every bag in found.bags {
+      times_measured(result, bag.number) == if quote.lists_material(bag.material) { 1 } else { 0 }
+    }
+  }
+
   var lines = List<Line>()
   for at, material in quote.materials {
     invariant if fits { lines.sum(larger_amount) <= at * most_per_line }
@@ -177,24 +208,137 @@ internal fn finds_lines(
     lines.push(material_line(material, quote.band, found, treatment))
   }
 
-  by_material = found.bags.group_by(bag => bag.material.key)
-  for agreement in agreed.list {
-    if agreement.work != treatment.work { continue }
-    lines.push(agreed_line(agreement, by_material.get(agreement.covers.key) else []))
+  lines
+}
+
+fn agreed_lines(
+  agreed: Agreements,
+  found: Records,
+  by_material: Map<Text, List<Bag>>,
+  treatment: Treatment,
+) -> List<Line> {
+  proved require groups(by_material, found.bags)
+
+  spec fits = bags_fit(found.bags) and prices_fit(agreed.list) and every agreement in agreed.list {
+    if agreement.work != :excavation and agreement.unit == :sum {
+      any bag in found.bags { bag.material.key == agreement.covers.key }
+    }
   }
 
+  claim if fits {
+    succeeds and result.sum(larger_amount) <= 100_000 * found.bags.sum(bulk)
+  }
+
+  claim if succeeds {
+    own = for_work(agreed.list, treatment.work)
+    result.size == own.size and every at, agreement in own {
+      is_line_for(result[at], agreement, holding(found.bags, agreement.covers))
+    }
+  }
+
+  claim if succeeds {
+    every bag in found.bags {
+      times_measured(result, bag.number)
+        == if is_agreed(bag.material, treatment, agreed.list) { 1 } else { 0 }
+    }
+  }
+
+  var lines = List<Line>()
+  spec var keys_done: [Text] = []
+  for at, agreement in agreed.list {
+    invariant if fits {
+      lines.sum(larger_amount) <= 100_000 * bulk_of(found.bags, keys_done)
+    }
+
+    invariant every key in keys_done {
+      any i in 0..at {
+        agreed.list[i].work == treatment.work and agreed.list[i].covers.key == key
+      }
+    }
+
+    invariant lines.size == for_work(agreed.list[..at], treatment.work).size
+    invariant every i, done in for_work(agreed.list[..at], treatment.work) {
+      is_line_for(lines[i], done, holding(found.bags, done.covers))
+    }
+
+    invariant every bag in found.bags {
+      times_measured(lines, bag.number)
+        == if is_agreed(bag.material, treatment, agreed.list[..at]) { 1 } else { 0 }
+    }
+
+    if agreement.work != treatment.work { continue }
+    key = agreement.covers.key
+    covered: [Bag] = by_material.get(key) else []
+    prove covered == holding(found.bags, agreement.covers)
+    prove not is_agreed(agreement.covers, treatment, agreed.list[..at])
+    proof listed_once(found.bags, bag => bag.number, bag => bag.material.key == key)
+    proof one_more_material(found.bags, keys_done, key)
+    spec keys_done = keys_done + [key]
+    proof one_material_fits(found.bags, key)
+    prove if fits and agreement.unit == :sum { covered.size > 0 }
+    lines.push(agreed_line(agreement, covered))
+  }
+
+  lines
+}
+
+spec fn is_left_over(
+  bag: Bag,
+  quote: Quote,
+  treatment: Treatment,
+  agreements: [Agreement],
+) -> Bool {
+  not quote.lists_material(bag.material) and not is_agreed(bag.material, treatment, agreements)
+}
+
+fn unlisted_lines(
+  quote: Quote,
+  agreed: Agreements,
+  found: Records,
+  by_material: Map<Text, List<Bag>>,
+  treatment: Treatment,
+) -> List<Line> {
+  proved require groups(by_material, found.bags)
+
+  spec fits = quote_fits(quote) and bags_fit(found.bags)
+
+  claim if fits {
+    succeeds and result.sum(larger_amount) <= 100_000 * found.bags.sum(bulk)
+  }
+
+  claim if succeeds {
+    every line in result {
+      is_other_line(line, quote, found.bags, treatment, agreed.list)
+    }
+  }
+
+  claim if succeeds {
+    every bag in found.bags {
+      times_measured(result, bag.number)
+        == if is_left_over(bag, quote, treatment, agreed.list) { 1 } else { 0 }
+    }
+  }
+
+  var lines = List<Line>()
   spec var keys_done: [Text] = []
   for key, group in by_material {
     invariant if fits {
-      lines.sum(larger_amount) <= 1000 * most_per_line + 100_000 * bulk_of(found.bags, keys_done)
+      lines.sum(larger_amount) <= 100_000 * bulk_of(found.bags, keys_done)
     }
 
     invariant every done in keys_done { not _rest.has(done) }
 
-    invariant is_treatment(lines, quote, found.bags, treatment, agreed.list)
+    invariant every line in lines {
+      is_other_line(line, quote, found.bags, treatment, agreed.list)
+    }
+
     invariant every bag in found.bags {
       times_measured(lines, bag.number)
-        == if quote.lists_material(bag.material) or not _rest.has(bag.material.key) { 1 } else { 0 }
+        == if is_left_over(bag, quote, treatment, agreed.list) and not _rest.has(bag.material.key) {
+          1
+        } else {
+          0
+        }
     }
 
     proof listed_once(found.bags, bag => bag.number, bag => bag.material.key == key)
@@ -258,6 +402,16 @@ fn material_line(material: Material, band: Band, found: Records, treatment: Trea
 fn agreed_line(agreement: Agreement, bags: [Bag]) -> Line {
   require agreement.work != :excavation
 
+  spec fits = price_fits(agreement) and bags_fit(bags) and (agreement.unit != :sum or bags.size > 0)
+
+  claim if succeeds { is_line_for(result, agreement, bags) }
+  claim if fits {
+    succeeds and larger_amount(result) <= 100_000 * bags.sum(bulk)
+  }
+
+  prove bags.sum(bulk) == 1000 * pieces_in(bags) + 10 * grams_in(bags)
+  prove pieces_in(bags) >= bags.size and grams_in(bags) >= 0
+
   quantity: Quantity = match agreement.unit {
     :sum => 1
     :each => whole(Assemblage.of(bags).pieces)
@@ -266,6 +420,8 @@ fn agreed_line(agreement: Agreement, bags: [Bag]) -> Line {
     :m | :m2 | :m3 => never
   }
 
+  prove if fits { quantity.units <= bags.sum(bulk) }
+  proof cost_is_at_most(agreement.price, quantity, 100_000)
   agreement.line(quantity, bags.map(bag => bag.number))
 }
 

@@ -3,6 +3,7 @@
 pub module
 
 import ./amounts { Quantity, TooLarge }
+import ./capacity { all_features_fit, features_fit }
 import ./items { FeatureUnit, liters, m3_of_all, thousandths }
 import ./lines { Line }
 import ./names { Name }
@@ -24,6 +25,8 @@ internal fn figures_to_negotiate(features: [Feature], lines: [Line]) -> List<Fig
     fails TooLarge {
   require lines.size == features.size
 
+  claim if features_fit(features) { succeeds }
+
   by_kind = features.group_by(feature => feature.kind.key)
   var seen = Set<Text>(), figures = List<Figures>()
   for at, feature in features {
@@ -37,6 +40,9 @@ internal fn figures_to_negotiate(features: [Feature], lines: [Line]) -> List<Fig
 
 fn figures_of(kind: Name, features: [Feature]) -> Figures {
   claim if succeeds { result.kind == kind and measures(result, features) }
+  claim if features_fit(features) { succeeds }
+
+  proof all_features_fit(features)
 
   Figures {
     kind,
