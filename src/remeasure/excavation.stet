@@ -1,6 +1,8 @@
 // Measures and prices the features that were dug.
 
-import ./agreements { Agreement, Agreements, applies, compete, for_work, is_agreed_line, takes }
+import ./agreements {
+  Agreement, Agreements, applies, compete, for_work, has_sum, is_agreed_line, takes,
+}
 import ./amounts { Quantity, Unit }
 import ./capacity {
   all_features_fit, cost_is_at_most, extent, feature_fits, features_fit, most_per_line,
@@ -14,8 +16,8 @@ import ./lines {
   Line, Price, Scale, derive, is_derived, is_quoted_line, larger_amount, reprice, rounded,
   stays_near_its_source, times_measured,
 }
-import ./names { Name, listed_once }
-import ./negotiation { Figures, figures_to_negotiate }
+import ./names { Name, are_distinct, listed_once }
+import ./negotiation { Figures, figures_to_negotiate, measures }
 import ./quotes { Quote }
 import ./rates { Band, Terms }
 import ./records { Feature, Records }
@@ -112,6 +114,79 @@ spec fn is_derived_line(line: Line, item: Item, feature: Feature) -> Bool {
     and soil.found.units == cubic_mm_per_unit(item.measured_by, feature)
 }
 
+// There are figures for just the kinds that have an unpriced feature, once each, and they measure
+// what a rate for the kind would take.
+pub spec fn is_to_negotiate(
+  kinds: [Figures],
+  quote: Quote,
+  features: [Feature],
+  agreements: [Agreement],
+) -> Bool {
+  extra = unlisted(quote, features)
+  others = left_over(extra, agreements)
+  are_distinct(kinds.map(each => each.kind))
+    and (every feature in others {
+      if is_unpriced(feature, quote) {
+        any each in kinds { each.kind.key == feature.kind.key }
+      }
+    })
+    and every each in kinds {
+      (any feature in others { is_unpriced(feature, quote) and feature.kind == each.kind })
+        and measures(each, for_a_rate(each.kind, extra, agreements))
+    }
+}
+
+spec fn is_unpriced(feature: Feature, quote: Quote) -> Bool {
+  why_unpriced(likenesses(quote, feature), quote.comparable.max_size_ratio) is not none
+}
+
+spec fn for_a_rate(kind: Name, features: [Feature], agreements: [Agreement]) -> [Feature] {
+  features.filter(feature => feature.kind.key == kind.key and not has_sum(feature, agreements))
+}
+
+// If one feature of a kind is left over, the kind has no rate, so all are that have no sum.
+proof fn a_rate_would_take_what_is_left(
+  features: [Feature],
+  agreements: [Agreement],
+  one: Feature,
+) {
+  require left_over(features, agreements).has(one)
+
+  claim left_over(features, agreements).filter(feature => feature.kind.key == one.kind.key)
+    == for_a_rate(one.kind, features, agreements)
+
+  prove not agreements.any(agreement => takes(agreement, one, agreements))
+  prove not has_sum(one, agreements)
+  prove every feature in features {
+    if feature.kind.key == one.kind.key {
+      agreements.any(agreement => takes(agreement, feature, agreements))
+        == has_sum(feature, agreements)
+    }
+  }
+
+  filter_twice(
+    features,
+    feature => not agreements.any(agreement => takes(agreement, feature, agreements)),
+    feature => feature.kind.key == one.kind.key,
+    feature => feature.kind.key == one.kind.key and not has_sum(feature, agreements),
+  )
+}
+
+proof fn filter_twice(
+  features: [Feature],
+  first: fn(Feature) -> Bool,
+  second: fn(Feature) -> Bool,
+  both: fn(Feature) -> Bool,
+) {
+  require every feature in features { both(feature) == (first(feature) and second(feature)) }
+
+  claim features.filter(first).filter(second) == features.filter(both)
+
+  if features.size > 0 {
+    filter_twice(features[..features.size - 1], first, second, both)
+  }
+}
+
 internal data Excavation { lines: List<Line>, to_negotiate: List<Figures> }
 
 // Returns a line for each item of the quote, then one for each agreement, and then one for each
@@ -133,6 +208,10 @@ internal fn price_excavation(quote: Quote, found: Records, agreed: Agreements) -
     every feature in found.features { times_measured(result.lines, feature.number) == 1 }
   }
 
+  claim if succeeds {
+    is_to_negotiate(result.to_negotiate, quote, found.features, agreed.list)
+  }
+
   extra = found.features.filter(feature => not quote.lists(feature))
   others = extra.filter(feature => not agreed.has(agreed.subject_of(feature)))
   prove extra == unlisted(quote, found.features)
@@ -147,6 +226,17 @@ internal fn price_excavation(quote: Quote, found: Records, agreed: Agreements) -
   proof shared_out(quote, found, agreed.list)
   own_lines = unlisted_lines(quote, others)
   to_negotiate = figures_to_negotiate(others, own_lines)
+  prove every at, feature in others {
+    (own_lines[at].price is :unpriced(_)) == is_unpriced(feature, quote)
+  }
+
+  prove every one in others {
+    others.filter(feature => feature.kind.key == one.kind.key)
+      == for_a_rate(one.kind, extra, agreed.list)
+  } by {
+    a_rate_would_take_what_is_left(extra, agreed.list, one)
+  }
+
   Excavation {
     lines: item_lines(quote, found) + agreed_lines(agreed, extra) + own_lines,
     to_negotiate,

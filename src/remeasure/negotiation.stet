@@ -3,10 +3,10 @@
 pub module
 
 import ./amounts { Quantity, TooLarge }
-import ./capacity { all_features_fit, features_fit }
+import ./capacity { all_features_fit, extent, features_fit }
 import ./items { FeatureUnit, liters, m3_of_all, thousandths }
 import ./lines { Line }
-import ./names { Name }
+import ./names { Name, are_distinct }
 import ./records { Feature }
 
 // What a rate for this kind would take, in each unit that it could have.
@@ -26,10 +26,48 @@ internal fn figures_to_negotiate(features: [Feature], lines: [Line]) -> List<Fig
   require lines.size == features.size
 
   claim if features_fit(features) { succeeds }
+  claim if succeeds { are_distinct(result.map(each => each.kind)) }
+  claim if succeeds {
+    every each in result {
+      measures(each, features.filter(feature => feature.kind.key == each.kind.key))
+        and any at, feature in features {
+          lines[at].price is :unpriced(_) and feature.kind == each.kind
+        }
+    }
+  }
+
+  claim if succeeds {
+    every at, feature in features {
+      if lines[at].price is :unpriced(_) {
+        any each in result { each.kind.key == feature.kind.key }
+      }
+    }
+  }
 
   by_kind = features.group_by(feature => feature.kind.key)
   var seen = Set<Text>(), figures = List<Figures>()
   for at, feature in features {
+    invariant every each in figures { seen.has(each.kind.key) }
+    invariant every key in seen {
+      any each in figures { each.kind.key == key }
+    }
+
+    invariant every i in 0..figures.size {
+      every j in 0..i { figures[j].kind.key != figures[i].kind.key }
+    }
+
+    invariant every i in 0..at {
+      if lines[i].price is :unpriced(_) { seen.has(features[i].kind.key) }
+    }
+
+    invariant every each in figures {
+      measures(each, features.filter(other => other.kind.key == each.kind.key)) and any i in 0..at {
+        lines[i].price is :unpriced(_) and features[i].kind == each.kind
+      }
+    }
+
+    prove features.filter(other => other.kind.key == feature.kind.key).sum(extent)
+      <= features.sum(extent)
     if lines[at].price is :unpriced(_) and seen.add(feature.kind.key) {
       figures.push(figures_of(feature.kind, by_kind.get(feature.kind.key) else never))
     }

@@ -10,7 +10,7 @@ import json { Json }
 import ./agreements { Agreement, Agreements, Unusable, applies, are_compatible }
 import ./amounts { Cost, Money, TooLarge }
 import ./capacity { is_within_capacity }
-import ./excavation { Excavation, is_excavation, price_excavation }
+import ./excavation { Excavation, is_excavation, is_to_negotiate, price_excavation }
 import ./finds { finds_lines, is_treatment }
 import ./lines { Line, larger_amount, times_measured }
 import ./names { Name, key_of }
@@ -96,6 +96,10 @@ pub fn revise(quote: Quote, found: Records, agreements: [Agreement] = []) -> Acc
     is_treatment(result.sections[1].lines, quote, found.bags, :cleaning, agreements)
       and is_treatment(result.sections[2].lines, quote, found.bags, :reporting, agreements)
       and is_treatment(result.sections[3].lines, quote, found.bags, :storage, agreements)
+  }
+
+  claim if succeeds {
+    is_to_negotiate(result.to_negotiate, quote, found.features, agreements)
   }
 
   agreed = Agreements.new(agreements)
