@@ -96,6 +96,11 @@ pub spec fn takes(agreement: Agreement, feature: Feature, agreements: [Agreement
     }
 }
 
+// Some agreement for this work has this name in `covers`.
+pub spec fn is_named(name: Name, work: Work, agreements: [Agreement]) -> Bool {
+  any agreement in agreements { agreement.work == work and agreement.covers.key == name.key }
+}
+
 // What an agreement prices, by the key of its name. A feature may be numbered as a kind is called.
 internal type Subject = feature(Text) | kind(Text) | material(Work, Text)
 

@@ -122,3 +122,11 @@ fn Candidate.size_ratio(self) -> i128 {
   larger = i128(max(@assumed, @found))
   (larger * 1000).div_round(min(@assumed, @found), :ceiling) else never
 }
+
+pub proof fn just_one_is_closest(items: [Likeness], limit: RatioLimit) {
+  claim every i in 0..items.size {
+    every j in 0..items.size {
+      if is_closest(items, i, limit) and is_closest(items, j, limit) { i == j }
+    }
+  }
+}

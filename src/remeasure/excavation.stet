@@ -1,7 +1,7 @@
 // Measures and prices the features that were dug.
 
 import ./agreements {
-  Agreement, Agreements, applies, compete, for_work, has_sum, is_agreed_line, takes,
+  Agreement, Agreements, applies, compete, for_work, has_sum, is_agreed_line, is_named, takes,
 }
 import ./amounts { Quantity, Unit }
 import ./capacity {
@@ -9,12 +9,13 @@ import ./capacity {
   most_per_section, one_feature_fits, prices_fit, quote_fits,
 }
 import ./comparables {
-  Candidate, Likeness, choose, gap, is_closest, kinship_of, likeness, why_unpriced,
+  Candidate, Likeness, choose, gap, is_closest, just_one_is_closest, kinship_of, likeness,
+  why_unpriced,
 }
 import ./items { FeatureUnit, Item, cubic_mm_per_unit, falls_under, liters, m3_of_all, thousandths }
 import ./lines {
-  Line, Price, Scale, derive, is_derived, is_quoted_line, larger_amount, reprice, rounded,
-  stays_near_its_source, times_measured,
+  Line, Price, Scale, derive, is_derived, is_quoted_line, is_same_line, larger_amount, reprice,
+  terms_decide_the_price, rounded, stays_near_its_source, times_measured,
 }
 import ./names { Name, are_distinct, listed_once }
 import ./negotiation { Figures, figures_to_negotiate, measures }
@@ -610,4 +611,106 @@ proof fn scaled_by_at_most(labor: Int, found: Int, assumed: Int, limit: Int) {
 
   prove found * 1000 <= limit * assumed
   prove labor * found * 1000 <= labor * limit * assumed
+}
+
+pub proof fn items_keep_their_lines(
+  without: [Line],
+  lines: [Line],
+  quote: Quote,
+  features: [Feature],
+  agreements: [Agreement],
+) {
+  require is_excavation(without, quote, features, []),
+    is_excavation(lines, quote, features, agreements)
+
+  claim every at in 0..quote.items.size { is_same_line(without[at], lines[at]) } by {
+    if without[at].price is :quoted(a) and lines[at].price is :quoted(b) {
+      terms_decide_the_price(a, b, a.terms, lines[at].quantity)
+    }
+  }
+}
+
+pub proof fn other_features_keep_their_lines(
+  without: [Line],
+  lines: [Line],
+  quote: Quote,
+  found: Records,
+  agreements: [Agreement],
+  feature: Feature,
+) {
+  require is_excavation(without, quote, found.features, []),
+    is_excavation(lines, quote, found.features, agreements)
+  require found.features.has(feature), every item in quote.items { not falls_under(feature, item) }
+  require not is_named(feature.number, :excavation, agreements),
+    not is_named(feature.kind, :excavation, agreements)
+
+  claim every a in without {
+    every b in lines {
+      if a.records.has(feature.number) and b.records.has(feature.number) { is_same_line(a, b) }
+    }
+  }
+
+  prove every at, line in without {
+    if line.records.has(feature.number) { is_unlisted_line(line, quote, feature) }
+  } by {
+    is_in_its_own_line(without, at, quote, found, [], feature)
+  }
+
+  prove every at, line in lines {
+    if line.records.has(feature.number) { is_unlisted_line(line, quote, feature) }
+  } by {
+    is_in_its_own_line(lines, at, quote, found, agreements, feature)
+  }
+
+  prove every a in without {
+    every b in lines {
+      if is_unlisted_line(a, quote, feature) and is_unlisted_line(b, quote, feature) {
+        is_same_line(a, b)
+      }
+    }
+  } by {
+    the_quote_decides_the_line(a, b, quote, feature)
+  }
+}
+
+proof fn is_in_its_own_line(
+  lines: [Line],
+  at: Int,
+  quote: Quote,
+  found: Records,
+  agreements: [Agreement],
+  feature: Feature,
+) {
+  require is_excavation(lines, quote, found.features, agreements), 0 <= at < lines.size
+  require found.features.has(feature), every item in quote.items { not falls_under(feature, item) }
+  require not is_named(feature.number, :excavation, agreements),
+    not is_named(feature.kind, :excavation, agreements)
+
+  claim if lines[at].records.has(feature.number) { is_unlisted_line(lines[at], quote, feature) }
+
+  prove every other in found.features {
+    if other.number == feature.number { other == feature }
+  }
+
+  extra = unlisted(quote, found.features)
+  own = for_work(agreements, :excavation)
+  if at < quote.items.size {
+    prove not lines[at].records.has(feature.number)
+  } else if at < quote.items.size + own.size {
+    agreement = own[at - quote.items.size]
+    prove is_line_for(lines[at], agreement, taken(agreement, extra, agreements))
+    prove not takes(agreement, feature, agreements)
+    prove not lines[at].records.has(feature.number)
+  } else {
+    other = left_over(extra, agreements)[at - quote.items.size - own.size]
+    prove is_unlisted_line(lines[at], quote, other) and found.features.has(other)
+  }
+}
+
+proof fn the_quote_decides_the_line(a: Line, b: Line, quote: Quote, feature: Feature) {
+  claim if is_unlisted_line(a, quote, feature) and is_unlisted_line(b, quote, feature) {
+    is_same_line(a, b)
+  }
+
+  just_one_is_closest(likenesses(quote, feature), quote.comparable.max_size_ratio)
 }

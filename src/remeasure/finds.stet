@@ -1,16 +1,18 @@
 // Measures and prices the cleaning, reporting and storage that the finds need.
 
-import ./agreements { Agreement, Agreements, applies, for_work, is_agreed_line }
+import ./agreements { Agreement, Agreements, applies, for_work, is_agreed_line, is_named }
 import ./amounts { Quantity, TooLarge, Unit }
 import ./capacity {
   bags_fit, bulk, bulk_of, cost_is_at_most, material_fits, need_is_at_most, one_material_fits,
   one_more_material, most_per_line, most_per_section, price_fits, prices_fit, quote_fits,
 }
 import ./comparables {
-  Candidate, Kinship, Likeness, choose, gap, is_closest, kinship_of, likeness, why_unpriced,
+  Candidate, Kinship, Likeness, choose, gap, is_closest, just_one_is_closest, kinship_of, likeness,
+  why_unpriced,
 }
 import ./lines {
-  Line, Price, derive, is_derived, is_quoted_line, larger_amount, reprice, times_measured,
+  Line, Price, derive, is_derived, is_quoted_line, is_same_line, larger_amount, reprice,
+  terms_decide_the_price, times_measured,
 }
 import ./materials { Assemblage, Material, Treatment, need, rate_for, whole }
 import ./names { Name, listed_once }
@@ -49,14 +51,8 @@ spec fn is_other_line(
   agreements: [Agreement],
 ) -> Bool {
   (every material in quote.materials { material.name.key != line.item.key })
-    and not is_agreed(line.item, treatment, agreements)
+    and not is_named(line.item, treatment.work, agreements)
     and is_unlisted_line(line, quote, holding(bags, line.item), treatment)
-}
-
-spec fn is_agreed(material: Name, treatment: Treatment, agreements: [Agreement]) -> Bool {
-  any agreement in agreements {
-    agreement.work == treatment.work and agreement.covers.key == material.key
-  }
 }
 
 // The line lists and measures just these bags, at the agreed price.
@@ -239,7 +235,7 @@ fn agreed_lines(
   claim if succeeds {
     every bag in found.bags {
       times_measured(result, bag.number)
-        == if is_agreed(bag.material, treatment, agreed.list) { 1 } else { 0 }
+        == if is_named(bag.material, treatment.work, agreed.list) { 1 } else { 0 }
     }
   }
 
@@ -263,14 +259,14 @@ fn agreed_lines(
 
     invariant every bag in found.bags {
       times_measured(lines, bag.number)
-        == if is_agreed(bag.material, treatment, agreed.list[..at]) { 1 } else { 0 }
+        == if is_named(bag.material, treatment.work, agreed.list[..at]) { 1 } else { 0 }
     }
 
     if agreement.work != treatment.work { continue }
     key = agreement.covers.key
     covered: [Bag] = by_material.get(key) else []
     prove covered == holding(found.bags, agreement.covers)
-    prove not is_agreed(agreement.covers, treatment, agreed.list[..at])
+    prove not is_named(agreement.covers, treatment.work, agreed.list[..at])
     proof listed_once(found.bags, bag => bag.number, bag => bag.material.key == key)
     proof one_more_material(found.bags, keys_done, key)
     spec keys_done = keys_done + [key]
@@ -288,7 +284,7 @@ spec fn is_left_over(
   treatment: Treatment,
   agreements: [Agreement],
 ) -> Bool {
-  not quote.lists_material(bag.material) and not is_agreed(bag.material, treatment, agreements)
+  not quote.lists_material(bag.material) and not is_named(bag.material, treatment.work, agreements)
 }
 
 fn unlisted_lines(
@@ -481,5 +477,121 @@ fn group_line(bags: [Bag], quantity: Quantity, unit: Unit, take price: Price) ->
     unit,
     price,
     records: bags.map(bag => bag.number),
+  }
+}
+
+pub proof fn materials_keep_their_lines(
+  without: [Line],
+  lines: [Line],
+  quote: Quote,
+  bags: [Bag],
+  treatment: Treatment,
+  agreements: [Agreement],
+) {
+  require is_treatment(without, quote, bags, treatment, []),
+    is_treatment(lines, quote, bags, treatment, agreements)
+
+  claim every at in 0..quote.materials.size { is_same_line(without[at], lines[at]) } by {
+    if without[at].price is :quoted(a) and lines[at].price is :quoted(b) {
+      prove a.terms == b.terms
+      terms_decide_the_price(a, b, a.terms, lines[at].quantity)
+    }
+  }
+}
+
+pub proof fn other_bags_keep_their_lines(
+  without: [Line],
+  lines: [Line],
+  quote: Quote,
+  found: Records,
+  treatment: Treatment,
+  agreements: [Agreement],
+  bag: Bag,
+) {
+  require is_treatment(without, quote, found.bags, treatment, []),
+    is_treatment(lines, quote, found.bags, treatment, agreements)
+  require found.bags.has(bag), is_left_over(bag, quote, treatment, agreements)
+
+  claim every a in without {
+    every b in lines {
+      if a.records.has(bag.number) and b.records.has(bag.number) { is_same_line(a, b) }
+    }
+  }
+
+  lot = holding(found.bags, bag.material)
+  prove every at, line in without {
+    if line.records.has(bag.number) { is_unlisted_line(line, quote, lot, treatment) }
+  } by {
+    is_in_its_own_line(without, at, quote, found, treatment, [], bag)
+  }
+
+  prove every at, line in lines {
+    if line.records.has(bag.number) { is_unlisted_line(line, quote, lot, treatment) }
+  } by {
+    is_in_its_own_line(lines, at, quote, found, treatment, agreements, bag)
+  }
+
+  prove every a in without {
+    every b in lines {
+      if is_unlisted_line(a, quote, lot, treatment) and is_unlisted_line(b, quote, lot, treatment) {
+        is_same_line(a, b)
+      }
+    }
+  } by {
+    the_quote_decides_the_line(a, b, quote, lot, treatment)
+  }
+}
+
+proof fn is_in_its_own_line(
+  lines: [Line],
+  at: Int,
+  quote: Quote,
+  found: Records,
+  treatment: Treatment,
+  agreements: [Agreement],
+  bag: Bag,
+) {
+  require is_treatment(lines, quote, found.bags, treatment, agreements), 0 <= at < lines.size
+  require found.bags.has(bag), is_left_over(bag, quote, treatment, agreements)
+
+  claim if lines[at].records.has(bag.number) {
+    is_unlisted_line(lines[at], quote, holding(found.bags, bag.material), treatment)
+  }
+
+  own = for_work(agreements, treatment.work)
+  name = if at < quote.materials.size {
+    quote.materials[at].name
+  } else if at < quote.materials.size + own.size {
+    own[at - quote.materials.size].covers
+  } else {
+    lines[at].item
+  }
+
+  prove lines[at].records == holding(found.bags, name).map(each => each.number)
+  listed_once(found.bags, each => each.number, each => each.material.key == name.key)
+  if lines[at].records.has(bag.number) {
+    prove name.key == bag.material.key
+    prove at >= quote.materials.size + own.size
+    prove holding(found.bags, name) == holding(found.bags, bag.material)
+  }
+}
+
+proof fn the_quote_decides_the_line(
+  a: Line,
+  b: Line,
+  quote: Quote,
+  bags: [Bag],
+  treatment: Treatment,
+) {
+  claim if is_unlisted_line(a, quote, bags, treatment)
+      and is_unlisted_line(b, quote, bags, treatment) {
+    is_same_line(a, b)
+  }
+
+  if bags.first() is some(first) {
+    just_one_is_closest(
+      likenesses(quote, first.material, pieces_in(bags), grams_in(bags)),
+      quote.comparable.max_size_ratio,
+    )
   }
 }

@@ -24,6 +24,15 @@ pub spec fn times_measured(lines: [Line], number: Name) -> Int {
   lines.sum(line => line.records.count_of(number))
 }
 
+// No claim is about a description, so this compares all the rest.
+pub spec fn is_same_line(a: Line, b: Line) -> Bool {
+  a.item == b.item
+    and a.quantity == b.quantity
+    and a.unit == b.unit
+    and a.price == b.price
+    and a.records == b.records
+}
+
 pub type Price = quoted(Repriced) | agreed(Agreed) | derived(Derived) | unpriced(Reason)
 
 pub data Repriced {
@@ -110,6 +119,10 @@ pub spec fn stays_near_its_source(line: Line, limit: RatioLimit) -> Bool {
   if line.price is :derived(price) {
     price.rate.units * 1000 <= price.labor.units * limit.units + 500
   }
+}
+
+pub proof fn terms_decide_the_price(a: Repriced, b: Repriced, terms: Terms, measured: Quantity) {
+  claim if is_repriced(a, terms, measured) and is_repriced(b, terms, measured) { a == b }
 }
 
 pub fn reprice(terms: Terms, measured: Quantity) -> Repriced fails TooLarge {

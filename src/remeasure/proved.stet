@@ -1,16 +1,18 @@
 // What the client and the firm can rely on in any account. `revise` claims what each line is. These
 // laws say what must never happen to either side, in case that definition is itself mistaken.
 
-import ./agreements { Agreement }
+import ./agreements { Agreement, is_named }
 import ./amounts { pennies }
-import ./excavation { scaling_is_limited }
+import ./excavation { items_keep_their_lines, other_features_keep_their_lines, scaling_is_limited }
+import ./finds { materials_keep_their_lines, other_bags_keep_their_lines }
 import ./items { Item, falls_under }
-import ./lines { Line, is_repriced, stays_near_its_source }
-import ./names { listed_once }
+import ./lines { Line, is_repriced, is_same_line, stays_near_its_source }
+import ./materials { Treatment }
+import ./names { Name, listed_once }
 import ./quotes { Quote }
 import ./rates { amount_due_never_falls, is_within_band, rises_out_of_band }
-import ./records { Feature, Records }
-import ./remeasure { revise }
+import ./records { Bag, Feature, Records }
+import ./remeasure { Section, revise }
 
 pub proof fn quoted_work_is_charged_fairly(quote: Quote, found: Records, agreed: [Agreement]) {
   claim if revise(quote, found, agreed) returns account {
@@ -172,5 +174,121 @@ pub proof fn a_derived_rate_stays_near_its_source(
 
   if revise(quote, found, agreed) returns account {
     scaling_is_limited(account.sections[0].lines, quote, found.features, agreed)
+  }
+}
+
+pub proof fn agreements_leave_quoted_items_alone(
+  quote: Quote,
+  found: Records,
+  agreed: [Agreement],
+) {
+  claim if revise(quote, found) returns before and revise(quote, found, agreed) returns after {
+    every at in 0..quote.items.size {
+      is_same_line(before.sections[0].lines[at], after.sections[0].lines[at])
+    }
+  }
+
+  if revise(quote, found) returns before and revise(quote, found, agreed) returns after {
+    items_keep_their_lines(
+      before.sections[0].lines,
+      after.sections[0].lines,
+      quote,
+      found.features,
+      agreed,
+    )
+  }
+}
+
+pub proof fn agreements_leave_quoted_materials_alone(
+  quote: Quote,
+  found: Records,
+  agreed: [Agreement],
+  treatment: Treatment,
+) {
+  spec work = Int(treatment.work)
+
+  claim if revise(quote, found) returns before and revise(quote, found, agreed) returns after {
+    every at in 0..quote.materials.size {
+      is_same_line(before.sections[work].lines[at], after.sections[work].lines[at])
+    }
+  }
+
+  if revise(quote, found) returns before and revise(quote, found, agreed) returns after {
+    materials_keep_their_lines(
+      before.sections[work].lines,
+      after.sections[work].lines,
+      quote,
+      found.bags,
+      treatment,
+      agreed,
+    )
+  }
+}
+
+// The line that measures this feature or bag is the same in both.
+spec fn is_unchanged(number: Name, before: Section, after: Section) -> Bool {
+  every a in before.lines {
+    every b in after.lines {
+      if a.records.has(number) and b.records.has(number) { is_same_line(a, b) }
+    }
+  }
+}
+
+// No agreement lends its price to an unlisted feature that it doesn't name, or takes its price
+// away.
+pub proof fn agreements_leave_other_features_alone(
+  quote: Quote,
+  found: Records,
+  agreed: [Agreement],
+  feature: Feature,
+) {
+  require found.features.has(feature), every item in quote.items { not falls_under(feature, item) }
+  require not is_named(feature.number, :excavation, agreed),
+    not is_named(feature.kind, :excavation, agreed)
+
+  claim if revise(quote, found) returns before and revise(quote, found, agreed) returns after {
+    is_unchanged(feature.number, before.sections[0], after.sections[0])
+  }
+
+  if revise(quote, found) returns before and revise(quote, found, agreed) returns after {
+    other_features_keep_their_lines(
+      before.sections[0].lines,
+      after.sections[0].lines,
+      quote,
+      found,
+      agreed,
+      feature,
+    )
+  }
+}
+
+// That goes for finds too, even if other work on the same material is agreed.
+pub proof fn agreements_leave_other_finds_alone(
+  quote: Quote,
+  found: Records,
+  agreed: [Agreement],
+  treatment: Treatment,
+  bag: Bag,
+) {
+  require found.bags.has(bag),
+    (every material in quote.materials { material.name.key != bag.material.key }),
+    not is_named(bag.material, treatment.work, agreed)
+
+  spec work = Int(treatment.work)
+
+  claim if revise(quote, found) returns before and revise(quote, found, agreed) returns after {
+    is_unchanged(bag.number, before.sections[work], after.sections[work])
+  }
+
+  if revise(quote, found) returns before and revise(quote, found, agreed) returns after {
+    other_bags_keep_their_lines(
+      before.sections[work].lines,
+      after.sections[work].lines,
+      quote,
+      found,
+      treatment,
+      agreed,
+      bag,
+    )
   }
 }
