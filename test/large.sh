@@ -37,3 +37,21 @@ echo 'Total 85,960.00 9,145,240.00 +9,059,280.00 and 50,000 unpriced lines' | di
 
 "$PROGRAM" quote.json features.csv finds.csv --json > account.json
 grep -qF '"revised": 9145240.00' account.json
+
+awk 'BEGIN {
+  print "agreement,work,covers,unit,price,kg_per_box"
+  print "R,excavation,kiln,m3,10,"
+  for (i = 0; i < 10000; i++) print "S" i ",excavation,H" i ",sum,100,"
+  for (i = 0; i < 10000; i++) print "T" i ",cleaning,oddity " i ",kg,20,"
+  for (i = 0; i < 10000; i++) print "U" i ",reporting,oddity " i ",sum,3,"
+  for (i = 0; i < 10000; i++) print "V" i ",storage,oddity " i ",box,5,0.06"
+}' > agreed.csv
+
+grep -qE '^kiln +20,000 +40,000 +80,000 +80,000$' account.txt
+
+# Kilns by the rate 400,000 and by sums 1,000,000, cleaning 20,000, reporting 30,000 and storage
+# 100,000.
+"$PROGRAM" quote.json features.csv finds.csv --agreed agreed.csv --final > final.txt
+head -n 1 final.txt | grep -qx 'Final account'
+tail -n 1 final.txt | tr -s ' ' > total
+echo 'Total 85,960.00 10,695,240.00 +10,609,280.00' | diff - total
