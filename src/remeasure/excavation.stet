@@ -1,5 +1,7 @@
 // Measures and prices the features that were dug.
 
+part proofs/excavation
+
 import ./agreements {
   Agreement, Agreements, applies, compete, for_work, has_sum, is_agreed_line, is_named, takes,
 }
@@ -143,49 +145,6 @@ spec fn is_unpriced(feature: Feature, quote: Quote) -> Bool {
 
 spec fn for_a_rate(kind: Name, features: [Feature], agreements: [Agreement]) -> [Feature] {
   features.filter(feature => feature.kind.key == kind.key and not has_sum(feature, agreements))
-}
-
-// If one feature of a kind is left over, the kind has no rate, so all are that have no sum.
-proof fn a_rate_would_take_what_is_left(
-  features: [Feature],
-  agreements: [Agreement],
-  one: Feature,
-) {
-  require left_over(features, agreements).has(one)
-
-  claim left_over(features, agreements).filter(feature => feature.kind.key == one.kind.key)
-    == for_a_rate(one.kind, features, agreements)
-
-  prove not agreements.any(agreement => takes(agreement, one, agreements))
-  prove not has_sum(one, agreements)
-  prove every feature in features {
-    if feature.kind.key == one.kind.key {
-      agreements.any(agreement => takes(agreement, feature, agreements))
-        == has_sum(feature, agreements)
-    }
-  }
-
-  filter_twice(
-    features,
-    feature => not agreements.any(agreement => takes(agreement, feature, agreements)),
-    feature => feature.kind.key == one.kind.key,
-    feature => feature.kind.key == one.kind.key and not has_sum(feature, agreements),
-  )
-}
-
-proof fn filter_twice(
-  features: [Feature],
-  first: fn(Feature) -> Bool,
-  second: fn(Feature) -> Bool,
-  both: fn(Feature) -> Bool,
-) {
-  require every feature in features { both(feature) == (first(feature) and second(feature)) }
-
-  claim features.filter(first).filter(second) == features.filter(both)
-
-  if features.size > 0 {
-    filter_twice(features[..features.size - 1], first, second, both)
-  }
 }
 
 internal data Excavation { lines: List<Line>, to_negotiate: List<Figures> }
@@ -357,28 +316,6 @@ spec fn times_recorded(features: [Feature], number: Name) -> Int {
   features.count(feature => feature.number == number)
 }
 
-// An agreement takes none of the features that the earlier ones took.
-proof fn one_more_agreement(agreements: [Agreement], at: Int, features: [Feature]) {
-  require 0 <= at < agreements.size, every j in 0..at { not compete(agreements[j], agreements[at]) }
-
-  spec before = taken_by_any(agreements[..at], features, agreements)
-  spec own = taken(agreements[at], features, agreements)
-  spec after = taken_by_any(agreements[..at + 1], features, agreements)
-
-  claim after.sum(extent) == before.sum(extent) + own.sum(extent)
-  claim every number: Name {
-    times_recorded(after, number) == times_recorded(before, number) + times_recorded(own, number)
-  }
-
-  if features.size > 0 {
-    one_more_agreement(agreements, at, features[..features.size - 1])
-    last = features[features.size - 1]
-    prove if takes(agreements[at], last, agreements) {
-      every j in 0..at { not takes(agreements[j], last, agreements) }
-    }
-  }
-}
-
 fn unlisted_lines(quote: Quote, features: [Feature]) -> List<Line> {
   spec fits = quote_fits(quote) and features_fit(features)
 
@@ -413,32 +350,6 @@ fn unlisted_lines(quote: Quote, features: [Feature]) -> List<Line> {
   }
 
   lines
-}
-
-// Each feature is left to just one of an item, an agreement and a line of its own.
-proof fn shared_out(quote: Quote, found: Records, agreements: [Agreement]) {
-  spec extra = unlisted(quote, found.features)
-
-  claim every feature in found.features {
-    times_recorded(taken_by_any(agreements, extra, agreements), feature.number)
-        + times_recorded(left_over(extra, agreements), feature.number)
-      == if quote.items.any(item => falls_under(feature, item)) { 0 } else { 1 }
-  }
-
-  listed_once(
-    found.features,
-    feature => feature.number,
-    feature => not quote.items.any(item => falls_under(feature, item)),
-  )
-  prove every number: Name {
-    times_recorded(extra, number) == extra.map(feature => feature.number).count_of(number)
-  }
-
-  prove every number: Name {
-    times_recorded(taken_by_any(agreements, extra, agreements), number)
-        + times_recorded(left_over(extra, agreements), number)
-      == times_recorded(extra, number)
-  }
 }
 
 fn item_line(item: Item, band: Band, found: Records) -> Line {
@@ -566,151 +477,4 @@ fn describe(feature: Feature) -> Text {
   sides = [feature.length, feature.width, feature.depth]
   size = sides.map(side => side.text().without_trailing_zeros()).join(" x ")
   "{feature.kind}, {size} m"
-}
-
-pub proof fn scaling_is_limited(
-  lines: [Line],
-  quote: Quote,
-  features: [Feature],
-  agreements: [Agreement],
-) {
-  require is_excavation(lines, quote, features, agreements)
-
-  claim every line in lines { stays_near_its_source(line, quote.comparable.max_size_ratio) }
-
-  prove every at, line in lines {
-    stays_near_its_source(line, quote.comparable.max_size_ratio)
-  } by {
-    first = quote.items.size + for_work(agreements, :excavation).size
-    if at >= first {
-      scaling_of_one_is_limited(
-        line,
-        quote,
-        left_over(unlisted(quote, features), agreements)[at - first],
-      )
-    }
-  }
-}
-
-proof fn scaling_of_one_is_limited(line: Line, quote: Quote, feature: Feature) {
-  require is_unlisted_line(line, quote, feature)
-
-  claim stays_near_its_source(line, quote.comparable.max_size_ratio)
-
-  if line.price is :derived(price) and price.scale is some(soil) {
-    limit = quote.comparable.max_size_ratio.units
-    prove gap(soil.assumed.units, soil.found.units) <= limit
-    scaled_by_at_most(price.labor.units, soil.found.units, soil.assumed.units, limit)
-  }
-}
-
-proof fn scaled_by_at_most(labor: Int, found: Int, assumed: Int, limit: Int) {
-  require labor >= 0, found >= 1, assumed >= 1, gap(assumed, found) <= limit
-
-  claim rounded(labor * found, assumed) * 1000 <= labor * limit + 500
-
-  prove found * 1000 <= limit * assumed
-  prove labor * found * 1000 <= labor * limit * assumed
-}
-
-pub proof fn items_keep_their_lines(
-  without: [Line],
-  lines: [Line],
-  quote: Quote,
-  features: [Feature],
-  agreements: [Agreement],
-) {
-  require is_excavation(without, quote, features, []),
-    is_excavation(lines, quote, features, agreements)
-
-  claim every at in 0..quote.items.size { is_same_line(without[at], lines[at]) } by {
-    if without[at].price is :quoted(a) and lines[at].price is :quoted(b) {
-      terms_decide_the_price(a, b, a.terms, lines[at].quantity)
-    }
-  }
-}
-
-pub proof fn other_features_keep_their_lines(
-  without: [Line],
-  lines: [Line],
-  quote: Quote,
-  found: Records,
-  agreements: [Agreement],
-  feature: Feature,
-) {
-  require is_excavation(without, quote, found.features, []),
-    is_excavation(lines, quote, found.features, agreements)
-  require found.features.has(feature), every item in quote.items { not falls_under(feature, item) }
-  require not is_named(feature.number, :excavation, agreements),
-    not is_named(feature.kind, :excavation, agreements)
-
-  claim every a in without {
-    every b in lines {
-      if a.records.has(feature.number) and b.records.has(feature.number) { is_same_line(a, b) }
-    }
-  }
-
-  prove every at, line in without {
-    if line.records.has(feature.number) { is_unlisted_line(line, quote, feature) }
-  } by {
-    is_in_its_own_line(without, at, quote, found, [], feature)
-  }
-
-  prove every at, line in lines {
-    if line.records.has(feature.number) { is_unlisted_line(line, quote, feature) }
-  } by {
-    is_in_its_own_line(lines, at, quote, found, agreements, feature)
-  }
-
-  prove every a in without {
-    every b in lines {
-      if is_unlisted_line(a, quote, feature) and is_unlisted_line(b, quote, feature) {
-        is_same_line(a, b)
-      }
-    }
-  } by {
-    the_quote_decides_the_line(a, b, quote, feature)
-  }
-}
-
-proof fn is_in_its_own_line(
-  lines: [Line],
-  at: Int,
-  quote: Quote,
-  found: Records,
-  agreements: [Agreement],
-  feature: Feature,
-) {
-  require is_excavation(lines, quote, found.features, agreements), 0 <= at < lines.size
-  require found.features.has(feature), every item in quote.items { not falls_under(feature, item) }
-  require not is_named(feature.number, :excavation, agreements),
-    not is_named(feature.kind, :excavation, agreements)
-
-  claim if lines[at].records.has(feature.number) { is_unlisted_line(lines[at], quote, feature) }
-
-  prove every other in found.features {
-    if other.number == feature.number { other == feature }
-  }
-
-  extra = unlisted(quote, found.features)
-  own = for_work(agreements, :excavation)
-  if at < quote.items.size {
-    prove not lines[at].records.has(feature.number)
-  } else if at < quote.items.size + own.size {
-    agreement = own[at - quote.items.size]
-    prove is_line_for(lines[at], agreement, taken(agreement, extra, agreements))
-    prove not takes(agreement, feature, agreements)
-    prove not lines[at].records.has(feature.number)
-  } else {
-    other = left_over(extra, agreements)[at - quote.items.size - own.size]
-    prove is_unlisted_line(lines[at], quote, other) and found.features.has(other)
-  }
-}
-
-proof fn the_quote_decides_the_line(a: Line, b: Line, quote: Quote, feature: Feature) {
-  claim if is_unlisted_line(a, quote, feature) and is_unlisted_line(b, quote, feature) {
-    is_same_line(a, b)
-  }
-
-  just_one_is_closest(likenesses(quote, feature), quote.comparable.max_size_ratio)
 }

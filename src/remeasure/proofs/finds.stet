@@ -1,0 +1,119 @@
+// The lemmas about the lines that finds.stet makes.
+
+part of finds
+
+pub proof fn materials_keep_their_lines(
+  without: [Line],
+  lines: [Line],
+  quote: Quote,
+  bags: [Bag],
+  treatment: Treatment,
+  agreements: [Agreement],
+) {
+  require is_treatment(without, quote, bags, treatment, []),
+    is_treatment(lines, quote, bags, treatment, agreements)
+
+  claim every at in 0..quote.materials.size { is_same_line(without[at], lines[at]) } by {
+    if without[at].price is :quoted(a) and lines[at].price is :quoted(b) {
+      prove a.terms == b.terms
+      terms_decide_the_price(a, b, a.terms, lines[at].quantity)
+    }
+  }
+}
+
+pub proof fn other_bags_keep_their_lines(
+  without: [Line],
+  lines: [Line],
+  quote: Quote,
+  found: Records,
+  treatment: Treatment,
+  agreements: [Agreement],
+  bag: Bag,
+) {
+  require is_treatment(without, quote, found.bags, treatment, []),
+    is_treatment(lines, quote, found.bags, treatment, agreements)
+  require found.bags.has(bag), is_left_over(bag, quote, treatment, agreements)
+
+  claim every a in without {
+    every b in lines {
+      if a.records.has(bag.number) and b.records.has(bag.number) { is_same_line(a, b) }
+    }
+  }
+
+  lot = holding(found.bags, bag.material)
+  prove every at, line in without {
+    if line.records.has(bag.number) { is_unlisted_line(line, quote, lot, treatment) }
+  } by {
+    is_in_its_own_line(without, at, quote, found, treatment, [], bag)
+  }
+
+  prove every at, line in lines {
+    if line.records.has(bag.number) { is_unlisted_line(line, quote, lot, treatment) }
+  } by {
+    is_in_its_own_line(lines, at, quote, found, treatment, agreements, bag)
+  }
+
+  prove every a in without {
+    every b in lines {
+      if is_unlisted_line(a, quote, lot, treatment) and is_unlisted_line(b, quote, lot, treatment) {
+        is_same_line(a, b)
+      }
+    }
+  } by {
+    the_quote_decides_the_line(a, b, quote, lot, treatment)
+  }
+}
+
+proof fn is_in_its_own_line(
+  lines: [Line],
+  at: Int,
+  quote: Quote,
+  found: Records,
+  treatment: Treatment,
+  agreements: [Agreement],
+  bag: Bag,
+) {
+  require is_treatment(lines, quote, found.bags, treatment, agreements), 0 <= at < lines.size
+  require found.bags.has(bag), is_left_over(bag, quote, treatment, agreements)
+
+  claim if lines[at].records.has(bag.number) {
+    is_unlisted_line(lines[at], quote, holding(found.bags, bag.material), treatment)
+  }
+
+  own = for_work(agreements, treatment.work)
+  name = if at < quote.materials.size {
+    quote.materials[at].name
+  } else if at < quote.materials.size + own.size {
+    own[at - quote.materials.size].covers
+  } else {
+    lines[at].item
+  }
+
+  prove lines[at].records == holding(found.bags, name).map(each => each.number)
+  listed_once(found.bags, each => each.number, each => each.material.key == name.key)
+  if lines[at].records.has(bag.number) {
+    prove name.key == bag.material.key
+    prove at >= quote.materials.size + own.size
+    prove holding(found.bags, name) == holding(found.bags, bag.material)
+  }
+}
+
+proof fn the_quote_decides_the_line(
+  a: Line,
+  b: Line,
+  quote: Quote,
+  bags: [Bag],
+  treatment: Treatment,
+) {
+  claim if is_unlisted_line(a, quote, bags, treatment)
+      and is_unlisted_line(b, quote, bags, treatment) {
+    is_same_line(a, b)
+  }
+
+  if bags.first() is some(first) {
+    just_one_is_closest(
+      likenesses(quote, first.material, pieces_in(bags), grams_in(bags)),
+      quote.comparable.max_size_ratio,
+    )
+  }
+}
