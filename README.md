@@ -3,7 +3,8 @@
 Reprices a quoted archaeological dig from what was really found. Give it the quote and the crew's
 registers of features and finds. It returns a revised account for the excavation and for the
 cleaning, reporting and storage of the finds, with the working for each new rate and a list of what's
-left for negotiation. The library is src/remeasure, and src/main.stet is a small command over it.
+left for negotiation. Add the prices that were then agreed, and it issues a final account. The library
+is src/remeasure, and src/main.stet is a small command over it.
 
     stet build
     tmp/main demo/quote.json demo/features.csv demo/finds.csv
@@ -11,6 +12,27 @@ left for negotiation. The library is src/remeasure, and src/main.stet is a small
 That prints [demo/account.txt](demo/account.txt). `--records` adds the features and bags behind each
 line, and `--json` prints the whole account as JSON. It exits with 0 even if some work is unpriced,
 with 1 if it refuses the input, 2 if it can't read a file or an argument, and 3 if output was lost.
+
+## Settling the account
+The demo leaves five lines unpriced: a well, a grave, and all three treatments of some leather. For
+each kind with an unpriced feature, "Figures to negotiate on" gives the number, m, m2 and m3 that a
+rate for that kind would take, which includes any of its features that now have a derived rate.
+[demo/agreed.csv](demo/agreed.csv) is what the two sides agreed:
+
+| `agreement` | `work` | `covers` | `unit` | `price` | `kg_per_box` | What it comes to |
+|-|-|-|-|-:|-:|-|
+| A1 | excavation | F402 | sum | 3200 | | 3,200.00 for the well |
+| A2 | excavation | grave | each | 450 | | 450.00, as there's one grave |
+| A3 | cleaning | leather | each | 35 | | 105.00 for 3 pieces |
+| A4 | reporting | leather | sum | 180 | | 180.00 for all of the leather |
+| A5 | storage | leather | box | 120 | 0.25 | 240.00, as 0.42 kg needs 2 boxes |
+
+    tmp/main demo/quote.json demo/features.csv demo/finds.csv --agreed demo/agreed.csv --final
+
+That prints a "Final account" of 12,120.20, against the 5,896.00 that was quoted. If any lines are
+unpriced, `--final` prints no account, says how many and which is first, and exits with 1. In the
+JSON, an agreed line's price is under `agreed`, the figures are `to_negotiate`, and `final` is true
+or false.
 
 ## Using the library
 Add it to your project with `stet add PATH/src/remeasure dig/remeasure`.
@@ -30,7 +52,8 @@ fn main() {
 }
 ```
 `report.text_of(account)` gives the command's text. To make a quote without JSON, pass a `Draft` to
-`Quote.new`.
+`Quote.new`. Agreements, such as those from `agreements.read_agreements(text)`, are an optional third
+argument of `revise`, and `remeasure.finalize(account)` makes an account final.
 
 ## The input
 Start from the files in demo/. The quote is JSON, and a field marked ? can be left out.
@@ -49,6 +72,20 @@ all that grows with the quantity under `labor`, even a museum's fee per box.
 The registers are CSV in UTF-8, with a row for each feature (`feature,kind,length,width,depth`, in
 meters) or bag (`bag,material,pieces,kg`). Other columns are ignored.
 
+The register of agreements (`agreement,work,covers,unit,price`) is read in the same way. A price of 0
+waives the work.
+
+| `work` | `covers` | `unit` |
+|-|-|-|
+| `excavation` | A feature's number | `sum` |
+| `excavation` | A kind | `each`, `m`, `m2` or `m3` |
+| `cleaning`, `reporting` or `storage` | A material, with all of its bags | `sum`, `kg` or `each` (a piece) |
+| `storage` | The same | `box`, with its size in a column `kg_per_box`, which is otherwise blank or absent |
+
+It's refused if it repeats a reference, or has two agreements for one feature, one kind or the same
+work on one material. So is a sum for something that isn't recorded, a sum for a feature that a quoted
+item covers, and any agreement for a quoted material.
+
 ## How work is priced
 - **Within the band,** edges included, an item keeps its quoted rate.
 - **Beyond the band,** it costs its labor plus the quoted fixed costs, once. But an underrun never
@@ -61,20 +98,28 @@ meters) or bag (`bag,material,pieces,kg`). Other columns are ignored.
 - **A feature that's too large for its item** is unlisted, and doesn't count toward that item. That's
   when the soil in one unit is over the item's `m3_up_to`: all of a counted feature, a meter of its
   length, or a square meter of its plan. An item with no `m3_up_to` covers any size.
-- **An unlisted feature** takes the labor rate of the closest comparable item, scaled by its soil per
-  unit. An item is comparable if it's of the same kind or group, and within the size ratio. The same
-  kind comes first, then the closest size, then the earlier item.
-- **An unlisted material** takes the labor rates and box size of the closest comparable material,
-  chosen in the same way by the mean weight of a piece.
+- **An agreement** prices only unlisted work, and comes before a derived rate. A rate for a kind takes
+  each feature of that kind that no item covers, unless the feature has its own sum. An agreement is
+  one line, after the quoted ones, that costs its price times its whole quantity. It has no band or
+  fixed costs, and is never lent to other work. A rate that finds no work stays in the account at 0,
+  so that a misspelling shows.
+- **Any other unlisted feature** takes the labor rate of the closest comparable item, scaled by its
+  soil per unit. An item is comparable if it's of the same kind or group, and within the size ratio.
+  The same kind comes first, then the closest size, then the earlier item.
+- **Other work on an unlisted material** takes the labor rates and box size of the closest comparable
+  material, chosen in the same way by the mean weight of a piece.
 - **Anything else** is measured and listed, with no price, and isn't in the total.
 
 ## What's proved, and what's tested
-The proofs start from a `Draft` and lists of features and bags, and end at the `Account`.
+The proofs start from a `Draft` and lists of features, bags and agreements, and end at
+the `Account`.
 
 **What's accepted**
 - A quote is refused just when it repeats a code or a material, or has two items for the same kind
   at the same depth, whatever their size limits. The registers are refused just when one repeats a
   number. What's accepted is kept as it was given.
+- Agreements are refused just when they repeat a reference or the work that they price, or when one
+  is for a quoted feature or material, or is a sum for something that isn't recorded.
 - A dig within all of these limits is never refused as too large. They aren't enforced, but
   nothing is proved about which larger digs are accepted.
   - The quote has up to 1,000 items and 1,000 materials, rates up to 1,000,000, quantities up to 10
@@ -82,6 +127,7 @@ The proofs start from a `Draft` and lists of features and bags, and end at the `
   - Each feature is up to 10 km long, 1 km wide and 100 m deep. Their number, their lengths in m and
     their areas in m2 add up to at most 10 million.
   - The bags in all, and each material as quoted, have up to 10 million pieces and 1,000 tonnes.
+  - Each agreed price is up to 1,000,000, and each agreed box holds at least 0.1 kg.
 
 **Each line of any account**
 - Each recorded feature is in exactly one line, which is that of the item that covers it, if there
@@ -90,9 +136,14 @@ The proofs start from a `Draft` and lists of features and bags, and end at the `
   fewer wouldn't.
 - A quoted line has its own item's rate and quantity, and the quote's band. Its basis, amount, new
   rate, split into labor and fixed costs, and the edge that it's held at are as described above.
-- Unlisted work is unpriced just when nothing is comparable, and gives the right reason. Otherwise
-  it names the closest item, the earlier in a tie, and is charged at that item's labor rate, scaled
-  by soil for a feature.
+- Each agreement has one line, after the quoted ones and in the register's order. It has just the
+  unlisted records that the agreement takes, and costs the agreed price times their quantity, or
+  times 1 for a sum. It adds nothing to the quoted total.
+- Other unlisted work is unpriced just when nothing is comparable, and gives the right reason.
+  Otherwise it names the closest item, the earlier in a tie, and is charged at that item's labor
+  rate, scaled by soil for a feature.
+- There are figures to negotiate on for just the kinds that have an unpriced feature. They measure
+  the features of that kind that no item covers and that have no sum.
 - Each total is the sum of its priced lines, and counts the unpriced ones.
 
 **What never happens to either side**
@@ -106,18 +157,26 @@ The proofs start from a `Draft` and lists of features and bags, and end at the `
 - No feature is measured under a quoted item whose size limit it exceeds.
 - A derived rate is never more than `max_size_ratio` times the labor rate that it's from, to the
   nearest penny.
+- A quoted line has the same records, quantity and price with agreements as with none. So has an
+  unlisted feature, unless an agreement names it or its kind, and so has the work on an unlisted
+  material, unless an agreement names that work on it.
+- `finalize` refuses an account just when it has an unpriced line, and otherwise changes nothing but
+  to mark it final.
 - No input makes this project's own code overflow an amount or read out of range.
 
 **Only tested**
 - Reading the JSON and CSV, including that each row becomes one record, and which spellings count as
   the same name.
 - Writing the text and JSON, and all of the command: its arguments, messages and exit codes.
-- Each line's description, the order of unlisted materials, and the two small tables that name the
-  unit of an item and of a treatment, which the proofs share with the code.
+- Each line's description, the order of unlisted materials and of the figures to negotiate on, and
+  which line a refusal of a final account names.
+- The two small tables that name the unit of an item and the unit and section of a treatment, which
+  the proofs share with the code.
 - That recording one more feature never lowers the total, unless it takes an item from within the
   band to above it, and then by no more than the extra fixed costs that the item had recovered. One
   more bag can lower it by the same step, or if its material is unlisted.
 
-A separate model checks every figure, and the printed text, on generated quotes and digs. The rules
-on a single value, such as that a price's parts add up or that `m3_up_to` is at least `m3_per_unit`,
-are checked at run time as it's read or made.
+A separate model checks every figure, and the printed text, on generated quotes, digs and agreements.
+The rules on a single value are checked at run time as it's read or made. Those include that a price's
+parts add up, that `m3_up_to` is at least `m3_per_unit`, that an agreement's unit and `kg_per_box`
+suit its work, and that an account marked final has no unpriced line.

@@ -1,4 +1,4 @@
-// The command: it reads the quote and the crew's records, and prints the revised account.
+// The command: it reads the quote, the crew's records and any agreements, and prints the account.
 
 must only panic explicitly
 
