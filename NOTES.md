@@ -15,6 +15,7 @@ None.
 6. The total is the sum of the priced lines, to the penny.
 7. An agreement never changes a quoted item's line, or the price of work that it doesn't cover.
 8. A final account has no unpriced work.
+9. A quoted line is the same whichever of its names the crew used for its features or bags.
 
 ## Other rules that a user would notice
 - An underrun recovers its fixed costs, even on an empty site, but never costs more than the bottom of
@@ -28,13 +29,17 @@ None.
   limit is covered. A larger one is unlisted work, and the item that it outgrew may lend it a rate.
 - Codes, numbers, kinds, materials and headings, and an agreement's reference, work and unit, are
   compared without regard to case, outer spaces or invisible characters, and any run of spaces counts
-  as one. Nothing else is guessed, so "pits" isn't "pit", and is left unpriced, and "F 1" isn't "F1".
+  as one. Nothing else is guessed, so "F 1" isn't "F1", and "pits" isn't "pit", except to an item
+  that has it in `also`.
 - A feature or bag number that's recorded twice is refused. Give each slot through a ditch its own.
 - A register is refused if quote marks, such as dittos, join two lines that are full rows, with numbers
   in the same column. A note of several lines that looks just like that is refused too.
-- A quote is refused if two items cover the same kind at the same depth, whatever their size limits,
-  if an item's `m3_up_to` is less than its `m3_per_unit`, if a code or a material is repeated, or if
-  it has an unknown field.
+- A quote is refused if two items share any name at the same depth, whatever their size limits, or if
+  two materials share any name, since a record would then be in two lines. It's also refused if an
+  item's `m3_up_to` is less than its `m3_per_unit`, if a code is repeated, or if it has an unknown field.
+- An item or a material may repeat one of its own names in `also`, which changes nothing. An `also` of
+  `null` isn't a list, and is refused.
+- A quoted line with no description is described by its `kind` or `material`, never by another name.
 - An item may be quoted with a quantity of 0 only if its rate has no fixed part. A material has to
   assume some pieces and some weight, which give its size of piece.
 - Money has two decimal places, and lengths and weights three. Finer input is refused, and so is a
@@ -55,7 +60,7 @@ None.
 - If `--agreed` is given twice, only the last file is read.
 - An agreement's reference only has to differ from the other references. It may be an item's code.
 - A rate for a kind that the quote lists is accepted, and takes just what no item covers. Any agreement
-  for a quoted material is refused, even if none of it was found.
+  for a quoted material is refused, under any of its names, even if none of it was found.
 - A rate that finds no work doesn't stop a final account, and nor does a derived rate.
 - The figures to negotiate on leave out a feature that has its own sum, and spell a kind as its first
   unpriced feature does.
