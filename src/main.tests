@@ -1,5 +1,5 @@
 // These tests run the real main on a simulated machine.
-import remeasure/samples { with_size_limit }
+import remeasure/samples { with_also, with_size_limit }
 import server/scenarios { CommandResult, run_command, write_file }
 
 const demo_quote: Str = embed "../demo/quote.json"
@@ -365,5 +365,36 @@ test "--final prints no account while any work is unpriced" with scenarios {
       1,
       "no final account, since it has 5 unpriced lines, starting with F402 (excavation)",
     )
+  })
+}
+
+// The lines of the account that begin with any of these items.
+fn printed_for_all(items: [Text]) -> List<Text> { items.flat_map(item => printed_for(item)) }
+
+test "an item takes a feature that's recorded under one of its other names" with scenarios {
+  with_demo(() => {
+    write_file("quote", with_also(demo_quote, "P1", `["scoop", " Posthole"]`))
+    expect printed_for_all(["P1", "F401", "Total"]) == [
+      "P1 Pits to 0.5 m deep each 5 85.00 10 72.50 725.00 overrun",
+      "P1 excavation labor 600.00 + fixed costs 125.00",
+      "Total 5,896.00 7,983.60 +2,087.60 and 5 unpriced lines",
+    ]
+    expect run_with(["A1,excavation,F401,sum,1"])
+      == failure(1, "agreement A1 is for F401, which the quote already covers")
+  })
+}
+
+test "an empty also changes nothing, and one that isn't a list of names is refused" with scenarios {
+  with_demo(() => {
+    write_file("quote", with_also(demo_quote, "P1", "[]"))
+    expect run_command(files) == CommandResult { stdout: demo_account }
+    (also, message) = each(
+      (`[" "]`, `also[0]": can't be blank`),
+      (`"pits"`, `also": must be a list`),
+      (`[3]`, `also[0]": must be a string`),
+      (`null`, `also": is null`),
+    )
+    write_file("quote", with_also(demo_quote, "P1", also))
+    expect run_command(files) == failure(1, "quote: \"items[0].{message}")
   })
 }

@@ -4,7 +4,7 @@ pub module
 
 import json { Json }
 import ./amounts { Cubic, Measure, Meters, Quantity, TooLarge, Unit, Volume }
-import ./names { Name }
+import ./names { Name, is_one_of, share_a_name }
 import ./rates { Rate }
 import ./records { Feature }
 
@@ -19,6 +19,7 @@ pub data Item {
   code: Name,
   description: Text = "",
   kind: Name,
+  also: List<Name> = [],  // Other names that its features may be recorded under.
   deeper_than: Quantity = 0,
   depth_up_to: Meters?,  // None means any depth.
   measured_by: FeatureUnit,
@@ -47,23 +48,23 @@ pub spec fn outgrows(feature: Feature, item: Item) -> Bool {
   item.m3_up_to is some(limit) and cubic_mm_per_unit(item.measured_by, feature) > limit.units
 }
 
-// The feature is of the item's kind, within its range of depths, and not too large for it.
+// The feature has one of the item's names, is within its range of depths, and isn't too large.
 pub spec fn falls_under(feature: Feature, item: Item) -> Bool {
-  feature.kind.key == item.kind.key
+  is_one_of(feature.kind, item.kind, item.also)
     and spans(item, feature.depth.units)
     and not outgrows(feature, item)
 }
 
-// Two items are of one kind, and both take the shallowest depth that's deep enough for both.
+// Two items share a name, and both take the shallowest depth that's deep enough for both.
 pub spec fn clash(a: Item, b: Item) -> Bool {
   depth = max(a.deeper_than.units, b.deeper_than.units) + 1
-  a.kind.key == b.kind.key and spans(a, depth) and spans(b, depth)
+  share_a_name(a.kind, a.also, b.kind, b.also) and spans(a, depth) and spans(b, depth)
 }
 
 pub fn Item.covers(self, feature: Feature) -> Bool {
   claim result == falls_under(feature, self)
 
-  feature.kind.key == @kind.key
+  @goes_by(feature.kind)
     and feature.depth > @deeper_than
     and @reaches(feature.depth)
     and @has_room_for(feature)
@@ -76,8 +77,12 @@ pub fn Item.overlaps(self, other: Item) -> Bool {
     if falls_under(feature, self) and falls_under(feature, other) { result }
   }
 
-  @kind.key == other.kind.key and @goes_below(other.deeper_than) and other.goes_below(@deeper_than)
+  (other.goes_by(@kind) or @also.any(name => other.goes_by(name)))
+    and @goes_below(other.deeper_than)
+    and other.goes_below(@deeper_than)
 }
+
+fn Item.goes_by(self, kind: Name) -> Bool { kind.is_any_of(@kind, @also) }
 
 fn Item.reaches(self, depth: Meters) -> Bool { depth <= (@depth_up_to else return true) }
 

@@ -31,6 +31,21 @@ pub Name is Shown, FromText {
   fn read(text: Str) -> Name? { Name.of(text) }
 }
 
+// The name means the same as `main`, or as one of the other names that go with it.
+pub spec fn is_one_of(name: Name, main: Name, also: [Name]) -> Bool {
+  name.key == main.key or any other in also { name.key == other.key }
+}
+
+pub spec fn share_a_name(a: Name, a_also: [Name], b: Name, b_also: [Name]) -> Bool {
+  is_one_of(a, b, b_also) or any other in a_also { is_one_of(other, b, b_also) }
+}
+
+internal fn Name.is_any_of(self, main: Name, also: [Name]) -> Bool {
+  claim result == is_one_of(self, main, also)
+
+  @key == main.key or also.any(other => @key == other.key)
+}
+
 pub spec fn are_distinct(names: [Name]) -> Bool {
   every i in 0..names.size {
     every j in 0..i { names[j].key != names[i].key }

@@ -1,4 +1,4 @@
-import ./samples { feature_of, features_of, finds_quote, sample_quote, with_size_limit }
+import ./samples { feature_of, features_of, finds_quote, sample_quote, with_also, with_size_limit }
 
 fn codes_covering(row: Str, quote: Str = sample_quote) -> List<Text> {
   feature = feature_of(row)
@@ -57,6 +57,30 @@ test "size limits don't let two items share a kind and a depth" {
   overlapping = sample_quote.replace(`"deeper_than": 0.5, `, "")
   limited = with_size_limit(with_size_limit(overlapping, "P1", "1"), "P2", "5")
   expect read_quote(limited) fails :overlap(_, _)
+}
+
+test "an item covers its other names within its own limits, and lends them to no other item" {
+  quote = with_size_limit(with_also(sample_quote, "P1", `["pits", " Tree  Throw"]`), "P1", "1")
+  kind = each("pit", "PITS", "tree throw\u{200b}")
+  expect codes_covering("F1,{kind},2,1,0.5", quote) == ["P1"]
+  expect codes_covering("F1,{kind},2.001,1,0.5", quote).is_empty()
+  expect codes_covering("F1,pits,1,1,0.501", quote).is_empty()
+  expect codes_covering("F1,tree,1,1,0.5", quote).is_empty()
+}
+
+test "two items may share a name only at different depths" {
+  scoops = with_also(sample_quote, "P1", `["pits", "scoop"]`)
+  expect codes_covering("F1,scoop,1,1,1", with_also(scoops, "P2", `["scoop"]`)) == ["P2"]
+  expect read_quote(with_also(scoops, "D1", each(`["cut", "Scoop"]`, `["pit"]`))) fails :overlap(
+    Name { written: "P1", .. },
+    Name { written: "D1", .. },
+  )
+  expect read_quote(with_also(sample_quote, "P2", `["layer"]`)) fails :overlap(_, _)
+}
+
+test "an item may repeat its own names" {
+  quote = with_also(sample_quote, "P1", `["Pit", "pits", "pits"]`)
+  expect codes_covering("F1,{each("pit", "pits")},1,1,0.5", quote) == ["P1"]
 }
 
 test "a code is used once" {

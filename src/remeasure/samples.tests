@@ -31,6 +31,11 @@ pub fn with_size_limit(quote: Str, code: Str, m3: Str) -> Text {
   quote.replace("\"{code}\",", "\"{code}\", \"m3_up_to\": {m3},")
 }
 
+// Gives the item or the material with this code an `also`, which is written as JSON.
+pub fn with_also(quote: Str, code: Str, also: Str) -> Text {
+  quote.replace("\"{code}\",", "\"{code}\", \"also\": {also},")
+}
+
 pub fn features_of(rows: [Text]) -> List<Feature> {
   read_features("feature,kind,length,width,depth\n" + rows.join("\n"))
 }
