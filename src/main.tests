@@ -384,9 +384,47 @@ test "an item takes a feature that's recorded under one of its other names" with
   })
 }
 
+test "a material takes the bags under its other names, and they share its boxes" with scenarios {
+  with_demo(() => {
+    write_file("quote", with_also(demo_quote, "M1", `["tile"]`))
+    expect printed_for("M1")[..3] == [
+      "M1 pottery kg 14 22.00 27.5 20.04 551.00 overrun",
+      "M1 pottery each 800 1.10 1,564 0.95 1,491.20 overrun",
+      "M1 pottery box 3 95.00 5 85.00 425.00 overrun",
+    ]
+    expect printed_for_all(["tile", "Total"])
+      == ["Total 5,896.00 7,875.20 +1,979.20 and 5 unpriced lines"]
+    expect run_with(["A1,cleaning,Tile,{each("kg", "sum")},30"])
+      == failure(1, "agreement A1 is for Tile, which the quote already covers")
+  })
+}
+
+// The demo's features, with this many of the first pits recorded as "pits".
+fn with_pits_renamed(count: Int) -> Text {
+  var features: Text = demo_features
+  for number in 101..101 + count {
+    features = features.replace("F{number},pit,", "F{number},pits,")
+  }
+
+  features
+}
+
+test "with the crew's words as other names, the account is the demo's" with scenarios {
+  with_demo(() => {
+    args = "{files} {each("", "--records", "--json")}"
+    demo = run_command(args)
+    write_file("features", with_pits_renamed(4))
+    write_file("finds", demo_finds.replace("B3,F112,pottery", "B3,F112,pot"))
+    expect printed_for("Total") == ["Total 5,896.00 6,862.24 +966.24 and 12 unpriced lines"]
+    write_file("quote", with_also(with_also(demo_quote, "P1", `["pits"]`), "M1", `["pot"]`))
+    expect run_command(args) == demo
+  })
+}
+
 test "an empty also changes nothing, and one that isn't a list of names is refused" with scenarios {
   with_demo(() => {
-    write_file("quote", with_also(demo_quote, "P1", "[]"))
+    (code, place) = each(("P1", "items[0]"), ("M1", "finds[0]"))
+    write_file("quote", with_also(demo_quote, code, "[]"))
     expect run_command(files) == CommandResult { stdout: demo_account }
     (also, message) = each(
       (`[" "]`, `also[0]": can't be blank`),
@@ -394,7 +432,7 @@ test "an empty also changes nothing, and one that isn't a list of names is refus
       (`[3]`, `also[0]": must be a string`),
       (`null`, `also": is null`),
     )
-    write_file("quote", with_also(demo_quote, "P1", also))
-    expect run_command(files) == failure(1, "quote: \"items[0].{message}")
+    write_file("quote", with_also(demo_quote, code, also))
+    expect run_command(files) == failure(1, "quote: \"{place}.{message}")
   })
 }

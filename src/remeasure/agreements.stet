@@ -6,6 +6,7 @@ import csv
 import ./amounts { Cost, Kilograms, Quantity, TooLarge, Unit, cost_of, pennies }
 import ./items { falls_under }
 import ./lines { Agreed, Line }
+import ./materials { is_called }
 import ./names { Name, are_distinct, first_repeat }
 import ./quotes { Quote }
 import ./records { Feature, JoinedRows, MissingColumn, Records, read_register }
@@ -130,7 +131,7 @@ pub spec fn applies(agreement: Agreement, quote: Quote, found: Records) -> Bool 
       feature.number.key == key and every item in quote.items { not falls_under(feature, item) }
     }
   } else {
-    (every material in quote.materials { material.name.key != key })
+    (every material in quote.materials { not is_called(material, agreement.covers) })
       and (agreement.unit != :sum or any bag in found.bags { bag.material.key == key })
   }
 }

@@ -16,7 +16,7 @@ import ./lines {
   Line, Price, derive, is_derived, is_quoted_line, is_same_line, larger_amount, reprice,
   terms_decide_the_price, times_measured,
 }
-import ./materials { Assemblage, Material, Treatment, need, rate_for, whole }
+import ./materials { Assemblage, Material, Treatment, is_called, need, rate_for, whole }
 import ./names { Name, listed_once }
 import ./quotes { Quote }
 import ./rates { Band, Terms }
@@ -52,7 +52,7 @@ spec fn is_other_line(
   treatment: Treatment,
   agreements: [Agreement],
 ) -> Bool {
-  (every material in quote.materials { material.name.key != line.item.key })
+  (every material in quote.materials { not is_called(material, line.item) })
     and not is_named(line.item, treatment.work, agreements)
     and is_unlisted_line(line, quote, holding(bags, line.item), treatment)
 }
@@ -86,7 +86,7 @@ spec fn is_material_line(
   bags: [Bag],
   treatment: Treatment,
 ) -> Bool {
-  covered = holding(bags, material.name)
+  covered = bags.filter(bag => is_called(material, bag.material))
   :quoted(price) = line.price else return false
   terms = price.terms
   line.item == material.code
@@ -200,7 +200,7 @@ fn material_lines(quote: Quote, found: Records, treatment: Treatment) -> List<Li
 
     invariant every bag in found.bags {
       times_measured(lines, bag.number)
-        == if quote.materials[..at].any(done => done.name.key == bag.material.key) { 1 } else { 0 }
+        == if quote.materials[..at].any(done => done.goes_by(bag.material)) { 1 } else { 0 }
     }
 
     lines.push(material_line(material, quote.band, found, treatment))
@@ -364,13 +364,12 @@ fn material_line(material: Material, band: Band, found: Records, treatment: Trea
 
   claim if succeeds {
     every bag in found.bags {
-      result.records.count_of(bag.number)
-        == if bag.material.key == material.name.key { 1 } else { 0 }
+      result.records.count_of(bag.number) == if material.goes_by(bag.material) { 1 } else { 0 }
     }
   }
 
-  proof listed_once(found.bags, bag => bag.number, bag => bag.material.key == material.name.key)
-  covered = found.bags.filter(bag => bag.material.key == material.name.key)
+  proof listed_once(found.bags, bag => bag.number, bag => material.goes_by(bag.material))
+  covered = found.bags.filter(bag => material.goes_by(bag.material))
   proof one_material_fits(found.bags, material.name.key)
   proof need_is_at_most(material, treatment, covered)
   quantity = material.measure(treatment, Assemblage.of(covered))

@@ -4,7 +4,7 @@ pub module
 
 import json { Json }
 import ./amounts { Kilograms, Measure, Quantity, TooLarge, Unit }
-import ./names { Name }
+import ./names { Name, is_one_of, share_a_name }
 import ./rates { Rate }
 import ./records { Bag, Pieces }
 import ./remeasure { Work }
@@ -20,6 +20,7 @@ pub table Treatment | unit: Unit | work: Work {
 pub data Material {
   code: Name,
   name: Name,
+  also: List<Name> = [],  // Other names that its bags may be recorded under.
   pieces: Pieces,
   kg: Kilograms,
   kg_per_box: Kilograms,
@@ -29,6 +30,25 @@ pub data Material {
 }
 
 pub Material is Json { name as "material" }
+
+pub spec fn is_called(material: Material, name: Name) -> Bool {
+  is_one_of(name, material.name, material.also)
+}
+
+// No two of the materials share a name. One may repeat a name of its own.
+pub spec fn are_named_apart(materials: [Material]) -> Bool {
+  every i, later in materials {
+    every earlier in materials[..i] {
+      not share_a_name(later.name, later.also, earlier.name, earlier.also)
+    }
+  }
+}
+
+pub fn Material.goes_by(self, name: Name) -> Bool {
+  claim result == is_called(self, name)
+
+  name.is_any_of(@name, @also)
+}
 
 // Some finds of one material.
 pub data Assemblage { pieces: Int where it >= 0, kg: Quantity }

@@ -7,7 +7,7 @@ import ./excavation { items_keep_their_lines, other_features_keep_their_lines, s
 import ./finds { materials_keep_their_lines, other_bags_keep_their_lines }
 import ./items { Item, falls_under }
 import ./lines { Line, is_repriced, is_same_line, stays_near_its_source }
-import ./materials { Treatment }
+import ./materials { Treatment, is_called }
 import ./names { Name, listed_once }
 import ./quotes { Quote }
 import ./rates { amount_due_never_falls, is_within_band, rises_out_of_band }
@@ -271,7 +271,7 @@ pub proof fn agreements_leave_other_finds_alone(
   bag: Bag,
 ) {
   require found.bags.has(bag),
-    (every material in quote.materials { material.name.key != bag.material.key }),
+    (every material in quote.materials { not is_called(material, bag.material) }),
     not is_named(bag.material, treatment.work, agreed)
 
   spec work = Int(treatment.work)

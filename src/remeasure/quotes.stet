@@ -5,7 +5,7 @@ pub module
 import json { Json }
 import ./comparables { Comparables }
 import ./items { Item, clash }
-import ./materials { Material }
+import ./materials { Material, are_named_apart }
 import ./names { Name, are_distinct, first_repeat }
 import ./rates { Band }
 import ./records { Feature }
@@ -36,9 +36,7 @@ pub type Quote {
     every j in 0..i { not clash(@items[j], @items[i]) }
   }
   // Nor could a bag of finds.
-  claim every i in 0..@materials.size {
-    every j in 0..i { @materials[j].name.key != @materials[i].name.key }
-  }
+  claim are_named_apart(@materials)
   // A code in the account stands for just one item or material.
   claim are_distinct(codes_of(@items, @materials))
 
@@ -48,7 +46,7 @@ pub spec fn codes_of(items: [Item], materials: [Material]) -> [Name] {
 
 pub spec fn is_sound(draft: Draft) -> Bool {
   are_distinct(codes_of(draft.items, draft.materials))
-    and are_distinct(draft.materials.map(material => material.name))
+    and are_named_apart(draft.materials)
     and every i in 0..draft.items.size {
       every j in 0..i { not clash(draft.items[j], draft.items[i]) }
     }
@@ -84,8 +82,7 @@ pub fn Quote.new(take draft: Draft) -> Quote fails Conflict {
   Draft { title, band, items, materials, comparable } = take draft
   codes = items.map(item => item.code) + materials.map(material => material.code)
   if first_repeat(codes) is some(code) { fail :repeated_code(code) }
-  names = materials.map(material => material.name)
-  if first_repeat(names) is some(name) { fail :repeated_material(name) }
+  if first_shared_name(materials) is some(name) { fail :repeated_material(name) }
   for at, item in items {
     if items[..at].first_where(earlier => earlier.overlaps(item)) is some(earlier) {
       fail :overlap(earlier.code, item.code)
@@ -93,6 +90,20 @@ pub fn Quote.new(take draft: Draft) -> Quote fails Conflict {
   }
 
   Quote { title, band, items, materials, comparable }
+}
+
+// Returns the first name of a material that an earlier material has too.
+fn first_shared_name(materials: [Material]) -> Name? {
+  claim (result is none) == are_named_apart(materials)
+
+  var taken = Set<Text>()
+  for material in materials {
+    names = [material.name] + material.also
+    if names.first_where(name => taken.has(name.key)) is some(name) { return name }
+    taken.extend(names.map(name => name.key))
+  }
+
+  none
 }
 
 // Reads a Draft from JSON. An unknown field is refused, since it may be a misspelled limit.
@@ -104,5 +115,5 @@ pub fn read_quote(text: Str) -> Quote fails Conflict | json.Error {
 pub fn Quote.lists(self, feature: Feature) -> Bool { @items.any(item => item.covers(feature)) }
 
 pub fn Quote.lists_material(self, name: Name) -> Bool {
-  @materials.any(material => material.name.key == name.key)
+  @materials.any(material => material.goes_by(name))
 }

@@ -99,6 +99,24 @@ test "a material is quoted once" {
   expect read_quote(twice) fails :repeated_material(_)
 }
 
+test "two materials can't share a name, but one may repeat its own" {
+  pots = with_also(finds_quote, "M1", `["pot", "Pot", "pottery"]`)
+  expect read_quote(pots) succeeds
+  name = each("POT", "Pottery")
+  expect read_quote(with_also(pots, "M2", "[\"tile\", \"{name}\"]")) fails :repeated_material(
+    shared
+  ) and shared.written == name
+  expect read_quote(with_also(finds_quote, "M1", `["Brick"]`)) fails :repeated_material(_)
+}
+
+test "a draft can give other names, and an item may share one with a material" {
+  also = ["spread"].filter_map(text => Name.of(text))
+  items = [Item { ..read_quote(sample_quote).items[3], also }]
+  materials = [Material { ..read_quote(finds_quote).materials[0], also }]
+  quote = Quote.new(Draft { band: 20, items, materials })
+  expect quote.lists(feature_of("F1,Spread,1,1,0.1")) and quote.lists_material(also[0])
+}
+
 // Returns why the sample is refused after one edit.
 fn refusal(from: Str, to: Str) -> Text {
   _ = read_quote(sample_quote.replace(from, to)) catch e { return "{e}" }
