@@ -421,6 +421,71 @@ test "with the crew's words as other names, the account is the demo's" with scen
   })
 }
 
+test "other names belong to just their item, and unlisted work keeps its own" with scenarios {
+  with_demo(() => {
+    write_file("features", with_pits_renamed(12))
+    write_file("quote", with_also(demo_quote, "P1", `["pits"]`))
+    expect printed_for("P1")[0] == "P1 Pits to 0.5 m deep each 5 85.00 9 73.89 665.00 overrun"
+    expect printed_for("P2")[0] == "P2 Pits 0.5 to 1.2 m deep each 2 300.00 0 - 120.00 underrun"
+    (number, size) =
+      each(("F110", "1.6 x 1.5 x 0.9"), ("F111", "1.8 x 1.4 x 1.1"), ("F112", "1.8 x 1.6 x 1.5"))
+    expect printed_for(number) == [
+      "{number} pits, {size} m each - - 1 - - unpriced",
+      "{number} excavation pits, {size} m: it differs too much in size from the comparable items",
+    ]
+    expect printed_for("Total") == ["Total 5,896.00 6,946.80 +1,050.80 and 8 unpriced lines"]
+    lines = run_command(files).stdout.lines()
+    title = lines.find("Figures to negotiate on") else panic("some features are unpriced")
+    expect lines[title + 2].words().list() == ["pits", "3", "5.2", "7.8", "9.252"]
+  })
+}
+
+test "an item lends its rate by another name, but an agreement goes by the record's"
+    with scenarios {
+  with_demo(() => {
+    write_file("features", with_pits_renamed(12))
+    write_file("quote", with_also(with_also(demo_quote, "P1", `["pits"]`), "P2", `["pits"]`))
+    derived: List<Text> = [
+      "F112 pits, 1.8 x 1.6 x 1.5 m each - - 1 518.40 518.40 derived",
+      "F112 excavation labor rate of P2, 240.00 x 4.32 m3 found / 2 m3 assumed per unit",
+      "Total 5,896.00 7,945.20 +2,049.20 and 5 unpriced lines",
+    ]
+    expect printed_for_all(["F112", "Total"]) == derived
+    write_agreed(["A1,excavation,pits,m3,130"])
+    expect agreed_for(["A1", "F112"]) == ["A1 pits m3 - - 4.32 130.00 561.60 agreed"]
+    write_agreed(["A1,excavation,pit,m3,130"])
+    expect agreed_for(["A1"]) == ["A1 pit m3 - - 0 130.00 0.00 agreed"]
+    expect agreed_for(["F112", "Total"]) == derived
+  })
+}
+
+test "an item is in the groups of its other names" with scenarios {
+  with_demo(() => {
+    quote = demo_quote.replace(`"groups": [`, `"groups": [["drain", "culvert"], `)
+    write_file("quote", quote)
+    write_file("features", demo_features.replace("gully", "culvert"))
+    expect printed_for("F203")[0] == "F203 culvert, 9 x 0.7 x 0.4 m each - - 1 - - unpriced"
+    expect printed_for("Total") == ["Total 5,896.00 7,801.20 +1,905.20 and 6 unpriced lines"]
+    write_file("quote", with_also(quote, "D1", `["drain"]`))
+    expect printed_for("D1")[0] == "D1 Ditches m 40 50.00 49 48.16 2,360.00 overrun"
+    expect printed_for_all(["F203", "Total"]) == [
+      "F203 culvert, 9 x 0.7 x 0.4 m m - - 9 16.00 144.00 derived",
+      "F203 excavation labor rate of D1, 40.00 x 0.28 m3 found / 0.7 m3 assumed per unit",
+      "Total 5,896.00 7,945.20 +2,049.20 and 5 unpriced lines",
+    ]
+  })
+}
+
+test "a material is in the groups of its other names" with scenarios {
+  with_demo(() => {
+    quote = demo_quote.replace(`["pottery", "tile"]`, `["pot", "tile"]`)
+    write_file("quote", quote)
+    expect printed_for("tile")[0] == "tile 1 bag kg - - 2.6 - - unpriced"
+    write_file("quote", with_also(quote, "M1", `["pot"]`))
+    expect run_command(files) == CommandResult { stdout: demo_account }
+  })
+}
+
 test "an empty also changes nothing, and one that isn't a list of names is refused" with scenarios {
   with_demo(() => {
     (code, place) = each(("P1", "items[0]"), ("M1", "finds[0]"))

@@ -3,7 +3,7 @@
 pub module
 
 import json { Json }
-import ./names { Name }
+import ./names { Name, is_one_of }
 
 // How many times larger the larger of two sizes is.
 pub type Ratio = Decimal(3)
@@ -16,19 +16,25 @@ pub Comparables is Json
 
 pub type Kinship = same | alike | unrelated
 
-pub spec fn kinship_of(agreed: Comparables, a: Name, b: Name) -> Kinship {
+pub spec fn kinship_of(agreed: Comparables, quoted: Name, found: Name, also: [Name]) -> Kinship {
   share_a_group = any group in agreed.groups {
-    (any member in group { member.key == a.key }) and (any member in group { member.key == b.key })
+    (any member in group { is_one_of(member, quoted, also) })
+      and (any member in group { member.key == found.key })
   }
 
-  if a.key == b.key { :same } else if share_a_group { :alike } else { :unrelated }
+  if is_one_of(found, quoted, also) { :same } else if share_a_group { :alike } else { :unrelated }
 }
 
-pub fn Comparables.kinship(self, a: Name, b: Name) -> Kinship {
-  claim result == kinship_of(self, a, b)
+// An item is as near to what was found as the nearest of its names, which are `quoted` and `also`.
+pub fn Comparables.kinship(self, quoted: Name, found: Name, also: [Name] = []) -> Kinship {
+  claim result == kinship_of(self, quoted, found, also)
 
-  if a.key == b.key { return :same }
-  if @groups.any(group => names(group, a) and names(group, b)) { :alike } else { :unrelated }
+  if found.is_any_of(quoted, also) { return :same }
+  share_a_group = @groups.any(group => {
+    names(group, found) and group.any(member => member.is_any_of(quoted, also))
+  })
+
+  if share_a_group { :alike } else { :unrelated }
 }
 
 fn names(group: [Name], kind: Name) -> Bool { group.any(member => member.key == kind.key) }

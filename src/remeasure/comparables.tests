@@ -12,6 +12,13 @@ test "kinds are alike only if one group has both" {
   expect agreed.kinship(name("pit"), name("shaft")) == :unrelated
 }
 
+test "an item is as near as the nearest of its names" {
+  agreed = Comparables { groups: [[name("pit"), name("well")], [name("well"), name("shaft")]] }
+  expect agreed.kinship(name("pit"), name("well"), [name("scoop"), name("Well")]) == :same
+  expect agreed.kinship(name("pit"), name("shaft"), [name("scoop"), name("well")]) == :alike
+  expect agreed.kinship(name("pit"), name("shaft"), [name("scoop")]) == :unrelated
+}
+
 test "sizes are compared by ratio, and not by difference" {
   expect choose([candidate(:alike, 4000), candidate(:alike, 8500)], 2) == :closest(1)
 }

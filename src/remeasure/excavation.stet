@@ -102,7 +102,7 @@ spec fn is_unlisted_line(line: Line, quote: Quote, feature: Feature) -> Bool {
 // Each item is compared with the feature by the soil in one of the item's units.
 spec fn likenesses(quote: Quote, feature: Feature) -> [Likeness] {
   quote.items.map(item => Likeness {
-    kinship: kinship_of(quote.comparable, item.kind, feature.kind),
+    kinship: kinship_of(quote.comparable, item.kind, feature.kind, item.also),
     gap: gap(item.m3_per_unit.units, cubic_mm_per_unit(item.measured_by, feature)),
   })
 }
@@ -426,7 +426,7 @@ fn unlisted_line(quote: Quote, feature: Feature) -> Line {
   claim if succeeds { is_unlisted_line(result, quote, feature) }
 
   candidates = quote.items.map(item => Candidate {
-    kinship: quote.comparable.kinship(item.kind, feature.kind),
+    kinship: quote.comparable.kinship(item.kind, feature.kind, item.also),
     assumed: item.m3_per_unit.units,
     found: item.measured_by.volume_per_unit(feature).units,
   })

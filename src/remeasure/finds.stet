@@ -126,7 +126,7 @@ spec fn is_unlisted_line(line: Line, quote: Quote, bags: [Bag], treatment: Treat
 // Each material is compared with the finds by the mean weight of a piece.
 spec fn likenesses(quote: Quote, name: Name, pieces: Int, grams: Int) -> [Likeness] {
   quote.materials.map(material => Likeness {
-    kinship: kinship_of(quote.comparable, material.name, name),
+    kinship: kinship_of(quote.comparable, material.name, name, material.also),
     gap: gap(material.kg.units * pieces, grams * material.pieces),
   })
 }
@@ -434,7 +434,8 @@ fn unlisted_line(quote: Quote, bags: [Bag], treatment: Treatment) -> Line {
 
   finds = Assemblage.of(bags)
   candidates = quote.materials.map(material => {
-    candidate(quote.comparable.kinship(material.name, bags[0].material), material, finds)
+    kinship = quote.comparable.kinship(material.name, bags[0].material, material.also)
+    candidate(kinship, material, finds)
   })
 
   prove candidates.map(likeness)
