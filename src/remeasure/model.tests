@@ -2,6 +2,7 @@
 // (pennies, millimeters and grams) and calls nothing of the library's.
 
 import json
+import sim
 import ./agreements { Agreement, Unusable }
 import ./lines { Line }
 import ./quotes { read_quote }
@@ -49,6 +50,7 @@ data Split { labor: Pennies, fixed: Pennies }
 // size limit.
 data Bid {
   kind: Kind,
+  also: [Kind?; 2],
   unit: Counted,
   top: Top,
   thickness: Side?,
@@ -58,7 +60,14 @@ data Bid {
   split: Split,
 }
 
-data Allowance { stuff: Stuff, pieces: Few, grams: Grams, per_box: Grams, splits: [Split; 3] }
+data Allowance {
+  stuff: Stuff,
+  also: [Stuff?; 2],
+  pieces: Few,
+  grams: Grams,
+  per_box: Grams,
+  splits: [Split; 3],
+}
 
 // The band is in hundredths of a percent, and the ratio in thousandths.
 data Deal {
@@ -138,8 +147,13 @@ fn Bid.price(self) -> Split {
 // In liters. A size limit is never less than the soil that's assumed.
 fn Bid.size_limit(self) -> Int? { @most.map(most => max(most.liters, @soil.liters)) }
 
+// Its own name comes first.
+fn Bid.names(self) -> List<Kind> { [@kind] + @also.filter_map(kind => kind) }
+
+fn Allowance.names(self) -> List<Stuff> { [@stuff] + @also.filter_map(stuff => stuff) }
+
 fn Bid.takes(self, kind: Kind, depth: Int) -> Bool {
-  kind == @kind and depth > @top.mm and depth <= @top.mm + (@thickness?.mm else depth)
+  @names().has(kind) and depth > @top.mm and depth <= @top.mm + (@thickness?.mm else depth)
 }
 
 fn Bid.measures(self, cut: Cut) -> Bool {
@@ -148,7 +162,13 @@ fn Bid.measures(self, cut: Cut) -> Bool {
 }
 
 fn Bid.competes_with(self, other: Bid) -> Bool {
-  Top.all.any(top => @takes(@kind, top.mm + 1) and other.takes(@kind, top.mm + 1))
+  Kind.all.any(
+    kind => Top.all.any(top => @takes(kind, top.mm + 1) and other.takes(kind, top.mm + 1))
+  )
+}
+
+fn Allowance.competes_with(self, other: Allowance) -> Bool {
+  Stuff.all.any(stuff => @names().has(stuff) and other.names().has(stuff))
 }
 
 // Leaves out each item or material that competes with an earlier one.
@@ -159,10 +179,16 @@ fn Deal.sound(self) -> Deal {
   }
 
   for allowance in @allowances {
-    if not allowances.any(kept => kept.stuff == allowance.stuff) { allowances.push(allowance) }
+    if not allowances.any(kept => kept.competes_with(allowance)) { allowances.push(allowance) }
   }
 
   Deal { ..self, bids, allowances }
+}
+
+// The field is left out if there are no other names.
+fn also_json(others: [Text]) -> Text {
+  if others.is_empty() { return "" }
+  `"also": ` + json.encode(others.map(name => name.upper_ascii())) + ","
 }
 
 // The quote spells kinds and materials in capitals, and the registers don't.
@@ -173,6 +199,7 @@ fn Deal.json(self) -> Text {
     most = bid.size_limit().map(liters => `"m3_up_to": ` + decimal(liters, 3) + ",")
     items.push("""
       \{"code": "I{at}", "kind": "{bid.kind.name.upper_ascii()}", "unit": "{bid.unit.name}",
+        {also_json(bid.names()[1..].map(kind => "{kind}"))}
         "deeper_than": {decimal(bid.top.mm, 3)}, {limit else ""}
         "m3_per_unit": {decimal(bid.soil.liters, 3)}, {most else ""}
         "quantity": {decimal(bid.quantity(), 3)}, "price": {bid.price().json()}}
@@ -182,6 +209,7 @@ fn Deal.json(self) -> Text {
   for at, allowed in @allowances {
     finds.push("""
       \{"code": "M{at}", "material": "{allowed.stuff.name.upper_ascii()}",
+        {also_json(allowed.names()[1..].map(stuff => "{stuff}"))}
         "pieces": {allowed.pieces},
         "kg": {decimal(allowed.grams, 3)}, "kg_per_box": {decimal(allowed.per_box, 3)},
         "cleaning": {allowed.splits[0].json()}, "reporting": {allowed.splits[1].json()},
@@ -228,6 +256,8 @@ fn register_of(pacts: [Pact]) -> List<Agreement> {
   agreements_of(rows)
 }
 
+fn Deal.allows_for(self, stuff: Stuff) -> Bool { @allowances.any(each => each.names().has(stuff)) }
+
 // Leaves out each agreement that has to be refused.
 fn Deal.usable(self, pacts: [Pact], cuts: [Cut], finds: [Find]) -> List<Pact> {
   var kept = List<Pact>()
@@ -238,7 +268,7 @@ fn Deal.usable(self, pacts: [Pact], cuts: [Cut], finds: [Find]) -> List<Pact> {
       :kind(_, _) => true
       :stuff(stuff, _, _) | :boxes(stuff, _) => {
         is_found = finds.any(find => find.stuff == stuff)
-        not @allowances.any(each => each.stuff == stuff) and (is_found or unit != "sum")
+        not @allows_for(stuff) and (is_found or unit != "sum")
       }
     }
 
@@ -375,14 +405,13 @@ fn Cut.apart(self, bid: Bid) -> Int { times_apart(@soil(bid), bid.soil.liters * 
 fn positions(count: Int) -> List<Int> { List.filled_by(count, at => at) }
 
 fn Deal.unlisted_cut(self, number: Str, cut: Cut) -> Row {
-  kin = positions(@bids.size).filter(at => {
-    kind = @bids[at].kind
+  kin = positions(@bids.size).filter(at => @bids[at].names().any(kind => {
     kind == cut.kind or @kind_groups.any(group => group.has(kind) and group.has(cut.kind))
-  })
+  }))
 
   ranked = kin
     .filter(at => cut.apart(@bids[at]) <= @ratio)
-    .sorted_by(at => (@bids[at].kind != cut.kind, cut.apart(@bids[at])))
+    .sorted_by(at => (not @bids[at].names().has(cut.kind), cut.apart(@bids[at])))
   size = "{short(cut.length.mm, 3)} x {short(cut.width.mm, 3)} x {short(cut.depth.mm, 3)}"
   unpriced = Row {
     item: number,
@@ -414,14 +443,18 @@ fn Allowance.apart(self, pieces: Int, grams: Int) -> Int {
 // `work` is 0 for cleaning, 1 for reporting and 2 for storage.
 fn Deal.finds(self, finds: [Find], work: Int) -> List<Row> {
   var order = @allowances.map(allowance => allowance.stuff)
-  for find in finds { order.push_unique(find.stuff) }
+  for find in finds {
+    if not @allows_for(find.stuff) { order.push_unique(find.stuff) }
+  }
+
   units: List<Text> = ["kg", "each", "box"]
   unit = units[work]
 
   order.map(stuff => {
+    names = @allowances.first_where(each => each.stuff == stuff)?.names() else [stuff]
     var pieces = 0, grams = 0, records = List<Text>()
     for at, find in finds {
-      if find.stuff == stuff {
+      if names.has(find.stuff) {
         pieces += find.pieces
         grams += find.grams
         records.push("B{at}")
@@ -437,9 +470,9 @@ fn Deal.finds(self, finds: [Find], work: Int) -> List<Row> {
       return Row { item: "M{at}", description, quantity, unit, basis, records }
     }
 
-    kin = positions(@allowances.size).filter(at => {
-      @stuff_groups.any(group => group.has(@allowances[at].stuff) and group.has(stuff))
-    })
+    kin = positions(@allowances.size).filter(at => @allowances[at].names().any(name => {
+      @stuff_groups.any(group => group.has(name) and group.has(stuff))
+    }))
 
     ranked = kin
       .filter(at => @allowances[at].apart(pieces, grams) <= @ratio)
@@ -560,13 +593,19 @@ fn records_of(cuts: [Cut], finds: [Find]) -> Records {
   Records.new(features_of(features), bags_of(bags))
 }
 
+fn Deal.without_other_names(self) -> Deal {
+  bids = @bids.map(bid => Bid { ..bid, also: [none, none] })
+  allowances = @allowances.map(allowance => Allowance { ..allowance, also: [none, none] })
+  Deal { ..self, bids, allowances }
+}
+
 test "the account matches the model" (
   draft: Deal,
   cuts: List<Cut>,
   finds: List<Find>,
   offers: List<Pact>,
 ) {
-  deal = draft.sound()
+  deal = each(draft, draft.without_other_names()).sound()
   pacts = deal.usable(offers, cuts, finds)
   account = revise(read_quote(deal.json()), records_of(cuts, finds), register_of(pacts))
   expected = deal.sections(cuts, finds, pacts)
@@ -583,6 +622,35 @@ test "the order of the records doesn't change the total" (
   quote = read_quote(deal.sound().json())
   expect revise(quote, records_of(cuts, finds)).total
     == revise(quote, records_of(cuts.reversed(), finds.reversed())).total
+}
+
+test "a quoted line is the same whichever of its names the crew used" (
+  draft: Deal,
+  cuts: List<Cut>,
+  finds: List<Find>,
+) {
+  deal = draft.sound()
+  quote = read_quote(deal.json())
+  before = revise(quote, records_of(cuts, finds))
+  for at, bid in deal.bids {
+    names = bid.names()
+    renamed = cuts.map(cut => if names.has(cut.kind) {
+      Cut { ..cut, kind: sim.one_of(names) }
+    } else {
+      cut
+    })
+
+    expect revise(quote, records_of(renamed, finds)).sections[0].lines[at]
+      == before.sections[0].lines[at]
+  }
+
+  // A material has no limits, so none of the account changes.
+  renamed = finds.map(find => {
+    own = deal.allowances.first_where(each => each.names().has(find.stuff)) else return find
+    Find { ..find, stuff: sim.one_of(own.names()) }
+  })
+
+  expect revise(quote, records_of(cuts, renamed)) == before
 }
 
 test "a quote is refused just when two of its items or materials compete" (deal: Deal) {
