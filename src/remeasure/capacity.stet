@@ -111,8 +111,8 @@ pub proof fn one_more_material(bags: [Bag], keys: [Text], key: Text) {
     == bulk_of(bags, keys) + bags.filter(bag => bag.material.key == key).sum(bulk)
 }
 
-pub proof fn one_material_fits(bags: [Bag], key: Text) {
-  claim if bags_fit(bags) { bags_fit(bags.filter(bag => bag.material.key == key)) }
+pub proof fn chosen_bags_fit(bags: [Bag], is_chosen: fn(Bag) -> Bool) {
+  claim if bags_fit(bags) { bags_fit(bags.filter(is_chosen)) }
 }
 
 pub proof fn need_is_at_most(material: Material, treatment: Treatment, bags: [Bag]) {

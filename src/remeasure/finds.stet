@@ -5,7 +5,7 @@ part proofs/finds
 import ./agreements { Agreement, Agreements, applies, for_work, is_agreed_line, is_named }
 import ./amounts { Quantity, TooLarge, Unit }
 import ./capacity {
-  bags_fit, bulk, bulk_of, cost_is_at_most, material_fits, need_is_at_most, one_material_fits,
+  bags_fit, bulk, bulk_of, chosen_bags_fit, cost_is_at_most, material_fits, need_is_at_most,
   one_more_material, most_per_line, most_per_section, price_fits, prices_fit, quote_fits,
 }
 import ./comparables {
@@ -272,7 +272,7 @@ fn agreed_lines(
     proof listed_once(found.bags, bag => bag.number, bag => bag.material.key == key)
     proof one_more_material(found.bags, keys_done, key)
     spec keys_done = keys_done + [key]
-    proof one_material_fits(found.bags, key)
+    proof chosen_bags_fit(found.bags, bag => bag.material.key == key)
     prove if fits and agreement.unit == :sum { covered.size > 0 }
     lines.push(agreed_line(agreement, covered))
   }
@@ -343,7 +343,7 @@ fn unlisted_lines(
     prove group == holding(found.bags, group[0].material)
     proof one_more_material(found.bags, keys_done, key)
     spec keys_done = keys_done + [key]
-    proof one_material_fits(found.bags, key)
+    proof chosen_bags_fit(found.bags, bag => bag.material.key == key)
     if not quote.lists_material(group[0].material)
         and not agreed.has(:material(treatment.work, key)) {
       lines.push(unlisted_line(quote, group, treatment))
@@ -370,7 +370,7 @@ fn material_line(material: Material, band: Band, found: Records, treatment: Trea
 
   proof listed_once(found.bags, bag => bag.number, bag => material.goes_by(bag.material))
   covered = found.bags.filter(bag => material.goes_by(bag.material))
-  proof one_material_fits(found.bags, material.name.key)
+  proof chosen_bags_fit(found.bags, bag => material.goes_by(bag.material))
   proof need_is_at_most(material, treatment, covered)
   quantity = material.measure(treatment, Assemblage.of(covered))
   terms = Terms {

@@ -5,7 +5,7 @@ pub module
 import json { Json }
 import ./comparables { Comparables }
 import ./items { Item, clash }
-import ./materials { Material, are_named_apart }
+import ./materials { Material, are_named_apart, is_called }
 import ./names { Name, are_distinct, first_repeat }
 import ./rates { Band }
 import ./records { Feature }
@@ -97,7 +97,12 @@ fn first_shared_name(materials: [Material]) -> Name? {
   claim (result is none) == are_named_apart(materials)
 
   var taken = Set<Text>()
-  for material in materials {
+  for at, material in materials {
+    invariant are_named_apart(materials[..at])
+    invariant every name: Name {
+      taken.has(name.key) == any done in materials[..at] { is_called(done, name) }
+    }
+
     names = [material.name] + material.also
     if names.first_where(name => taken.has(name.key)) is some(name) { return name }
     taken.extend(names.map(name => name.key))

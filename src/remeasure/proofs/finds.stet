@@ -80,10 +80,14 @@ proof fn is_in_its_own_line(
     is_unlisted_line(lines[at], quote, holding(found.bags, bag.material), treatment)
   }
 
+  if at < quote.materials.size {
+    material = quote.materials[at]
+    listed_once(found.bags, each => each.number, each => is_called(material, each.material))
+    return
+  }
+
   own = for_work(agreements, treatment.work)
-  name = if at < quote.materials.size {
-    quote.materials[at].name
-  } else if at < quote.materials.size + own.size {
+  name = if at < quote.materials.size + own.size {
     own[at - quote.materials.size].covers
   } else {
     lines[at].item
