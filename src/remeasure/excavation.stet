@@ -19,7 +19,7 @@ import ./lines {
   Line, Price, Scale, derive, is_derived, is_quoted_line, is_same_line, larger_amount, reprice,
   terms_decide_the_price, rounded, stays_near_its_source, times_measured,
 }
-import ./names { Name, are_distinct, listed_once }
+import ./names { Name, are_distinct, is_one_of, listed_once }
 import ./negotiation { Figures, figures_to_negotiate, measures }
 import ./quotes { Quote }
 import ./rates { Band, Terms }

@@ -3,10 +3,16 @@
 
 import ./agreements { Agreement, is_named }
 import ./amounts { pennies }
-import ./excavation { items_keep_their_lines, other_features_keep_their_lines, scaling_is_limited }
-import ./finds { materials_keep_their_lines, other_bags_keep_their_lines }
+import ./excavation {
+  are_renamed_features, items_keep_their_lines, other_features_keep_their_lines,
+  renamed_features_measure_the_same, scaling_is_limited,
+}
+import ./finds {
+  are_renamed_bags, materials_keep_their_lines, other_bags_keep_their_lines,
+  renamed_bags_measure_the_same,
+}
 import ./items { Item, falls_under }
-import ./lines { Line, is_repriced, is_same_line, stays_near_its_source }
+import ./lines { Line, is_repriced, is_same_line, stays_near_its_source, terms_decide_the_price }
 import ./materials { Treatment, is_called }
 import ./names { Name, listed_once }
 import ./quotes { Quote }
@@ -290,5 +296,58 @@ pub proof fn agreements_leave_other_finds_alone(
       agreed,
       bag,
     )
+  }
+}
+
+// It makes no difference to an item's line which of its names the crew used.
+pub proof fn an_item_is_the_same_by_any_name(
+  quote: Quote,
+  one: Records,
+  other: Records,
+  agreed: [Agreement],
+  at: Size,
+) {
+  require at < quote.items.size, are_renamed_features(one.features, other.features, quote.items[at])
+
+  claim if revise(quote, one, agreed) returns first
+      and revise(quote, other, agreed) returns second {
+    is_same_line(first.sections[0].lines[at], second.sections[0].lines[at])
+  }
+
+  if revise(quote, one, agreed) returns first and revise(quote, other, agreed) returns second {
+    renamed_features_measure_the_same(one.features, other.features, quote.items[at])
+    a = first.sections[0].lines[at]
+    b = second.sections[0].lines[at]
+    if a.price is :quoted(x) and b.price is :quoted(y) {
+      terms_decide_the_price(x, y, x.terms, a.quantity)
+    }
+  }
+}
+
+// Nor to any of a material's three lines.
+pub proof fn a_material_is_the_same_by_any_name(
+  quote: Quote,
+  one: Records,
+  other: Records,
+  agreed: [Agreement],
+  treatment: Treatment,
+  at: Size,
+) {
+  require at < quote.materials.size, are_renamed_bags(one.bags, other.bags, quote.materials[at])
+
+  spec work = Int(treatment.work)
+
+  claim if revise(quote, one, agreed) returns first
+      and revise(quote, other, agreed) returns second {
+    is_same_line(first.sections[work].lines[at], second.sections[work].lines[at])
+  }
+
+  if revise(quote, one, agreed) returns first and revise(quote, other, agreed) returns second {
+    renamed_bags_measure_the_same(one.bags, other.bags, quote.materials[at])
+    a = first.sections[work].lines[at]
+    b = second.sections[work].lines[at]
+    if a.price is :quoted(x) and b.price is :quoted(y) {
+      terms_decide_the_price(x, y, x.terms, a.quantity)
+    }
   }
 }

@@ -239,3 +239,27 @@ proof fn the_quote_decides_the_line(a: Line, b: Line, quote: Quote, feature: Fea
 
   just_one_is_closest(likenesses(quote, feature), quote.comparable.max_size_ratio)
 }
+
+// The registers differ only in kinds, and the same features have one of the item's names in both.
+pub spec fn are_renamed_features(one: [Feature], other: [Feature], item: Item) -> Bool {
+  one.size == other.size and every at, feature in one {
+    Feature { ..feature, kind: other[at].kind } == other[at]
+      and is_one_of(feature.kind, item.kind, item.also)
+        == is_one_of(other[at].kind, item.kind, item.also)
+  }
+}
+
+pub proof fn renamed_features_measure_the_same(one: [Feature], other: [Feature], item: Item) {
+  require are_renamed_features(one, other, item)
+
+  spec a = one.filter(feature => falls_under(feature, item))
+  spec b = other.filter(feature => falls_under(feature, item))
+
+  claim a.map(feature => feature.number) == b.map(feature => feature.number)
+  claim a.sum(feature => thousandths(item.measured_by, feature))
+    == b.sum(feature => thousandths(item.measured_by, feature))
+
+  if one.size > 0 {
+    renamed_features_measure_the_same(one[..one.size - 1], other[..other.size - 1], item)
+  }
+}

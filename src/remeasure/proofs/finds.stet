@@ -121,3 +121,25 @@ proof fn the_quote_decides_the_line(
     )
   }
 }
+
+// The registers differ only in materials, and the same bags have one of this one's names in both.
+pub spec fn are_renamed_bags(one: [Bag], other: [Bag], material: Material) -> Bool {
+  one.size == other.size and every at, bag in one {
+    Bag { ..bag, material: other[at].material } == other[at]
+      and is_called(material, bag.material) == is_called(material, other[at].material)
+  }
+}
+
+pub proof fn renamed_bags_measure_the_same(one: [Bag], other: [Bag], material: Material) {
+  require are_renamed_bags(one, other, material)
+
+  spec a = one.filter(bag => is_called(material, bag.material))
+  spec b = other.filter(bag => is_called(material, bag.material))
+
+  claim a.map(bag => bag.number) == b.map(bag => bag.number)
+  claim pieces_in(a) == pieces_in(b) and grams_in(a) == grams_in(b)
+
+  if one.size > 0 {
+    renamed_bags_measure_the_same(one[..one.size - 1], other[..other.size - 1], material)
+  }
+}
