@@ -55,3 +55,13 @@ grep -qE '^kiln +20,000 +40,000 +80,000 +80,000$' account.txt
 head -n 1 final.txt | grep -qx 'Final account'
 tail -n 1 final.txt | tr -s ' ' > total
 echo 'Total 85,960.00 10,695,240.00 +10,609,280.00' | diff - total
+
+# Nine in ten of the quoted pits and bags are recorded under other names, which changes nothing.
+also=$(awk 'BEGIN { for (i = 1; i < 1000; i++) printf "%s\"name %d\"", (i > 1 ? ", " : ""), i }')
+sed -E "s/\"code\": \"(P1|M1)\",/& \"also\": [$also],/" quote.json > also.json
+for register in features finds; do
+  awk -F, -v OFS=, '/^[FB]/ && NR % 10 { $2 = "name " NR % 1000 } 1' $register.csv > "also_$register.csv"
+done
+
+"$PROGRAM" also.json also_features.csv also_finds.csv --records > also.txt
+cmp account.txt also.txt
