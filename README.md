@@ -62,12 +62,24 @@ Start from the files in demo/. The quote is JSON, and a field marked ? can be le
 |-|-|
 | `title`? | The name of the dig |
 | `band_percent` | How far a quantity may vary, either way, and keep its rate: 0 to 100 |
-| `items` | The excavation. Each has a `code`, `description`?, `kind`, `unit` (`each`, `m` or `m2`), `quantity` and `price`. It covers the features of its kind that are `deeper_than`? one depth, with a `depth_up_to`? another. `m3_per_unit` is the soil that it assumes in one unit, as length x width x depth, and `m3_up_to`? is the most soil in one unit that it covers, which has to be at least `m3_per_unit` |
-| `finds`? | The materials. Each has a `code`, `material`, the assumed `pieces` and `kg`, `kg_per_box`, and a price each for `cleaning` (per kg), `reporting` (per piece) and `storage` (per box) |
+| `items` | The excavation. Each has a `code`, `description`?, `kind`, `also`?, `unit` (`each`, `m` or `m2`), `quantity` and `price`. It covers the features of its kind that are `deeper_than`? one depth, with a `depth_up_to`? another. `m3_per_unit` is the soil that it assumes in one unit, as length x width x depth, and `m3_up_to`? is the most soil in one unit that it covers, which has to be at least `m3_per_unit` |
+| `finds`? | The materials. Each has a `code`, `material`, `also`?, the assumed `pieces` and `kg`, `kg_per_box`, and a price each for `cleaning` (per kg), `reporting` (per piece) and `storage` (per box) |
 | `comparable`? | `groups`? lists the kinds or materials that are worked alike. `max_size_ratio`? is how many times larger or smaller comparable work may be, 2 by default |
 
 A price is `{"rate": 85, "labor": 60, "fixed": 25}`, all per unit, and the parts have to add up. Put
 all that grows with the quantity under `labor`, even a museum's fee per box.
+
+`also` lists other names for an item or a material, for when the crew doesn't use the quote's words, or
+one item prices both pits and postholes:
+
+    {"code": "P1", "kind": "pit", "also": ["pits", "scoop", "posthole"], ...}
+    {"code": "M1", "material": "pottery", "also": ["pot"], ...}
+
+The item then covers features under any of those names, within its usual limits of depth and size, and
+the material's bags all share its boxes. The names belong to just that item, so if pits have an item
+for each depth, give "pits" to each of them. Unlisted work keeps the name that it was recorded under,
+which is the one that an agreed rate has to use. Two items can share a name only at different depths,
+and two materials never can. In a `Draft`, `also` is a field of `Item` and of `Material`.
 
 The registers are CSV in UTF-8, with a row for each feature (`feature,kind,length,width,depth`, in
 meters) or bag (`bag,material,pieces,kg`). Other columns are ignored.
@@ -84,7 +96,7 @@ waives the work.
 
 It's refused if it repeats a reference, or has two agreements for one feature, one kind or the same
 work on one material. So is a sum for something that isn't recorded, a sum for a feature that a quoted
-item covers, and any agreement for a quoted material.
+item covers, and any agreement for a quoted material, under any of its names.
 
 ## How work is priced
 - **Within the band,** edges included, an item keeps its quoted rate.
@@ -104,8 +116,8 @@ item covers, and any agreement for a quoted material.
   fixed costs, and is never lent to other work. A rate that finds no work stays in the account at 0,
   so that a misspelling shows.
 - **Any other unlisted feature** takes the labor rate of the closest comparable item, scaled by its
-  soil per unit. An item is comparable if it's of the same kind or group, and within the size ratio.
-  The same kind comes first, then the closest size, then the earlier item.
+  soil per unit. An item is comparable if any of its names is of the same kind or group, and it's
+  within the size ratio. The same kind comes first, then the closest size, then the earlier item.
 - **Other work on an unlisted material** takes the labor rates and box size of the closest comparable
   material, chosen in the same way by the mean weight of a piece.
 - **Anything else** is measured and listed, with no price, and isn't in the total.
@@ -115,9 +127,9 @@ The proofs start from a `Draft` and lists of features, bags and agreements, and 
 the `Account`.
 
 **What's accepted**
-- A quote is refused just when it repeats a code or a material, or has two items for the same kind
-  at the same depth, whatever their size limits. The registers are refused just when one repeats a
-  number. What's accepted is kept as it was given.
+- A quote is refused just when it repeats a code, has two materials that share a name, or has two
+  items that share a name at the same depth, whatever their size limits. The registers are refused
+  just when one repeats a number. What's accepted is kept as it was given.
 - Agreements are refused just when they repeat a reference or the work that they price, or when one
   is for a quoted feature or material, or is a sum for something that isn't recorded.
 - A dig within all of these limits is never refused as too large. They aren't enforced, but
@@ -155,6 +167,8 @@ the `Account`.
 - More of a quoted item or treatment never costs less, unless it goes from within the band to above
   it. Its labor is always paid for.
 - No feature is measured under a quoted item whose size limit it exceeds.
+- A quoted line has the same records, quantity and price whichever of its names the crew used for its
+  features or bags.
 - A derived rate is never more than `max_size_ratio` times the labor rate that it's from, to the
   nearest penny.
 - A quoted line has the same records, quantity and price with agreements as with none. So has an
@@ -167,6 +181,7 @@ the `Account`.
 **Only tested**
 - Reading the JSON and CSV, including that each row becomes one record, and which spellings count as
   the same name.
+- That a quote with no `also` gives the account that it gave before there were other names.
 - Writing the text and JSON, and all of the command: its arguments, messages and exit codes.
 - Each line's description, the order of unlisted materials and of the figures to negotiate on, and
   which line a refusal of a final account names.
