@@ -123,21 +123,27 @@ item covers, and any agreement for a quoted material, under any of its names.
 - **Anything else** is measured and listed, with no price, and isn't in the total.
 
 ## What's proved, and what's tested
-The proofs start from a `Draft` and lists of features, bags and agreements, and end at
-the `Account`.
+The proofs start once the input has been read, from a `Draft` and lists of features, bags and
+agreements, and they end at the `Account`. Reading the files and printing the account are only tested.
+**Reading has a known bug:** ditto marks (`"`) or stray quotes in a register can drop a row with no
+warning, even from a final account. So write dittos out. [REVIEWS.md](REVIEWS.md) has examples.
 
-**What's accepted**
+The rules on a single value are checked at run time, as it's read or made. Those include that a price's
+parts add up, that `m3_up_to` is at least `m3_per_unit`, that an agreement's unit and `kg_per_box`
+suit its work, and that an account marked final has no unpriced line.
+
+**What's accepted, once it has been read**
 - A quote is refused just when it repeats a code, has two materials that share a name, or has two
   items that share a name at the same depth, whatever their size limits. The registers are refused
   just when one repeats a number. What's accepted is kept as it was given.
-- Agreements are refused just when they repeat a reference or the work that they price, or when one
-  is for a quoted feature or material, or is a sum for something that isn't recorded.
+- Agreements are refused just when two share a reference or price the same work, or when one is for a
+  quoted material, or is a sum for a feature that an item covers or for something that isn't recorded.
 - A dig within all of these limits is never refused as too large. They aren't enforced, but
   nothing is proved about which larger digs are accepted.
   - The quote has up to 1,000 items and 1,000 materials, rates up to 1,000,000, quantities up to 10
     million, boxes that hold at least 0.1 kg, and a `max_size_ratio` up to 100.
-  - Each feature is up to 10 km long, 1 km wide and 100 m deep. Their number, their lengths in m and
-    their areas in m2 add up to at most 10 million.
+  - Each feature is up to 10 km long, 1 km wide and 100 m deep. The number of features, plus their
+    total length in m, plus their total area in m2, is at most 10 million.
   - The bags in all, and each material as quoted, have up to 10 million pieces and 1,000 tonnes.
   - Each agreed price is up to 1,000,000, and each agreed box holds at least 0.1 kg.
 
@@ -146,8 +152,8 @@ the `Account`.
   is one. Each bag is likewise in exactly one line of each of cleaning, reporting and storage.
 - A line's quantity is what its records measure. The boxes hold all of a material's finds, and one
   fewer wouldn't.
-- A quoted line has its own item's rate and quantity, and the quote's band. Its basis, amount, new
-  rate, split into labor and fixed costs, and the edge that it's held at are as described above.
+- A quoted line is priced from its own item's rate and quantity and the quote's band, as "How work is
+  priced" says. That goes for its amount, its new rate and all of its working.
 - Each agreement has one line, after the quoted ones and in the register's order. It has just the
   unlisted records that the agreement takes, and costs the agreed price times their quantity, or
   times 1 for a sum. It adds nothing to the quoted total.
@@ -155,7 +161,7 @@ the `Account`.
   Otherwise it names the closest item, the earlier in a tie, and is charged at that item's labor
   rate, scaled by soil for a feature.
 - There are figures to negotiate on for just the kinds that have an unpriced feature. They measure
-  the features of that kind that no item covers and that have no sum.
+  the features of that kind that have neither a quoted item nor an agreed sum.
 - Each total is the sum of its priced lines, and counts the unpriced ones.
 
 **What never happens to either side**
@@ -168,30 +174,27 @@ the `Account`.
   it. Its labor is always paid for.
 - No feature is measured under a quoted item whose size limit it exceeds.
 - A quoted line has the same records, quantity and price whichever of its names the crew used for its
-  features or bags.
+  features or bags. The total may still differ, since a feature that's outside the item's limits is
+  priced by the name that it was recorded under.
 - A derived rate is never more than `max_size_ratio` times the labor rate that it's from, to the
   nearest penny.
-- A quoted line has the same records, quantity and price with agreements as with none. So has an
-  unlisted feature, unless an agreement names it or its kind, and so has the work on an unlisted
-  material, unless an agreement names that work on it.
+- Agreements never change a quoted line's records, quantity or price. They change an unlisted feature
+  only if one names it or its kind, and work on an unlisted material only if one names that work on it.
 - `finalize` refuses an account just when it has an unpriced line, and otherwise changes nothing but
   to mark it final.
 - No input makes this project's own code overflow an amount or read out of range.
 
 **Only tested**
-- Reading the JSON and CSV, including that each row becomes one record, and which spellings count as
-  the same name.
+- Reading the JSON and CSV, including that each row becomes one record (see the known bug above), and
+  which spellings count as the same name.
 - That a quote with no `also` gives the account that it gave before there were other names.
 - Writing the text and JSON, and all of the command: its arguments, messages and exit codes.
 - Each line's description, the order of unlisted materials and of the figures to negotiate on, and
   which line a refusal of a final account names.
-- The two small tables that name the unit of an item and the unit and section of a treatment, which
-  the proofs share with the code.
+- That a quoted or derived line shows the right unit, and that cleaning, reporting and storage each
+  take the agreements for that work. The proofs share two small tables of these with the code.
 - That recording one more feature never lowers the total, unless it takes an item from within the
   band to above it, and then by no more than the extra fixed costs that the item had recovered. One
   more bag can lower it by the same step, or if its material is unlisted.
 
 A separate model checks every figure, and the printed text, on generated quotes, digs and agreements.
-The rules on a single value are checked at run time as it's read or made. Those include that a price's
-parts add up, that `m3_up_to` is at least `m3_per_unit`, that an agreement's unit and `kg_per_box`
-suit its work, and that an account marked final has no unpriced line.
