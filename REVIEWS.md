@@ -84,3 +84,66 @@ The owner has already ruled on these, and they work as NOTES.md says:
 - With no `m3_up_to`, a pit of 20 x 20 x 0.5 m adds 60.00.
 - If D1 has no labor, the gully F203 is derived at 0.00, and goes into a final account.
 - One more bag of tile, of 1 piece and 5 kg, leaves all of the tile unpriced, and takes 168.00 off.
+
+## 2027-01-07, a second review, at 7fb05ee
+One small bug was found: a control character hides a repeated number. The bug above is still open, and
+is the worse of the two.
+
+### What was tried
+- **Pricing, from the files to the printed text:** 4,000 random digs, against a calculator in exact
+  fractions that follows README.md and NOTES.md. They had ties, edges of bands and depths, size limits,
+  other names and agreements. Their registers were saved as a spreadsheet would save them, with shuffled
+  columns, notes of several lines, and names that hold commas, quotes and accents. All 126,436 lines
+  matched, and so did each total and whether `--final` was refused.
+- **Dittos in the columns that are used too:** 4,095 patterns over three rows, with up to two in a row.
+  All were refused.
+- **Reading:** huge exponents, numbers past 64 bits, repeated and deeply nested JSON, control characters,
+  two registers joined end to end, 16,384 columns, a million empty rows, and a note of 500,000 lines.
+  Nothing panicked or took over 2 s.
+- **The command:** a full disk, closed output, a link, a folder, its own JSON as the quote, and misused
+  options. Ten runs on one input gave the same text.
+- **The library:** a `Draft` written as JSON, and features and agreements written as CSV, read back the
+  same. Finalizing twice changes nothing.
+- **README.md's limits:** the greatest rates and sizes are priced. 3.3 million features with 10 million
+  bags take 23 s and 8 GB. A million of each, against 1,000 items and 1,000 materials, take 62 s. Both
+  are far beyond a real dig.
+
+### Bug 2: a control character in a number lets a record be charged twice
+**Input.** The demo, with F201 recorded again and an invisible U+001F after its number:
+
+    printf 'F201\037,ditch,31.5,1.3,0.6,enclosure\n' | cat demo/features.csv - > twice.csv
+    tmp/main demo/quote.json twice.csv demo/finds.csv --agreed demo/agreed.csv --final
+
+**Right answer.** It's refused with exit code 1, as "feature F201 is recorded twice". NOTES.md says that
+numbers are compared without regard to invisible characters. It is refused with a zero-width space there.
+
+**What it did.** It exited with 0 and printed a final account of 13,380.20, which is 1,260.00 too much.
+D1 is 80.5 m, not 49 m, and nothing in that text shows the character. U+0000, U+0007, U+001A, U+007F and
+U+009D do the same. Repeating the bag B3 with U+001F adds 858.64. In a kind, such a character takes the
+feature out of its item, though the account then shows it.
+
+This should be rare, since it takes both a repeated row and a stray character, as from pasted text.
+
+### For the owner to decide
+Each of these gives exit code 0. Unless it says otherwise, it starts from the demo's final account of
+12,120.20. The numbers go on from the list above.
+
+6. **A comma in a number shifts the cells, if the row also leaves off its empty last cell.** Under the
+   headings `agreement,work,covers,unit,price,notes`, the row `A1,excavation,F402,sum,3,200` bills the
+   well at 3.00, in a final account. Likewise `F202,ditch,17,5,1.1,0.55` is a ditch of 17 x 5 x 1.1 m.
+7. **A row of totals is charged as a bag,** if it names a material. Adding `Total,,pottery,1500,24.9` to
+   demo/finds.csv doubles the pottery, and gives 14,048.40.
+8. **A name that's given to just one depth of item can bill the others at a derived rate.** Give only P1
+   `"also": ["pits"]`, and make F111 1 x 1 x 1 m. As `pit` it's under P2. As `pits` it's derived from P1
+   at 150.00, P2 becomes an underrun, and the account is 12,030.20. README.md names this gap, but unlike
+   in the ticket's case 4, nothing is left unpriced to stop `--final`.
+9. **A ditch that's wider than it's long is accepted.** Swapping F201's length and width measures it as
+   1.3 m, and gives 10,912.20.
+10. **A derived rate is rounded before it's multiplied,** as NOTES.md says, which tells on cheap work over
+    a large area. With topsoil at 0.25 of labor for each m2 and 0.3 m3, 20,000 m2 of subsoil that's
+    0.15 m deep is billed at 0.13, for 2,600.00. At 0.125 it would be 2,500.00.
+11. **The library will finalize a saved account that doesn't add up.** Change A1's 3200.00 to 1200.00 in
+    the account's JSON, decode it and call `finalize`. The line says 1,200.00, and the total is still
+    12,120.20. The command never reads an account.
+12. **Turkish capitals don't match.** `SERAMİK` isn't `seramik`, so those bags are left unpriced. That
+    shows in the account, and `also` can name both.
