@@ -501,3 +501,93 @@ test "an empty also changes nothing, and one that isn't a list of names is refus
     expect run_command(files) == failure(1, "quote: \"{place}.{message}")
   })
 }
+
+const no_finds = "bag,material,pieces,kg\n"
+
+const with_dittos = """
+  feature,kind,length,width,depth,area,dug by,date
+  F1,ditch,10,1,0.6,A,JS,4 Jan
+  F2,ditch,10,1,0.6,",","
+  F3,ditch,25,1,0.6,",","
+  """
+
+const with_long_note = """
+  feature,kind,length,width,depth,notes
+  F1,ditch,10,1,0.6,"ash, bone
+  silt, flint, clay, chalk, sand"
+  F2,ditch,35,1,0.6,
+  """
+
+// The file, what's typed in it, and the line on which the joined row starts.
+const joined_registers: List<(Text, Text, Int)> = [
+  ("features", with_dittos, 3),
+  ("features", with_long_note.replace("sand", "sand, peat"), 2),
+  (
+    "finds",
+    """
+      bag,site,area,feature,material,pieces,kg
+      B1,ML27,A,F101,pottery,210,3.15
+      B2,",",",pottery,385,6.2
+      B3,",",",pottery,640,11.48
+      """,
+    3,
+  ),
+  (
+    "agreed",
+    """
+      agreement,work,covers,unit,price,for us,for client,date
+      A1,excavation,F402,sum,3200,",","
+      A6,excavation,F112,sum,900,",","
+      """,
+    2,
+  ),
+  (
+    "features",
+    """
+      feature,kind,length,width,depth,"notes
+      F1,ditch,10,1,0.6,
+      F2,ditch,10,1,0.6,nail 6"
+      F3,ditch,25,1,0.6,
+      """,
+    1,
+  ),
+  (
+    "features",
+    """
+      feature,kind,length,width,depth,notes
+      F1,ditch,10,1,0.6,"ash, bone
+      F2,ditch,25,1,0.6,nail 6"
+      """,
+    2,
+  ),
+]
+
+test "a register is refused where quote marks join two full lines" with scenarios {
+  with_demo(() => {
+    (file, typed, line) = joined_registers[each(0..joined_registers.size)]
+    write_agreed([])
+    write_file(file, typed)
+    expect run_command(with_agreed) == failure(
+      1,
+      "{file}: a quote mark on line {line} joins rows (write out a ditto, or put a note on one line)",
+    )
+  })
+}
+
+test "dittos that are written out or quoted are read, as are shorter lines of a cell"
+    with scenarios {
+  with_demo(() => {
+    write_file("finds", no_finds)
+    write_file(
+      "features",
+      each(
+        with_dittos.replace(`",","`, "A,JS,4 Jan"),
+        with_dittos.replace(`"`, `""""`),
+        with_long_note,
+        with_long_note.replace("notes", "\"dug\nby\""),
+      ),
+    )
+    expect printed_for("D1") == ["D1 Ditches m 40 50.00 45 50.00 2,250.00 within band"]
+    expect printed_for("Total", "{files} --final") == ["Total 5,896.00 3,152.00 -2,744.00"]
+  })
+}
