@@ -102,6 +102,35 @@ test "each typed line is read as its own feature, or else the register is refuse
   expect features.map(feature => "{feature.number} {feature.length}") == expected
 }
 
+// What's typed in the three columns that aren't used.
+type Margin = [Jotting; 3]
+
+fn typed_line(cells: [Text], at: Column, margin: Margin) -> Text {
+  (cells[..at] + margin.map(jotting => copy jotting.typed) + cells[at..]).join(",")
+}
+
+test "no full line is lost, whatever is jotted in the headings and the rows" (
+  at: Column,
+  headings: Margin?,
+  margins: List<Margin>,
+) {
+  var lines: List<Text> = [typed_line(feature_columns, at, headings else [:word, :word, :word])]
+  for row, margin in margins {
+    lines.push(typed_line(["F{row}", "pit", "1", "1", "0.5"], at, margin))
+  }
+
+  typed = lines.join(each("\n", "\r\n"))
+  features = read_features(typed) catch _ {
+    expect typed.replace(Jotting.quoted.typed, "").has('"')
+    return
+  }
+
+  // Stray quotes can add columns to the headings, and then these lines aren't full ones.
+  if csv.rows(typed, ',')[0].size > 8 { return }
+  expect features.map(feature => feature.number.written)
+    == List.filled_by(margins.size, row => "F{row}")
+}
+
 table Scrap | typed: Str {
   word      | "ash"
   count     | " 12 sherds"
@@ -111,19 +140,36 @@ table Scrap | typed: Str {
   new_line  | "\n"
 }
 
-test "a spreadsheet's notes may have commas, quotes and several lines" (
+fn note_of(scraps: [Scrap]) -> Text { scraps.map(scrap => scrap.typed).join("") }
+
+test "a spreadsheet's notes and headings are read, unless two lines of a row have five commas" (
   at: Column,
+  heading: List<Scrap>,
   notes: List<List<Scrap>>,
 ) {
-  var sheet = csv.Writer.for_programs(',')
-  sheet.write_row(with_cell(feature_columns, at, "notes"))
+  var rows: List<List<Text>> = [with_cell(feature_columns, at, note_of(heading))]
   for row, scraps in notes {
-    note = scraps.map(scrap => scrap.typed).join("")
-    sheet.write_row(with_cell(["F{row}", "pit", "1", "1", "0.5"], at, note))
+    rows.push(with_cell(["F{row}", "pit", "1", "1", "0.5"], at, note_of(scraps)))
   }
 
-  expect read_features(sheet.take_text()).map(feature => feature.number.written)
-    == List.filled_by(notes.size, row => "F{row}")
+  var sheet = "", first_joined: Int? = none
+  for cells in rows {
+    var writer = csv.Writer.for_programs(',')
+    writer.write_row(cells)
+    saved = writer.take_text()
+    if first_joined is none and saved.lines().count(line => line.count(",") >= 5) >= 2 {
+      first_joined = sheet.lines().size + 1
+    }
+
+    sheet += saved
+  }
+
+  if first_joined is some(line) {
+    expect read_features(sheet) fails JoinedRows(joined) and joined.line == line
+  } else {
+    expect read_features(sheet).map(feature => feature.number.written)
+      == List.filled_by(notes.size, row => "F{row}")
+  }
 }
 
 test "columns that aren't used may share a heading" {
