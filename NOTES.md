@@ -16,6 +16,7 @@ None.
 7. An agreement never changes a quoted item's line, or the price of work that it doesn't cover.
 8. A final account has no unpriced work.
 9. A quoted line is the same whichever of its names the crew used for its features or bags.
+10. Two lines of a register that each have enough commas for a full row are never read as one row.
 
 ## Other rules that a user would notice
 - An underrun recovers its fixed costs, even on an empty site, but never costs more than the bottom of
@@ -32,8 +33,6 @@ None.
   as one. Nothing else is guessed, so "F 1" isn't "F1", and "pits" isn't "pit", except to an item
   that has it in `also`.
 - A feature or bag number that's recorded twice is refused. Give each slot through a ditch its own.
-- A register is refused if quote marks, such as dittos, join two lines that are full rows, with numbers
-  in the same column. A note of several lines that looks just like that is refused too.
 - A quote is refused if two items share any name at the same depth, whatever their size limits, or if
   two materials share any name, since a record would then be in two lines. It's also refused if an
   item's `m3_up_to` is less than its `m3_per_unit`, if a code is repeated, or if it has an unknown field.

@@ -84,6 +84,16 @@ and two materials never can. In a `Draft`, `also` is a field of `Item` and of `M
 The registers are CSV in UTF-8, with a row for each feature (`feature,kind,length,width,depth`, in
 meters) or bag (`bag,material,pieces,kg`). Other columns are ignored.
 
+CSV takes all that's between two quote marks for one cell, so a ditto (`"`) or a stray quote can join
+rows. Any register is therefore refused if two lines of one row each have enough commas for a full row,
+counting those between quote marks too. A full row has a cell for each heading, and the headings are a
+row like any other. The message gives the line where the row starts. Other notes of several lines are
+read, as is a ditto that a spreadsheet has saved (`""""`).
+
+That rule has a limit, since a stray quote can't always be told from a note. A real note is refused if
+it fills two lines with commas, so put it on one. And stray quotes can still hide a row with no warning
+if just one of the lines that they join is full, as when the other leaves off its last cell.
+
 The register of agreements (`agreement,work,covers,unit,price`) is read in the same way. A price of 0
 waives the work.
 
@@ -125,8 +135,6 @@ item covers, and any agreement for a quoted material, under any of its names.
 ## What's proved, and what's tested
 The proofs start once the input has been read, from a `Draft` and lists of features, bags and
 agreements, and they end at the `Account`. Reading the files and printing the account are only tested.
-**Reading has a known bug:** ditto marks (`"`) or stray quotes in a register can drop a row with no
-warning, even from a final account. So write dittos out. [REVIEWS.md](REVIEWS.md) has examples.
 
 The rules on a single value are checked at run time, as it's read or made. Those include that a price's
 parts add up, that `m3_up_to` is at least `m3_per_unit`, that an agreement's unit and `kg_per_box`
@@ -185,8 +193,8 @@ suit its work, and that an account marked final has no unpriced line.
 - No input makes this project's own code overflow an amount or read out of range.
 
 **Only tested**
-- Reading the JSON and CSV, including that each row becomes one record (see the known bug above), and
-  which spellings count as the same name.
+- Reading the JSON and CSV, including that each row becomes one record, that two full lines are never
+  read as one row, and which spellings count as the same name.
 - That a quote with no `also` gives the account that it gave before there were other names.
 - Writing the text and JSON, and all of the command: its arguments, messages and exit codes.
 - Each line's description, the order of unlisted materials and of the figures to negotiate on, and

@@ -77,11 +77,11 @@ pub fn read_bags(text: Str) -> List<Bag>
 // Registers are typed into spreadsheets, so this allows for capitals in headings, spaces around
 // cells, further columns and rows of empty cells. The `optional` columns may be left out.
 internal fn read_register<Row: csv.Csv + Owned>(text: Str, optional: [Str] = []) -> List<Row> {
+  if first_joined_row(text) is some(line) { fail JoinedRows { line } }
   register = with_plain_headings(text, csv.column_names<Row>(), optional)
   var reader = csv.named_reader(register, ','), rows = List<Row>()
   while reader.next() {
     if reader.row.all(cell => cell.is_blank()) { continue }
-    if holds_several_rows(reader.row) { fail JoinedRows { line: reader.line } }
     rows.push(reader.decode<Row>(csv.RecordOptions { allow_missing: optional, trim_cells: true }))
   }
 
@@ -109,20 +109,19 @@ fn with_plain_headings(text: Str, used: [Text], optional: [Str]) -> Text {
   }
 }
 
-// CSV takes all that's between two stray quotes, such as ditto marks, for one cell. A spreadsheet's
-// note can have several lines too, but those aren't full rows with numbers in the same column.
-fn holds_several_rows(cells: [Text]) -> Bool {
-  if not cells.any(cell => cell.has('\n')) { return false }
-  typed = cells.map(cell => if cell.has('\n') { cell } else { cell.replace(",", " ") }).join(",")
-  var columns_with_numbers = Set<Int>()
-  for line in typed.lines() {
-    parts = line.split(',').list()
-    if parts.size != cells.size { continue }
-    for column, part in parts {
-      if part.trim().to_float() is none { continue }
-      if not columns_with_numbers.add(column) { return true }
+// CSV takes all that's between two stray quotes, such as ditto marks, for one cell, which can't
+// always be told from a note of several lines. So this finds the first row, even the headings, in
+// which two lines each have enough commas for a full row, and returns the line where it starts.
+fn first_joined_row(text: Str) -> Size? {
+  var reader = csv.reader(text, ',')
+  if not reader.next() { return none }
+  enough = reader.row.size - 1
+  loop {
+    if reader.row.any(cell => cell.has('\n')) {
+      typed = reader.row.join(",")
+      if typed.lines().count(line => line.count(",") >= enough) >= 2 { return reader.line }
     }
-  }
 
-  false
+    if not reader.next() { return none }
+  }
 }

@@ -57,9 +57,26 @@ test "ditto marks, which CSV takes for quotes, don't hide a bag" {
   expect read_bags(typed) fails JoinedRows { line: 3 }
 }
 
-test "a note may fill out its lines with commas" {
+test "a note may fill out one of its lines with commas, but not two" {
   sheet = "feature,kind,length,width,notes,depth\nF1,pit,1,1,\"ash,\n1 pin, a, b, c, d\",0.5\n"
-  expect read_features(sheet).map(feature => feature.depth) == [0.5]
+  expect read_features(sheet) fails JoinedRows { line: 2 }
+  expect read_features(sheet.replace("ash,", "ash")).map(feature => feature.depth) == [0.5]
+}
+
+test "joined rows are found as they were typed, whatever their number of cells" {
+  typed = """
+    feature,kind,length,width,"depth
+    ",area,date
+    F1,ditch,10,1,0.6,A,"
+    F2,ditch,25,1,0.6,",4 Jan
+    """
+
+  expect read_features(typed) fails JoinedRows { line: 3 }
+}
+
+test "a stray quote that takes in a needed heading is refused as one" {
+  typed = "feature,kind,length,width,\"depth\nF1,pit,1,1,0.5\"\n"
+  expect read_features(typed) fails JoinedRows { line: 1 }
 }
 
 // What may be typed by hand in a cell of text.
