@@ -591,3 +591,20 @@ test "dittos that are written out or quoted are read, as are shorter lines of a 
     expect printed_for("Total", "{files} --final") == ["Total 5,896.00 3,152.00 -2,744.00"]
   })
 }
+
+const sum_for_f112 = "A6,excavation,F112,sum,900"
+
+fn final_total() -> List<Text> { printed_for("Total", "{with_agreed} --final") }
+
+test "--agreed is refused a second time, and one file takes all of the agreements" with scenarios {
+  with_demo(() => {
+    write_file("more", "agreement,work,covers,unit,price\n{sum_for_f112}\n")
+    (first, second) = each(("more", "agreed"), ("agreed", "more"), ("agreed", "agreed"))
+    result = run_command("{files} --agreed {first} --agreed {second} --final")
+    expect result.exit_code == 2 and result.stdout == ""
+    expect result.stderr.contains("put all of the agreements in one file")
+
+    write_file("agreed", "{demo_agreed}{sum_for_f112},\n")
+    expect final_total() == ["Total 5,896.00 12,501.80 +6,605.80"]
+  })
+}
