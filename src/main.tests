@@ -608,3 +608,29 @@ test "--agreed is refused a second time, and one file takes all of the agreement
     expect final_total() == ["Total 5,896.00 12,501.80 +6,605.80"]
   })
 }
+
+// A piece of a command line. A register that it names has one agreement, with that reference.
+table Argument | typed: Str    | reference: Str {
+  well         | "--agreed A1" | "A1"
+  grave        | "--agreed=A2" | "A2"
+  records      | "--records"   | ""
+}
+
+type Arguments = List<Argument> where it.size <= 4
+
+test "an account has the agreements of every file that was named" (
+  before: Arguments,
+  after: Arguments,
+) with scenarios {
+  with_demo(() => {
+    write_file("A1", "agreement,work,covers,unit,price\nA1,excavation,F402,sum,3200\n")
+    write_file("A2", "agreement,work,covers,unit,price\nA2,excavation,grave,each,450\n")
+    args = before.map(each => "{each.typed} ").join("")
+      + files
+      + after.map(each => " {each.typed}").join("")
+    named = (before + after).filter(each => each != :records)
+    result = run_command(args)
+    expect named.all(each => result.stdout.contains("\n{each.reference} ")) or result.stdout == ""
+    expect result.exit_code == if named.size <= 1 { 0 } else { 2 }
+  })
+}
