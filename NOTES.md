@@ -56,7 +56,6 @@ None.
 - An unpriced feature is listed as 1 each, and an unpriced material's storage by weight.
 - An agreement's unit says whether `covers` is a feature's number or a kind. So a sum for "grave" is
   refused as not recorded, and a rate for "F402" finds no work.
-- If `--agreed` is given twice, only the last file is read.
 - An agreement's reference only has to differ from the other references. It may be an item's code.
 - A rate for a kind that the quote lists is accepted, and takes just what no item covers. Any agreement
   for a quoted material is refused, under any of its names, even if none of it was found.

@@ -95,7 +95,8 @@ it fills two lines with commas, so put it on one. And stray quotes can still hid
 if just one of the lines that they join is full, as when the other leaves off its last cell.
 
 The register of agreements (`agreement,work,covers,unit,price`) is read in the same way. A price of 0
-waives the work.
+waives the work. Put all of the agreements in one file, since a second `--agreed` exits with 2, even if
+it names the same file.
 
 | `work` | `covers` | `unit` |
 |-|-|-|

@@ -72,7 +72,12 @@ fn run(options: Options) {
 }
 
 fn main() -> u8 {
-  options = cli.read<Options>("remeasure") catch e { return cli.report(e) }
+  options = cli.read<Options>("remeasure", reject_repeats: true) catch e {
+    // A flag may be repeated, and --agreed is the only other option.
+    if e.reason != :repeated { return cli.report(e) }
+    return complain(2, "--agreed was given twice (put all of the agreements in one file)")
+  }
+
   run(options) catch failure {
     return match failure {
       :refused(message) => complain(1, message)
