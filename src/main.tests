@@ -634,3 +634,27 @@ test "an account has the agreements of every file that was named" (
     expect result.exit_code == if named.size <= 1 { 0 } else { 2 }
   })
 }
+
+test "a rate for a feature's number is refused, with or without --final" with scenarios {
+  with_demo(() => {
+    (covers, unit) = each(("F112", "each"), ("f101", "m3"))
+    write_file("agreed", "{demo_agreed}A6,excavation,{covers},{unit},900,\n")
+    expect run_command("{with_agreed}{each("", " --final")}")
+      == failure(1, "agreement A6 is a rate for the feature {covers}, but one feature takes a sum")
+  })
+}
+
+test "a rate may find no work, or be for a kind that's also a feature's number" with scenarios {
+  with_demo(() => {
+    write_file("agreed", "{demo_agreed}A6,excavation,kiln,each,900,\n")
+    expect agreed_for(["A6"]) == ["A6 kiln each - - 0 900.00 0.00 agreed"]
+    expect final_total() == ["Total 5,896.00 12,120.20 +6,224.20"]
+
+    write_file("agreed", demo_agreed)
+    write_file("features", demo_features + "grave,pit,1,1,0.4,\n")
+    expect printed_for("A2", "{with_agreed} --records")
+      == ["A2 grave each - - 1 450.00 450.00 agreed", "A2 excavation F501"]
+    expect agreed_for(["P1"])[0] == "P1 Pits to 0.5 m deep each 5 85.00 10 72.50 725.00 overrun"
+    expect final_total() == ["Total 5,896.00 12,180.20 +6,284.20"]
+  })
+}
