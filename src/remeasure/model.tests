@@ -87,9 +87,16 @@ type Handled = sum | each | kg
 type Task = Int where 0 <= it <= 2  // 0 is cleaning, 1 is reporting and 2 is storage.
 type Position = Int where 0 <= it <= 5
 
-// An agreement. `boxes` is a rate for storage, with the grams that a box holds.
+// An agreement. `rated_cut` is a rate for a feature's number, and `boxes` a rate for storage, with
+// the grams that a box holds.
 data Pact { scope: Scope, price: Pennies }
-type Scope = cut(Position) | kind(Kind, Dug) | stuff(Stuff, Task, Handled) | boxes(Stuff, Grams)
+
+type Scope =
+  | cut(Position)
+  | rated_cut(Position, Dug)
+  | kind(Kind, Dug)
+  | stuff(Stuff, Task, Handled)
+  | boxes(Stuff, Grams)
 
 const works: List<Text> = ["excavation", "cleaning", "reporting", "storage"]
 
@@ -231,6 +238,7 @@ fn Deal.json(self) -> Text {
 fn Pact.terms(self) -> (Int, Text, Text) {
   match @scope {
     :cut(at) => (0, "f{at}", "sum")
+    :rated_cut(at, unit) => (0, "f{at}", unit.name)
     :kind(kind, unit) => (0, kind.name.upper_ascii(), unit.name)
     :stuff(stuff, task, unit) => (task + 1, stuff.name.upper_ascii(), unit.name)
     :boxes(stuff, _) => (3, stuff.name.upper_ascii(), "box")
@@ -265,6 +273,7 @@ fn Deal.usable(self, pacts: [Pact], cuts: [Cut], finds: [Find]) -> List<Pact> {
     (work, covers, unit) = pact.terms()
     is_allowed = match pact.scope {
       :cut(at) => at < cuts.size and not @bids.any(bid => bid.measures(cuts[at]))
+      :rated_cut(at, _) => at >= cuts.size  // No kind is called as a feature is numbered.
       :kind(_, _) => true
       :stuff(stuff, _, _) | :boxes(stuff, _) => {
         is_found = finds.any(find => find.stuff == stuff)
@@ -385,6 +394,7 @@ fn Deal.excavation(self, cuts: [Cut], pacts: [Pact]) -> List<Row> {
 
   for position, pact in pacts {
     if pact.scope is :cut(at) { rows.push(pact.row(position, 1000, ["F{at}"])) }
+    if pact.scope is :rated_cut(_, _) { rows.push(pact.row(position, 0, [])) }
     if pact.scope is :kind(kind, unit) {
       taken = @for_a_rate(kind, cuts, pacts)
       rows.push(
@@ -724,7 +734,7 @@ test "one more feature lowers the bill only as an item rises out of its band" (
 ) {
   deal = draft.sound()
   quote = read_quote(deal.json())
-  agreed = register_of(deal.usable(offers, cuts, []))
+  agreed = register_of(deal.usable(deal.usable(offers, cuts, []), cuts + [extra], []))
   expect revise(quote, records_of(cuts, []), agreed).total.revised.units
       - deal.given_back(cuts, extra)
     <= revise(quote, records_of(cuts + [extra], []), agreed).total.revised.units

@@ -4,7 +4,7 @@
 import ./agreements { Agreement, is_named }
 import ./amounts { pennies }
 import ./excavation {
-  are_renamed_features, items_keep_their_lines, other_features_keep_their_lines,
+  a_sum_has_its_line, are_renamed_features, items_keep_their_lines, other_features_keep_their_lines,
   renamed_features_measure_the_same, scaling_is_limited,
 }
 import ./finds {
@@ -228,6 +228,33 @@ pub proof fn agreements_leave_quoted_materials_alone(
       treatment,
       agreed,
     )
+  }
+}
+
+// A price that can only have been meant for one feature is billed for it, whatever its unit says.
+pub proof fn a_price_for_one_feature_is_billed(
+  quote: Quote,
+  found: Records,
+  agreed: [Agreement],
+  agreement: Agreement,
+  feature: Feature,
+) {
+  require agreed.has(agreement), agreement.work == :excavation
+  require found.features.has(feature),
+    agreement.covers.key == feature.number.key,
+    every other in found.features { other.kind.key != agreement.covers.key }
+
+  claim if revise(quote, found, agreed) returns account {
+    any line in account.sections[0].lines {
+      line.records.has(feature.number)
+        and line.price is :agreed(price)
+        and price.amount == agreement.price
+    }
+  }
+
+  if revise(quote, found, agreed) returns account {
+    prove agreement.unit == :sum
+    a_sum_has_its_line(account.sections[0].lines, quote, found, agreed, agreement, feature)
   }
 }
 

@@ -155,6 +155,41 @@ pub proof fn items_keep_their_lines(
   }
 }
 
+pub proof fn a_sum_has_its_line(
+  lines: [Line],
+  quote: Quote,
+  found: Records,
+  agreements: [Agreement],
+  agreement: Agreement,
+  feature: Feature,
+) {
+  require is_excavation(lines, quote, found.features, agreements), applies(agreement, quote, found)
+  require agreements.has(agreement), agreement.work == :excavation, agreement.unit == :sum
+  require found.features.has(feature), agreement.covers.key == feature.number.key
+
+  claim any line in lines {
+    line.records.has(feature.number)
+      and line.price is :agreed(price)
+      and price.amount == agreement.price
+  }
+
+  extra = unlisted(quote, found.features)
+  own = for_work(agreements, :excavation)
+  prove every other in found.features {
+    if other.number.key == feature.number.key { other == feature }
+  }
+
+  prove extra.has(feature)
+  prove taken(agreement, extra, agreements).has(feature)
+  prove own.has(agreement)
+  if own.find(agreement) is some(at) {
+    line = lines[quote.items.size + at]
+    prove is_line_for(line, agreement, taken(agreement, extra, agreements))
+    prove line.records.has(feature.number)
+    prove line.price is :agreed(price) and price.amount == agreement.price
+  }
+}
+
 pub proof fn other_features_keep_their_lines(
   without: [Line],
   lines: [Line],
