@@ -17,6 +17,8 @@ None.
 8. A final account has no unpriced work.
 9. A quoted line is the same whichever of its names the crew used for its features or bags.
 10. Two lines of a register that each have enough commas for a full row are never read as one row.
+11. A price for excavation that names a recorded feature, and no recorded kind, is billed for that
+    feature, or else it's refused.
 
 ## Other rules that a user would notice
 - An underrun recovers its fixed costs, even on an empty site, but never costs more than the bottom of
@@ -55,7 +57,7 @@ None.
 - Unlisted work doesn't count toward the quantity of the item that lends its rate.
 - An unpriced feature is listed as 1 each, and an unpriced material's storage by weight.
 - An agreement's unit says whether `covers` is a feature's number or a kind. So a sum for "grave" is
-  refused as not recorded, and a rate for "F402" finds no work.
+  refused as not recorded.
 - An agreement's reference only has to differ from the other references. It may be an item's code.
 - A rate for a kind that the quote lists is accepted, and takes just what no item covers. Any agreement
   for a quoted material is refused, under any of its names, even if none of it was found.

@@ -107,7 +107,9 @@ it names the same file.
 
 It's refused if it repeats a reference, or has two agreements for one feature, one kind or the same
 work on one material. So is a sum for something that isn't recorded, a sum for a feature that a quoted
-item covers, and any agreement for a quoted material, under any of its names.
+item covers, and any agreement for a quoted material, under any of its names. One feature takes a sum,
+so a rate for excavation is refused if it covers a recorded feature's number that isn't also a recorded
+feature's kind.
 
 ## How work is priced
 - **Within the band,** edges included, an item keeps its quoted rate.
@@ -124,8 +126,8 @@ item covers, and any agreement for a quoted material, under any of its names.
 - **An agreement** prices only unlisted work, and comes before a derived rate. A rate for a kind takes
   each feature of that kind that no item covers, unless the feature has its own sum. An agreement is
   one line, after the quoted ones, that costs its price times its whole quantity. It has no band or
-  fixed costs, and is never lent to other work. A rate that finds no work stays in the account at 0,
-  so that a misspelling shows.
+  fixed costs, and is never lent to other work. A rate that finds no work, and isn't refused, stays in
+  the account at 0, so that a misspelling shows.
 - **Any other unlisted feature** takes the labor rate of the closest comparable item, scaled by its
   soil per unit. An item is comparable if any of its names is of the same kind or group, and it's
   within the size ratio. The same kind comes first, then the closest size, then the earlier item.
@@ -146,7 +148,8 @@ suit its work, and that an account marked final has no unpriced line.
   items that share a name at the same depth, whatever their size limits. The registers are refused
   just when one repeats a number. What's accepted is kept as it was given.
 - Agreements are refused just when two share a reference or price the same work, or when one is for a
-  quoted material, or is a sum for a feature that an item covers or for something that isn't recorded.
+  quoted material, or is a sum for a feature that an item covers or for something that isn't recorded,
+  or is a rate for excavation that names a recorded feature and no recorded kind.
 - A dig within all of these limits is never refused as too large. They aren't enforced, but
   nothing is proved about which larger digs are accepted.
   - The quote has up to 1,000 items and 1,000 materials, rates up to 1,000,000, quantities up to 10
@@ -189,6 +192,8 @@ suit its work, and that an account marked final has no unpriced line.
   nearest penny.
 - Agreements never change a quoted line's records, quantity or price. They change an unlisted feature
   only if one names it or its kind, and work on an unlisted material only if one names that work on it.
+- A price for excavation that names a recorded feature, and no recorded kind, is never left unbilled.
+  If there's an account, that feature is in an agreed line for that amount.
 - `finalize` refuses an account just when it has an unpriced line, and otherwise changes nothing but
   to mark it final.
 - No input makes this project's own code overflow an amount or read out of range.

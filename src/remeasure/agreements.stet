@@ -123,13 +123,17 @@ pub spec fn are_compatible(agreements: [Agreement]) -> Bool {
   }
 }
 
-// The agreement isn't for a quoted feature or material, and a sum is for something that's recorded.
+// The agreement isn't for a quoted feature or material, a sum is for something that's recorded, and
+// a rate isn't for just one feature.
 pub spec fn applies(agreement: Agreement, quote: Quote, found: Records) -> Bool {
   key = agreement.covers.key
-  if agreement.work == :excavation {
-    agreement.unit != :sum or any feature in found.features {
+  if agreement.work == :excavation and agreement.unit == :sum {
+    any feature in found.features {
       feature.number.key == key and every item in quote.items { not falls_under(feature, item) }
     }
+  } else if agreement.work == :excavation {
+    (every feature in found.features { feature.number.key != key })
+      or any feature in found.features { feature.kind.key == key }
   } else {
     (every material in quote.materials { not is_called(material, agreement.covers) })
       and (agreement.unit != :sum or any bag in found.bags { bag.material.key == key })
@@ -142,6 +146,7 @@ pub type Unusable =
   | already_agreed(reference: Name, earlier: Name)
   | not_recorded(reference: Name, covers: Name)
   | already_quoted(reference: Name, covers: Name)
+  | rate_for_one_feature(reference: Name, covers: Name)
 
 pub Unusable is Shown {
   fn text(self) -> Text {
@@ -153,6 +158,8 @@ pub Unusable is Shown {
         "agreement {reference} is a sum for {covers}, which isn't a recorded feature or material"
       :already_quoted(reference, covers) =>
         "agreement {reference} is for {covers}, which the quote already covers"
+      :rate_for_one_feature(reference, covers) =>
+        "agreement {reference} is a rate for the feature {covers}, but one feature takes a sum"
     }
   }
 }
@@ -216,12 +223,16 @@ internal fn Agreements.subject_of(self, feature: Feature) -> Subject {
   if @has(own) { own } else { :kind(feature.kind.key) }
 }
 
-// Refuses an agreement for a quoted feature or material, and a sum for one that isn't recorded.
+// Refuses an agreement for a quoted feature or material, a sum for one that isn't recorded, and a
+// rate for a feature's number that isn't also a recorded kind.
 internal fn Agreements.check_against(self, quote: Quote, found: Records) fails Unusable {
   claim succeeds == every agreement in @list { applies(agreement, quote, found) }
 
-  summed = found.features.filter(feature => @has(:feature(feature.number.key)))
-  features = Map.of(summed, feature => (feature.number.key, feature))
+  named = found.features.filter(
+    feature => @has(:feature(feature.number.key)) or @has(:kind(feature.number.key))
+  )
+  features = Map.of(named, feature => (feature.number.key, feature))
+  kinds = Set.of(found.features.map(feature => feature.kind.key))
   materials = Set.of(found.bags.map(bag => bag.material.key))
   for agreement in @list {
     (reference, covers) = (agreement.reference, agreement.covers)
@@ -233,6 +244,8 @@ internal fn Agreements.check_against(self, quote: Quote, found: Records) fails U
     } else if agreement.unit == :sum {
       feature = features.get(covers.key) else fail :not_recorded(reference, covers)
       if quote.lists(feature) { fail :already_quoted(reference, covers) }
+    } else if features.has(covers.key) and not kinds.has(covers.key) {
+      fail :rate_for_one_feature(reference, covers)
     }
   }
 }
