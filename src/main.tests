@@ -658,3 +658,37 @@ test "a rate may find no work, or be for a kind that's also a feature's number" 
     expect final_total() == ["Total 5,896.00 12,180.20 +6,284.20"]
   })
 }
+
+test "a control character doesn't get a feature or a bag charged twice" with scenarios {
+  with_demo(() => {
+    unseen = each("\u{1f}", "\u{0}", "\u{7f}", "\u{9d}")
+    (file, typed, record) = each(
+      ("features", "{demo_features}F201{unseen},ditch,31.5,1.3,0.6,\n", "feature F201"),
+      ("finds", "{demo_finds}B3{unseen},F112,pottery,640,11.48\n", "bag B3"),
+    )
+    write_file(file, typed)
+    result = run_command("{with_agreed} --final")
+    expect result.exit_code == 1 and result.stdout == ""
+    expect result.stderr.starts_with("remeasure: {record}")
+      and result.stderr.ends_with(" is recorded twice\n")
+  })
+}
+
+test "a control character changes no kind, and isn't a number by itself" with scenarios {
+  with_demo(() => {
+    write_file("features", demo_features.replace("F201,ditch", "F201,ditch\u{1f}"))
+    expect printed_for("D1", "{files} --records").has("D1 excavation F201, F202")
+    expect final_total() == ["Total 5,896.00 12,120.20 +6,224.20"]
+    write_file("features", demo_features.replace("F201", "\u{1f}"))
+    expect run_command(files) == failure(1, "features: feature: can't be blank, on line 14")
+  })
+}
+
+test "a tab in a number is a space, and a space isn't nothing" with scenarios {
+  with_demo(() => {
+    write_file("features", demo_features + "F 201,pit,1,1,0.4,\n")
+    expect run_command(files).exit_code == 0
+    write_file("features", demo_features + "F\t201,pit,1,1,0.4,\nF 201,pit,1,1,0.4,\n")
+    expect run_command(files) == failure(1, "feature F 201 is recorded twice")
+  })
+}
