@@ -1,4 +1,6 @@
+import ./agreements { read_agreements }
 import ./records { read_bags }
+import ./samples { agreements_of }
 
 // `seen` is what a reader makes of a character, whatever its case.
 table Glyph   | typed: Str | seen: Str {
@@ -16,6 +18,8 @@ table Glyph   | typed: Str | seen: Str {
   direction   | "\u{200e}" | ""
   joiner      | "\u{2060}" | ""
   byte_order  | "\u{feff}" | ""
+  separator   | "\u{1f}"   | ""
+  delete      | "\u{7f}"   | ""
 }
 
 fn typed(glyphs: [Glyph]) -> Text { glyphs.map(glyph => glyph.typed).join("") }
@@ -36,4 +40,22 @@ test "a heading means what a reader sees in it" (before: List<Glyph>, after: Lis
   } else {
     expect read_bags(register) fails records.MissingColumn { heading: "kg" }
   }
+}
+
+// Tab, line feed, vertical tab, form feed, carriage return and next line.
+const spacing_controls: List<Int> = [0x09, 0x0a, 0x0b, 0x0c, 0x0d, 0x85]
+
+test "each control character is a space or else invisible, wherever names are compared" {
+  code = each(0..0xa0)
+  if 0x20 <= code < 0x7f { return }
+  control = "{Char(u8(code))}"
+  expect Name.of("F{control}1")?.key == if spacing_controls.has(code) { "f 1" } else { "f1" }
+  expect Name.of("{control} {control}") is none
+
+  rows: List<List<Text>> = [
+    ["agreement", "work", "covers", "unit", "price{control}"],
+    ["A1", "{control}storage", "leather", "kg{control}", "1"],
+  ]
+  register = rows.map(cells => cells.map(cell => "\"{cell}\"").join(",")).join("\n")
+  expect read_agreements(register) == agreements_of(["A1,storage,leather,kg,1,"])
 }
