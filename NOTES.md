@@ -34,6 +34,8 @@ None.
   compared without regard to case, outer spaces or invisible characters, and any run of spaces counts
   as one. Nothing else is guessed, so "F 1" isn't "F1", and "pits" isn't "pit", except to an item
   that has it in `also`.
+- Control characters are invisible in a name, except for tabs, line breaks and form feeds, which are
+  spaces. A name with nothing but spaces and invisible characters is blank, and is refused.
 - A feature or bag number that's recorded twice is refused. Give each slot through a ditch its own.
 - A quote is refused if two items share any name at the same depth, whatever their size limits, or if
   two materials share any name, since a record would then be in two lines. It's also refused if an

@@ -18,10 +18,15 @@ pub fn Name.of(text: Str) -> Name? {
 internal fn key_of(text: Str) -> Text {
   var visible = ""
   for char in text.chars {
-    if not unicode.is_default_ignorable(char) { visible.push_char(char) }
+    if not is_invisible(char) { visible.push_char(char) }
   }
 
   unicode.name_key(unicode.words(visible).join(" "))
+}
+
+// A tab or a line break is a control character too, but it counts as a space.
+fn is_invisible(char: Char) -> Bool {
+  unicode.is_default_ignorable(char) or (unicode.category(char) == :control and not char.is_space())
 }
 
 pub Name is Shown, FromText {
