@@ -692,3 +692,18 @@ test "a tab in a number is a space, and a space isn't nothing" with scenarios {
     expect run_command(files) == failure(1, "feature F 201 is recorded twice")
   })
 }
+
+test "a saved account is refused if an amount or a total was changed" with scenarios {
+  with_demo(() => {
+    saved = run_command("{with_agreed} --json {each("", "--final")}").stdout
+    expect finalize(json.decode<Account>(saved)).total.revised == 12120.20
+
+    (figure, changed) = each(
+      (`"amount": 3200.00`, `"amount": 1200.00`),
+      (`"revised": 925.00`, `"revised": 825.00`),
+      (`"revised": 12120.20`, `"revised": 10120.20`),
+    )
+    expect saved.count(figure) == 1
+    expect json.decode<Account>(saved.replace(figure, changed)) fails json.Error { .. }
+  })
+}
