@@ -138,6 +138,12 @@ pub fn finalize(take account: Account) -> Account fails Unsettled {
     result.is_final and Account { ..result, is_final: given.is_final } == given
   }
 
+  // Its totals are those of its lines, even if it didn't come from `revise`.
+  claim if succeeds {
+    is_total_of(result.total, result.sections.flat_map(section => section.lines))
+      and every section in result.sections { is_total_of(section.total, section.lines) }
+  }
+
   for section in account.sections {
     if section.lines.first_where(line => line.price is :unpriced(_)) is some(line) {
       fail Unsettled {

@@ -174,3 +174,39 @@ test "JSON from before there were agreements still reads" {
   expect not older.contains("final") and not older.contains("to_negotiate")
   expect json.decode_strict<Account>(older) == account
 }
+
+// An account with an unpriced line, and a different total in each section.
+fn mixed_account() -> Account {
+  bags = bags_of(["B1,pottery,550,25", "B2,leather,1,1"])
+  revise(read_quote(finds_quote), Records.new(features_of(["F1,kiln,1,1,1"]), bags))
+}
+
+fn json_of(total: Total) -> Text {
+  "\{\"quoted\":{total.quoted},\"revised\":{total.revised},\"change\":{total.change},"
+    + "\"unpriced_lines\":{total.unpriced_lines}}"
+}
+
+test "JSON can't change any figure of any total" {
+  account = mixed_account()
+  totals = account.sections.map(section => section.total) + [account.total]
+  total = totals[each(0..totals.size)]
+  forged = match each("quoted", "revised", "change", "unpriced") {
+    "quoted" => Total { ..total, quoted: total.quoted + 0.01, change: total.change - 0.01 }
+    "revised" => Total { ..total, revised: total.revised + 0.01, change: total.change + 0.01 }
+    "change" => Total { ..total, change: total.change + 0.01 }
+    else => Total { ..total, unpriced_lines: 0 }
+  }
+
+  saved = json.encode(account)
+  expect saved.count(json_of(total)) == 1
+  expect json.decode<Account>(saved.replace(json_of(total), json_of(forged))) fails json.Error {
+    ..,
+  }
+}
+
+test "JSON whose lines are too large to add up is refused" {
+  saved = json.encode(mixed_account())
+  forged = saved.replace(`"amount":490.00`, `"amount":92233720368547758.07`)
+  expect forged != saved
+  expect json.decode<Account>(forged) fails json.Error { .. }
+}
