@@ -12,7 +12,8 @@ None.
    exceeds. Each bag of finds is in exactly one line of each of cleaning, reporting and storage.
 5. Unlisted work is priced by its agreement, or else from the closest comparable item. With neither,
    it's listed unpriced.
-6. The total is the sum of the priced lines, to the penny.
+6. Each total, for a section or the whole, is the sum of its priced lines, to the penny. That goes for
+   a final account too, however it was come by.
 7. An agreement never changes a quoted item's line, or the price of work that it doesn't cover.
 8. A final account has no unpriced work.
 9. A quoted line is the same whichever of its names the crew used for its features or bags.
@@ -64,6 +65,8 @@ None.
 - A rate for a kind that the quote lists is accepted, and takes just what no item covers. Any agreement
   for a quoted material is refused, under any of its names, even if none of it was found.
 - A rate that finds no work doesn't stop a final account, and nor does a derived rate.
+- A saved account is refused if any figure of a total isn't that of its lines: quoted, revised, change
+  or the count of unpriced lines. Its lines aren't priced again.
 - The figures to negotiate on leave out a feature that has its own sum, and spell a kind as its first
   unpriced feature does.
 - A quantity or an amount that doesn't fit in 64 bits is refused, even if it's only a figure to

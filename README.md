@@ -55,6 +55,11 @@ fn main() {
 `Quote.new`. Agreements, such as those from `agreements.read_agreements(text)`, are an optional third
 argument of `revise`, and `remeasure.finalize(account)` makes an account final.
 
+An account can be saved by `json.encode` and read back by `json.decode<Account>`, which refuses it if
+any total, for a section or for the whole, isn't that of its lines. The lines aren't priced again, so
+this won't notice one that was changed along with its totals. Code that builds or edits an `Account` or
+a `Section` so that it doesn't add up panics there.
+
 ## The input
 Start from the files in demo/. The quote is JSON, and a field marked ? can be left out.
 
@@ -141,7 +146,8 @@ agreements, and they end at the `Account`. Reading the files and printing the ac
 
 The rules on a single value are checked at run time, as it's read or made. Those include that a price's
 parts add up, that `m3_up_to` is at least `m3_per_unit`, that an agreement's unit and `kg_per_box`
-suit its work, and that an account marked final has no unpriced line.
+suit its work, that an account's totals are those of its lines, and that one marked final has no
+unpriced line.
 
 **What's accepted, once it has been read**
 - A quote is refused just when it repeats a code, has two materials that share a name, or has two
@@ -196,6 +202,8 @@ suit its work, and that an account marked final has no unpriced line.
   If there's an account, that feature is in an agreed line for that amount.
 - `finalize` refuses an account just when it has an unpriced line, and otherwise changes nothing but
   to mark it final.
+- A final account's totals are the sums of its lines, even if it was read back or built by hand. That
+  rests on the check at run time, which is proved to pass just the totals that are right.
 - No input makes this project's own code overflow an amount or read out of range.
 
 **Only tested**

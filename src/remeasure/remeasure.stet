@@ -29,7 +29,9 @@ pub data Account {
 }
   where not is_final
       or sections.all(section => section.lines.all(line => line.price is not :unpriced(_))),
-    "can't be final while it has unpriced work"
+    "can't be final while it has unpriced work",
+    adds_up(total, sections.flat_map(section => section.lines)),
+    "must have the total of all its lines"
 
 pub Account is Json {
   is_final as "final"
@@ -52,6 +54,7 @@ pub Work is Shown, FromText {
 
 // An account has a section for each kind of work, even if it has no lines.
 pub data Section { work: Work, lines: List<Line>, total: Total }
+  where adds_up(total, lines), "must have the total of its lines"
 
 // `revised` leaves out the unpriced lines, which `unpriced_lines` counts.
 pub data Total { quoted: Cost, revised: Cost, change: Money, unpriced_lines: Size }
@@ -113,6 +116,8 @@ pub fn revise(quote: Quote, found: Records, agreements: [Agreement] = []) -> Acc
   ]
 
   total = add_up(sections.flat_map(section => section.lines))
+
+  // allow(slow-guard): adding the lines up again costs little beside pricing them.
   Account { title: quote.title, band: quote.band, sections, to_negotiate, total }
 }
 
@@ -166,6 +171,13 @@ pub spec fn is_total_of(total: Total, lines: [Line]) -> Bool {
     and total.revised.units == lines.sum(line => line.amount()?.units else 0)
     and total.change == total.revised - total.quoted
     and total.unpriced_lines == lines.count(line => line.price is :unpriced(_))
+}
+
+// Lines that are too large to add up have no total.
+fn adds_up(total: Total, lines: [Line]) -> Bool {
+  claim result == is_total_of(total, lines)
+
+  total == (add_up(lines) catch TooLarge(_) { return false })
 }
 
 fn add_up(lines: [Line]) -> Total {
