@@ -97,7 +97,8 @@ read, as is a ditto that a spreadsheet has saved (`""""`).
 
 That rule has a limit, since a stray quote can't always be told from a note. A real note is refused if
 it fills two lines with commas, so put it on one. And stray quotes can still hide a row with no warning
-if just one of the lines that they join is full, as when the other leaves off its last cell.
+unless two of the lines that they join are full. That can happen if a line leaves off its last cell, or
+if a stray quote in the headings takes in all of the rows and so adds to the number of columns.
 
 The register of agreements (`agreement,work,covers,unit,price`) is read in the same way. A price of 0
 waives the work. Put all of the agreements in one file, since a second `--agreed` exits with 2, even if
