@@ -88,6 +88,37 @@ test "the item that a ditch outgrew may lend it a rate" with scenarios {
   })
 }
 
+test "with no comparable in the quote, only the same kind is, up to twice the size" with scenarios {
+  with_demo(() => {
+    (terms, _) = demo_quote.cut_text(",\n  \"comparable\"")
+    write_file("quote", terms + "}")
+    expect printed_for("F112")[1]
+      .ends_with(": it differs too much in size from the comparable items")
+    for item in ["F203", "F401", "tile"] {
+      expect printed_for(item).last()?.ends_with(": the quote has nothing of a comparable kind")
+        == true
+    }
+
+    unpriced: List<Text> = ["Total 5,896.00 7,093.20 +1,197.20 and 11 unpriced lines"]
+    expect printed_for("Total") == unpriced
+    write_file("features", demo_features.replace("1.8,1.6,1.5", "2,1,2"))
+    expect printed_for("F112")[0] == "F112 pit, 2 x 1 x 2 m each - - 1 480.00 480.00 derived"
+    expect printed_for("Total") == ["Total 5,896.00 7,573.20 +1,677.20 and 10 unpriced lines"]
+    write_file("features", demo_features.replace("1.8,1.6,1.5", "2,1,2.001"))
+    expect printed_for("F112")[0] == "F112 pit, 2 x 1 x 2.001 m each - - 1 - - unpriced"
+    expect printed_for("Total") == unpriced
+  })
+}
+
+test "an item with no labor costs its fixed costs, and lends a rate of 0" with scenarios {
+  with_demo(() => {
+    write_file("quote", demo_quote.replace(`"labor": 40, "fixed": 10`, `"labor": 0, "fixed": 50`))
+    expect printed_for("D1")[0] == "D1 Ditches m 40 50.00 49 40.82 2,000.00 overrun"
+    expect printed_for("F203")[0] == "F203 gully, 9 x 0.7 x 0.4 m m - - 9 0.00 0.00 derived"
+    expect final_total() == ["Total 5,896.00 11,616.20 +5,720.20"]
+  })
+}
+
 test "a size limit can't be less than the soil that its item assumes" with scenarios {
   with_demo(() => {
     write_file("quote", with_size_limit(demo_quote, "P1", "0.4"))
@@ -167,6 +198,35 @@ test "a missing file or argument exits with 2" with scenarios {
     expect run_command(files.replace("quote", "x")) == failure(2, `"x": no such file or folder`)
     expect run_command("{files} --agreed x") == failure(2, `"x": no such file or folder`)
     expect run_command("quote").exit_code == 2
+  })
+}
+
+test "--help exits with 0, and a mistaken option with 2" with scenarios {
+  with_demo(() => {
+    help = run_command("--help")
+    expect help.exit_code == 0 and help.stdout.starts_with("usage: remeasure ")
+    expect run_command("{files} --bogus") == failure(2, "unknown option --bogus (see --help)")
+    expect run_command("{files} --agreed")
+      == failure(2, "--agreed needs a value after it: FILE (see --help)")
+  })
+}
+
+test "--records adds nothing to --json" with scenarios {
+  with_demo(() => {
+    expect run_command("{files} --json --records")
+      == CommandResult { stdout: run_command("{files} --json").stdout }
+  })
+}
+
+test "a register that isn't UTF-8 can't be read, and one with bare CRs is refused" with scenarios {
+  with_demo(() => {
+    write_file("features", demo_features.bytes.replace("charcoal", [0xe9]))
+    expect run_command(files) == failure(2, `"features": it isn't UTF-8 text`)
+    write_file("features", demo_features.replace("\n", "\r"))
+    expect run_command(files) == failure(
+      1,
+      "features: a CR isn't followed by an LF, on line 1 (a line has to end in LF or CRLF)",
+    )
   })
 }
 
@@ -295,6 +355,42 @@ test "an agreement that can't be used is refused by its reference" with scenario
       == failure(1, "agreements A1 and A2 price the same work")
     expect run_with(["A1,excavation,grave,each,1", "A1,cleaning,leather,kg,1"])
       == failure(1, "the reference A1 is used for two agreements")
+  })
+}
+
+test "an agreement's reference may be an item's code" with scenarios {
+  with_demo(() => {
+    write_agreed(["P1,excavation,F402,sum,3200"])
+    expect agreed_for(["P1", "Total"]) == [
+      "P1 Pits to 0.5 m deep each 5 85.00 9 73.89 665.00 overrun",
+      "P1 F402 sum - - 1 3,200.00 3,200.00 agreed",
+      "P1 excavation labor 540.00 + fixed costs 125.00",
+      "Total 5,896.00 11,145.20 +5,249.20 and 4 unpriced lines",
+    ]
+  })
+}
+
+test "a sum for excavation covers a feature's number, and never a kind" with scenarios {
+  with_demo(() => {
+    expect run_with(["A1,excavation,grave,sum,450"])
+      == failure(1, "agreement A1 is a sum for grave, which isn't a recorded feature or material")
+  })
+}
+
+test "a repeated reference is refused first, then repeated work, then the first unusable agreement"
+    with scenarios {
+  with_demo(() => {
+    three: List<Text> = [
+      "A1,excavation,F112,each,900", "A2,cleaning,pottery,kg,1", "A3,excavation,F999,sum,1",
+    ]
+    expect run_with(three)
+      == failure(1, "agreement A1 is a rate for the feature F112, but one feature takes a sum")
+    expect run_with(three.reversed())
+      == failure(1, "agreement A3 is a sum for F999, which isn't a recorded feature or material")
+    four = three + ["A4,excavation,f999,sum,1"]
+    expect run_with(four) == failure(1, "agreements A3 and A4 price the same work")
+    expect run_with(four + ["A2,storage,tile,sum,1"])
+      == failure(1, "the reference A2 is used for two agreements")
   })
 }
 
@@ -705,5 +801,24 @@ test "a saved account is refused if an amount or a total was changed" with scena
     )
     expect saved.count(figure) == 1
     expect json.decode<Account>(saved.replace(figure, changed)) fails json.Error { .. }
+  })
+}
+
+test "a saved account's lines aren't priced again" with scenarios {
+  with_demo(() => {
+    var saved = run_command("{with_agreed} --json").stdout
+    for (figure, changed) in [
+      (`"amount": 3200.00`, `"amount": 1200.00`),
+      (`"revised": 8349.00`, `"revised": 6349.00`),
+      (`"change": 4604.00`, `"change": 2604.00`),
+      (`"revised": 12120.20`, `"revised": 10120.20`),
+      (`"change": 6224.20`, `"change": 4224.20`),
+    ] {
+      expect saved.count(figure) == 1
+      saved = saved.replace(figure, changed)
+    }
+
+    final = finalize(json.decode<Account>(saved))
+    expect final.is_final and final.total.revised == 10120.20
   })
 }
