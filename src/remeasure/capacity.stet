@@ -2,11 +2,49 @@
 // a larger dig is still priced if its figures fit in 64 bits.
 
 import ./agreements { Agreement }
-import ./amounts { Cost, Quantity, pennies }
-import ./items { FeatureUnit, cubic_mm_per_unit, liters, thousandths }
+import ./amounts { Cost, Kilograms, Meters, Quantity, pennies }
+import ./comparables { RatioLimit }
+import ./items { FeatureUnit, Item, cubic_mm_per_unit, liters, thousandths }
 import ./materials { Material, Treatment, need }
 import ./quotes { Quote }
+import ./rates { Terms }
 import ./records { Bag, Feature, Records }
+
+// The limits, which README.md gives.
+const max_items = 1000  // A quote may have as many materials.
+const max_rate: Cost = 1_000_000
+const max_quantity: Quantity = 10_000_000
+pub const max_size_ratio: RatioLimit = 100
+const max_length: Meters = 10_000
+const max_width: Meters = 1000
+const max_depth: Meters = 100
+const max_pieces = 10_000_000
+const max_kg: Kilograms = 1_000_000
+const min_kg_per_box: Kilograms = 0.1
+
+// The bounds that follow from those limits. Quantities are in thousandths of a unit, and amounts in
+// pennies.
+
+// What a thousandth costs at the greatest rate.
+pub const most_per_thousandth = max_rate.units / 1000
+
+// A square meter of the deepest feature holds this many cubic meters.
+pub const most_m3_per_m2 = max_depth.units / 1000
+
+// A kilogram fills this many of the smallest boxes.
+pub const most_boxes_per_kg = 1000 / min_kg_per_box.units
+
+// What a thousandth of an unlisted feature's extent costs, if the greatest rate is agreed for each
+// cubic meter of it, or is scaled up by the greatest ratio of sizes.
+pub const most_per_extent = most_per_thousandth * max(most_m3_per_m2, max_size_ratio.units / 1000)
+
+// A quoted line costs no more than its measured and its quoted quantities would together.
+pub const most_per_line = 2 * most_per_thousandth * max_quantity.units
+pub const most_for_quoted_lines = max_items * most_per_line
+
+// A section has its quoted lines, its agreed ones and its derived ones. Four sections still fit in
+// 64 bits, which hold about 9.2 x 10^18.
+pub const most_per_section = most_for_quoted_lines + 2 * most_per_extent * max_quantity.units
 
 pub spec fn is_within_capacity(quote: Quote, found: Records, agreements: [Agreement]) -> Bool {
   quote_fits(quote)
@@ -20,33 +58,41 @@ pub spec fn prices_fit(agreements: [Agreement]) -> Bool {
 }
 
 pub spec fn price_fits(agreement: Agreement) -> Bool {
-  agreement.price <= 1_000_000 and if agreement.kg_per_box is some(kg) { kg >= 0.1 }
+  agreement.price <= max_rate and if agreement.kg_per_box is some(kg) { kg >= min_kg_per_box }
 }
 
 pub spec fn quote_fits(quote: Quote) -> Bool {
-  quote.items.size <= 1000
-    and quote.materials.size <= 1000
-    and quote.comparable.max_size_ratio <= 100
-    and (every item in quote.items { item.price.rate <= 1_000_000 and item.quantity <= 10_000_000 })
+  quote.items.size <= max_items
+    and quote.materials.size <= max_items
+    and quote.comparable.max_size_ratio <= max_size_ratio
+    and (every item in quote.items { item_fits(item) })
     and every material in quote.materials { material_fits(material) }
 }
 
-pub spec fn material_fits(material: Material) -> Bool {
-  material.pieces <= 10_000_000
-    and material.kg <= 1_000_000
-    and material.kg_per_box >= 0.1
-    and material.cleaning.rate <= 1_000_000
-    and material.reporting.rate <= 1_000_000
-    and material.storage.rate <= 1_000_000
+pub spec fn item_fits(item: Item) -> Bool {
+  item.price.rate <= max_rate and item.quantity <= max_quantity
 }
 
-// Their number, their meters of length and their square meters add up to at most ten million.
+pub spec fn terms_fit(terms: Terms) -> Bool {
+  terms.price.rate <= max_rate and terms.quantity <= max_quantity
+}
+
+pub spec fn material_fits(material: Material) -> Bool {
+  material.pieces <= max_pieces
+    and material.kg <= max_kg
+    and material.kg_per_box >= min_kg_per_box
+    and material.cleaning.rate <= max_rate
+    and material.reporting.rate <= max_rate
+    and material.storage.rate <= max_rate
+}
+
+// Their number, their meters of length and their square meters add up to at most `max_quantity`.
 pub spec fn features_fit(features: [Feature]) -> Bool {
-  features.sum(extent) <= 10_000_000 * 1000 and every feature in features { feature_fits(feature) }
+  features.sum(extent) <= max_quantity.units and every feature in features { feature_fits(feature) }
 }
 
 pub spec fn feature_fits(feature: Feature) -> Bool {
-  feature.length <= 10_000 and feature.width <= 1000 and feature.depth <= 100
+  feature.length <= max_length and feature.width <= max_width and feature.depth <= max_depth
 }
 
 // A feature measures no more than this, in thousandths of any unit.
@@ -59,8 +105,8 @@ pub spec fn extent(feature: Feature) -> Int {
 pub proof fn one_feature_fits(unit: FeatureUnit, feature: Feature) {
   claim thousandths(unit, feature) <= extent(feature)
   claim if feature_fits(feature) {
-    thousandths(unit, feature) <= 10_000_000 * 1000
-      and cubic_mm_per_unit(unit, feature) <= 1_000_000_000_000_000_000
+    thousandths(unit, feature) <= max_quantity.units
+      and cubic_mm_per_unit(unit, feature) <= max_length.units * max_width.units * max_depth.units
   }
 }
 
@@ -70,32 +116,30 @@ pub proof fn all_features_fit(features: [Feature]) {
     features.sum(feature => thousandths(unit, feature)) <= features.sum(extent)
   }
 
-  claim if features_fit(features) { features.sum(liters) <= 100 * features.sum(extent) }
+  claim if features_fit(features) {
+    features.sum(liters) <= most_m3_per_m2 * features.sum(extent)
+  }
 
   prove every feature in features {
-    if feature_fits(feature) { liters(feature) <= 100 * extent(feature) }
+    if feature_fits(feature) { liters(feature) <= most_m3_per_m2 * extent(feature) }
   } by {
     soil_fits(feature)
   }
 }
 
 proof fn soil_fits(feature: Feature) {
-  claim if feature_fits(feature) { liters(feature) <= 100 * extent(feature) }
+  claim if feature_fits(feature) { liters(feature) <= most_m3_per_m2 * extent(feature) }
 
   area = feature.length.units * feature.width.units
-  prove if feature_fits(feature) { area * feature.depth.units <= area * 100_000 }
+  prove if feature_fits(feature) { area * feature.depth.units <= area * max_depth.units }
 }
 
 pub spec fn bags_fit(bags: [Bag]) -> Bool {
-  bags.sum(bag => bag.pieces) <= 10_000_000 and bags.sum(bag => bag.kg.units) <= 1_000_000 * 1000
+  bags.sum(bag => bag.pieces) <= max_pieces and bags.sum(bag => bag.kg.units) <= max_kg.units
 }
 
-// Within those limits, these bound a quoted item's line and a whole section, in pennies.
-pub const most_per_line = 2_000_000_000_000_000
-pub const most_per_section = 2_200_000_000_000_000_000
-
-// A bag needs no more than this of any treatment, in thousandths, if a box holds at least 100 g.
-pub spec fn bulk(bag: Bag) -> Int { 1000 * bag.pieces + 10 * bag.kg.units }
+// A bag needs no more than this of any treatment, in thousandths, even in the smallest boxes.
+pub spec fn bulk(bag: Bag) -> Int { 1000 * bag.pieces + most_boxes_per_kg * bag.kg.units }
 
 // The bulk of the bags whose materials have these keys.
 pub spec fn bulk_of(bags: [Bag], keys: [Text]) -> Int {
@@ -120,7 +164,7 @@ pub proof fn need_is_at_most(material: Material, treatment: Treatment, bags: [Ba
     need(material, treatment, bags.sum(bag => bag.pieces), bags.sum(bag => bag.kg.units))
 
   claim if material_fits(material) { needed <= bags.sum(bulk) }
-  claim if material_fits(material) and bags_fit(bags) { needed <= 10_000_000 * 1000 }
+  claim if material_fits(material) and bags_fit(bags) { needed <= max_quantity.units }
 }
 
 // `most` is in pennies for a thousandth of a unit.

@@ -7,8 +7,9 @@ import ./agreements {
 }
 import ./amounts { Quantity, Unit }
 import ./capacity {
-  all_features_fit, cost_is_at_most, extent, feature_fits, features_fit, most_per_line,
-  most_per_section, one_feature_fits, prices_fit, quote_fits,
+  all_features_fit, cost_is_at_most, extent, feature_fits, features_fit, most_per_line, item_fits,
+  max_size_ratio, most_for_quoted_lines, most_m3_per_m2, most_per_extent, most_per_thousandth,
+  price_fits, most_per_section, one_feature_fits, prices_fit, quote_fits,
 }
 import ./comparables {
   Candidate, Likeness, choose, gap, is_closest, just_one_is_closest, kinship_of, likeness,
@@ -207,7 +208,7 @@ fn item_lines(quote: Quote, found: Records) -> List<Line> {
   spec fits = quote_fits(quote) and features_fit(found.features)
 
   claim if fits {
-    succeeds and result.sum(larger_amount) <= 1000 * most_per_line
+    succeeds and result.sum(larger_amount) <= most_for_quoted_lines
   }
 
   claim if succeeds {
@@ -251,7 +252,7 @@ fn agreed_lines(agreed: Agreements, features: [Feature]) -> List<Line> {
     }
 
   claim if fits {
-    succeeds and result.sum(larger_amount) <= 10_000_000 * features.sum(extent)
+    succeeds and result.sum(larger_amount) <= most_per_extent * features.sum(extent)
   }
 
   claim if succeeds {
@@ -278,7 +279,7 @@ fn agreed_lines(agreed: Agreements, features: [Feature]) -> List<Line> {
 
     invariant if fits {
       lines.sum(larger_amount)
-        <= 10_000_000 * taken_by_any(agreed.list[..at], features, agreed.list).sum(extent)
+        <= most_per_extent * taken_by_any(agreed.list[..at], features, agreed.list).sum(extent)
     }
 
     invariant every number: Name {
@@ -320,7 +321,7 @@ fn unlisted_lines(quote: Quote, features: [Feature]) -> List<Line> {
   spec fits = quote_fits(quote) and features_fit(features)
 
   claim if fits {
-    succeeds and result.sum(larger_amount) <= 10_000_000 * features.sum(extent)
+    succeeds and result.sum(larger_amount) <= most_per_extent * features.sum(extent)
   }
 
   claim if succeeds {
@@ -337,7 +338,7 @@ fn unlisted_lines(quote: Quote, features: [Feature]) -> List<Line> {
   var lines = List<Line>()
   for at, feature in features {
     invariant if fits {
-      lines.sum(larger_amount) <= 10_000_000 * features[..at].sum(extent)
+      lines.sum(larger_amount) <= most_per_extent * features[..at].sum(extent)
     }
 
     invariant lines.size == at
@@ -353,9 +354,7 @@ fn unlisted_lines(quote: Quote, features: [Feature]) -> List<Line> {
 }
 
 fn item_line(item: Item, band: Band, found: Records) -> Line {
-  claim if item.price.rate <= 1_000_000
-      and item.quantity <= 10_000_000
-      and features_fit(found.features) {
+  claim if item_fits(item) and features_fit(found.features) {
     succeeds and larger_amount(result) <= most_per_line
   }
 
@@ -393,10 +392,10 @@ fn agreed_line(agreement: Agreement, features: [Feature]) -> Line {
     }
   }
 
-  claim if agreement.price <= 1_000_000
+  claim if price_fits(agreement)
       and features_fit(features)
       and (agreement.unit != :sum or features.size > 0) {
-    succeeds and larger_amount(result) <= 10_000_000 * features.sum(extent)
+    succeeds and larger_amount(result) <= most_per_extent * features.sum(extent)
   }
 
   proof all_features_fit(features)
@@ -411,16 +410,16 @@ fn agreed_line(agreement: Agreement, features: [Feature]) -> Line {
   }
 
   prove if features_fit(features) and (agreement.unit != :sum or features.size > 0) {
-    quantity.units <= 100 * features.sum(extent)
+    quantity.units <= most_m3_per_m2 * features.sum(extent)
   }
 
-  proof cost_is_at_most(agreement.price, quantity, 100_000)
+  proof cost_is_at_most(agreement.price, quantity, most_per_thousandth)
   agreement.line(quantity, features.map(feature => feature.number))
 }
 
 fn unlisted_line(quote: Quote, feature: Feature) -> Line {
   claim if quote_fits(quote) and feature_fits(feature) {
-    succeeds and larger_amount(result) <= 10_000_000 * extent(feature)
+    succeeds and larger_amount(result) <= most_per_extent * extent(feature)
   }
 
   claim if succeeds { is_unlisted_line(result, quote, feature) }
@@ -441,16 +440,16 @@ fn unlisted_line(quote: Quote, feature: Feature) -> Line {
 // Measures the feature as the comparable item would, and scales that item's labor to its size.
 fn derived_line(item: Item, feature: Feature) -> Line {
   spec soil = cubic_mm_per_unit(item.measured_by, feature)
-  spec is_near = gap(item.m3_per_unit.units, soil) <= 100_000
+  spec is_near = gap(item.m3_per_unit.units, soil) <= max_size_ratio.units
 
   claim if succeeds { is_derived_line(result, item, feature) }
-  claim if item.price.rate <= 1_000_000 and feature_fits(feature) and is_near {
-    succeeds and larger_amount(result) <= 10_000_000 * extent(feature)
+  claim if item_fits(item) and feature_fits(feature) and is_near {
+    succeeds and larger_amount(result) <= most_per_extent * extent(feature)
   }
 
   proof {
     if is_near {
-      scaled_by_at_most(item.price.labor.units, soil, item.m3_per_unit.units, 100_000)
+      scaled_by_at_most(item.price.labor.units, soil, item.m3_per_unit.units, max_size_ratio.units)
     }
   }
 
@@ -458,7 +457,7 @@ fn derived_line(item: Item, feature: Feature) -> Line {
   quantity = item.measured_by.measure(feature)
   scale = Scale { found: item.measured_by.volume_per_unit(feature), assumed: item.m3_per_unit }
   derived = derive(item.code, item.price.labor, scale, quantity)
-  proof cost_is_at_most(derived.rate, quantity, 10_000_000)
+  proof cost_is_at_most(derived.rate, quantity, most_per_extent)
   feature_line(feature, quantity, item.measured_by.unit, :derived(derived))
 }
 

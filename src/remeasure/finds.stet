@@ -7,6 +7,7 @@ import ./amounts { Quantity, TooLarge, Unit }
 import ./capacity {
   bags_fit, bulk, bulk_of, chosen_bags_fit, cost_is_at_most, material_fits, need_is_at_most,
   one_more_material, most_per_line, most_per_section, price_fits, prices_fit, quote_fits,
+  most_boxes_per_kg, most_for_quoted_lines, most_per_thousandth, terms_fit,
 }
 import ./comparables {
   Candidate, Kinship, Likeness, choose, gap, is_closest, just_one_is_closest, kinship_of, likeness,
@@ -176,7 +177,7 @@ fn material_lines(quote: Quote, found: Records, treatment: Treatment) -> List<Li
   spec fits = quote_fits(quote) and bags_fit(found.bags)
 
   claim if fits {
-    succeeds and result.sum(larger_amount) <= 1000 * most_per_line
+    succeeds and result.sum(larger_amount) <= most_for_quoted_lines
   }
 
   claim if succeeds {
@@ -224,7 +225,7 @@ fn agreed_lines(
   }
 
   claim if fits {
-    succeeds and result.sum(larger_amount) <= 100_000 * found.bags.sum(bulk)
+    succeeds and result.sum(larger_amount) <= most_per_thousandth * found.bags.sum(bulk)
   }
 
   claim if succeeds {
@@ -245,7 +246,7 @@ fn agreed_lines(
   spec var keys_done: [Text] = []
   for at, agreement in agreed.list {
     invariant if fits {
-      lines.sum(larger_amount) <= 100_000 * bulk_of(found.bags, keys_done)
+      lines.sum(larger_amount) <= most_per_thousandth * bulk_of(found.bags, keys_done)
     }
 
     invariant every key in keys_done {
@@ -301,7 +302,7 @@ fn unlisted_lines(
   spec fits = quote_fits(quote) and bags_fit(found.bags)
 
   claim if fits {
-    succeeds and result.sum(larger_amount) <= 100_000 * found.bags.sum(bulk)
+    succeeds and result.sum(larger_amount) <= most_per_thousandth * found.bags.sum(bulk)
   }
 
   claim if succeeds {
@@ -321,7 +322,7 @@ fn unlisted_lines(
   spec var keys_done: [Text] = []
   for key, group in by_material {
     invariant if fits {
-      lines.sum(larger_amount) <= 100_000 * bulk_of(found.bags, keys_done)
+      lines.sum(larger_amount) <= most_per_thousandth * bulk_of(found.bags, keys_done)
     }
 
     invariant every done in keys_done { not _rest.has(done) }
@@ -380,12 +381,10 @@ fn material_line(material: Material, band: Band, found: Records, treatment: Trea
     band,
   }
 
-  prove if material_fits(material) {
-    terms.quantity <= 10_000_000 and terms.price.rate <= 1_000_000
-  }
+  prove if material_fits(material) { terms_fit(terms) }
 
-  proof cost_is_at_most(terms.price.rate, quantity, 100_000)
-  proof cost_is_at_most(terms.price.rate, terms.quantity, 100_000)
+  proof cost_is_at_most(terms.price.rate, quantity, most_per_thousandth)
+  proof cost_is_at_most(terms.price.rate, terms.quantity, most_per_thousandth)
   Line {
     item: material.code,
     description: material.name.written,
@@ -403,10 +402,10 @@ fn agreed_line(agreement: Agreement, bags: [Bag]) -> Line {
 
   claim if succeeds { is_line_for(result, agreement, bags) }
   claim if fits {
-    succeeds and larger_amount(result) <= 100_000 * bags.sum(bulk)
+    succeeds and larger_amount(result) <= most_per_thousandth * bags.sum(bulk)
   }
 
-  prove bags.sum(bulk) == 1000 * pieces_in(bags) + 10 * grams_in(bags)
+  prove bags.sum(bulk) == 1000 * pieces_in(bags) + most_boxes_per_kg * grams_in(bags)
   prove pieces_in(bags) >= bags.size and grams_in(bags) >= 0
 
   quantity: Quantity = match agreement.unit {
@@ -418,7 +417,7 @@ fn agreed_line(agreement: Agreement, bags: [Bag]) -> Line {
   }
 
   prove if fits { quantity.units <= bags.sum(bulk) }
-  proof cost_is_at_most(agreement.price, quantity, 100_000)
+  proof cost_is_at_most(agreement.price, quantity, most_per_thousandth)
   agreement.line(quantity, bags.map(bag => bag.number))
 }
 
@@ -429,7 +428,7 @@ fn unlisted_line(quote: Quote, bags: [Bag], treatment: Treatment) -> Line {
 
   claim if succeeds { is_unlisted_line(result, quote, bags, treatment) }
   claim if quote_fits(quote) and bags_fit(bags) {
-    succeeds and larger_amount(result) <= 100_000 * bags.sum(bulk)
+    succeeds and larger_amount(result) <= most_per_thousandth * bags.sum(bulk)
   }
 
   finds = Assemblage.of(bags)
@@ -445,7 +444,7 @@ fn unlisted_line(quote: Quote, bags: [Bag], treatment: Treatment) -> Line {
       material = quote.materials[at]
       quantity = material.measure(treatment, finds)
       proof need_is_at_most(material, treatment, bags)
-      proof cost_is_at_most(rate_for(material, treatment).labor, quantity, 100_000)
+      proof cost_is_at_most(rate_for(material, treatment).labor, quantity, most_per_thousandth)
       derived = derive(material.code, material.price(treatment).labor, none, quantity)
       group_line(bags, quantity, treatment.unit, :derived(derived))
     }
