@@ -1,6 +1,7 @@
-// Measures and prices the features that were dug.
+// Measures and prices the features that were dug. A feature that no item covers is unlisted, and an
+// unlisted one that no agreement takes is left over.
 
-part proofs/excavation
+part specs/excavation, proofs/excavation
 
 import ./agreements {
   Agreement, Agreements, applies, compete, for_work, has_sum, is_agreed_line, is_named, takes,
@@ -26,132 +27,10 @@ import ./quotes { Quote }
 import ./rates { Band, Terms }
 import ./records { Feature, Records }
 
-// The lines are those of the quote's items, then those of the agreements, and then those of the
-// features that neither covers.
-pub spec fn is_excavation(
-  lines: [Line],
-  quote: Quote,
-  features: [Feature],
-  agreements: [Agreement],
-) -> Bool {
-  own = for_work(agreements, :excavation)
-  others = left_over(unlisted(quote, features), agreements)
-  lines.size == quote.items.size + own.size + others.size
-    and (every at, item in quote.items { is_item_line(lines[at], item, quote.band, features) })
-    and (every at, agreement in own {
-      is_line_for(
-        lines[quote.items.size + at],
-        agreement,
-        taken(agreement, unlisted(quote, features), agreements),
-      )
-    })
-    and every at, feature in others {
-      is_unlisted_line(lines[quote.items.size + own.size + at], quote, feature)
-    }
-}
-
-spec fn unlisted(quote: Quote, features: [Feature]) -> [Feature] {
-  features.filter(feature => not quote.items.any(item => falls_under(feature, item)))
-}
-
-spec fn taken(agreement: Agreement, features: [Feature], agreements: [Agreement]) -> [Feature] {
-  features.filter(feature => takes(agreement, feature, agreements))
-}
-
-spec fn left_over(features: [Feature], agreements: [Agreement]) -> [Feature] {
-  features.filter(feature => not agreements.any(agreement => takes(agreement, feature, agreements)))
-}
-
-// The line lists and measures just these features, at the agreed price.
-spec fn is_line_for(line: Line, agreement: Agreement, features: [Feature]) -> Bool {
-  measured = match agreement.unit {
-    :sum => 1000
-    :each => 1000 * features.size
-    :m => features.sum(feature => thousandths(:m, feature))
-    :m2 => features.sum(feature => thousandths(:m2, feature))
-    :m3 => features.sum(liters)
-    :kg | :box => return false
-  }
-
-  is_agreed_line(line, agreement, features.map(feature => feature.number), measured)
-}
-
-// The line lists and measures just the item's features, and has its quantity, price and band.
-spec fn is_item_line(line: Line, item: Item, band: Band, features: [Feature]) -> Bool {
-  covered = features.filter(feature => falls_under(feature, item))
-  terms = Terms { unit: item.measured_by.unit, quantity: item.quantity, price: item.price, band }
-  line.item == item.code
-    and line.records == covered.map(feature => feature.number)
-    and is_quoted_line(line, terms, covered.sum(feature => thousandths(item.measured_by, feature)))
-}
-
-// The feature is unpriced if no item is comparable, and otherwise priced from the closest.
-spec fn is_unlisted_line(line: Line, quote: Quote, feature: Feature) -> Bool {
-  items = likenesses(quote, feature)
-  limit = quote.comparable.max_size_ratio
-  is_priced_right = if why_unpriced(items, limit) is some(reason) {
-    line.price == :unpriced(reason) and line.quantity == 1 and line.unit == :each
-  } else {
-    any at, item in quote.items {
-      is_closest(items, at, limit) and is_derived_line(line, item, feature)
-    }
-  }
-
-  line.item == feature.number and line.records == [feature.number] and is_priced_right
-}
-
-// Each item is compared with the feature by the soil in one of the item's units.
-spec fn likenesses(quote: Quote, feature: Feature) -> [Likeness] {
-  quote.items.map(item => Likeness {
-    kinship: kinship_of(quote.comparable, item.kind, feature.kind, item.also),
-    gap: gap(item.m3_per_unit.units, cubic_mm_per_unit(item.measured_by, feature)),
-  })
-}
-
-spec fn is_derived_line(line: Line, item: Item, feature: Feature) -> Bool {
-  line.unit == item.measured_by.unit
-    and line.quantity.units == thousandths(item.measured_by, feature)
-    and line.price is :derived(price)
-    and is_derived(price, item.code, item.price.labor, line.quantity)
-    and price.scale is some(soil)
-    and soil.assumed == item.m3_per_unit
-    and soil.found.units == cubic_mm_per_unit(item.measured_by, feature)
-}
-
-// There are figures for just the kinds that have an unpriced feature, once each, and they measure
-// what a rate for the kind would take.
-pub spec fn is_to_negotiate(
-  kinds: [Figures],
-  quote: Quote,
-  features: [Feature],
-  agreements: [Agreement],
-) -> Bool {
-  extra = unlisted(quote, features)
-  others = left_over(extra, agreements)
-  are_distinct(kinds.map(each => each.kind))
-    and (every feature in others {
-      if is_unpriced(feature, quote) {
-        any each in kinds { each.kind.key == feature.kind.key }
-      }
-    })
-    and every each in kinds {
-      (any feature in others { is_unpriced(feature, quote) and feature.kind == each.kind })
-        and measures(each, for_a_rate(each.kind, extra, agreements))
-    }
-}
-
-spec fn is_unpriced(feature: Feature, quote: Quote) -> Bool {
-  why_unpriced(likenesses(quote, feature), quote.comparable.max_size_ratio) is not none
-}
-
-spec fn for_a_rate(kind: Name, features: [Feature], agreements: [Agreement]) -> [Feature] {
-  features.filter(feature => feature.kind.key == kind.key and not has_sum(feature, agreements))
-}
-
 internal data Excavation { lines: List<Line>, to_negotiate: List<Figures> }
 
 // Returns a line for each item of the quote, then one for each agreement, and then one for each
-// feature that neither covers.
+// feature that's left over.
 internal fn price_excavation(quote: Quote, found: Records, agreed: Agreements) -> Excavation {
   proved require every agreement in agreed.list { applies(agreement, quote, found) }
 
@@ -173,33 +52,33 @@ internal fn price_excavation(quote: Quote, found: Records, agreed: Agreements) -
     is_to_negotiate(result.to_negotiate, quote, found.features, agreed.list)
   }
 
-  extra = found.features.filter(feature => not quote.lists(feature))
-  others = extra.filter(feature => not agreed.has(agreed.subject_of(feature)))
-  prove extra == unlisted(quote, found.features)
-  prove every feature in extra {
+  unlisted = found.features.filter(feature => not quote.lists(feature))
+  left_over = unlisted.filter(feature => not agreed.has(agreed.subject_of(feature)))
+  prove unlisted == unlisted_in(quote, found.features)
+  prove every feature in unlisted {
     agreed.has(agreed.subject_of(feature))
       == agreed.list.any(agreement => takes(agreement, feature, agreed.list))
   }
 
-  prove others == left_over(extra, agreed.list)
-  prove if fits { features_fit(extra) }
-  prove if fits { features_fit(others) }
+  prove left_over == left_over_in(unlisted, agreed.list)
+  prove if fits { features_fit(unlisted) }
+  prove if fits { features_fit(left_over) }
   proof shared_out(quote, found, agreed.list)
-  own_lines = unlisted_lines(quote, others)
-  to_negotiate = figures_to_negotiate(others, own_lines)
-  prove every at, feature in others {
-    (own_lines[at].price is :unpriced(_)) == is_unpriced(feature, quote)
+  their_lines = left_over_lines(quote, left_over)
+  to_negotiate = figures_to_negotiate(left_over, their_lines)
+  prove every at, feature in left_over {
+    (their_lines[at].price is :unpriced(_)) == is_unpriced(feature, quote)
   }
 
-  prove every one in others {
-    others.filter(feature => feature.kind.key == one.kind.key)
-      == for_a_rate(one.kind, extra, agreed.list)
+  prove every one in left_over {
+    left_over.filter(feature => feature.kind.key == one.kind.key)
+      == for_a_rate(one.kind, unlisted, agreed.list)
   } by {
-    a_rate_would_take_what_is_left(extra, agreed.list, one)
+    a_rate_would_take_what_is_left(unlisted, agreed.list, one)
   }
 
   Excavation {
-    lines: item_lines(quote, found) + agreed_lines(agreed, extra) + own_lines,
+    lines: item_lines(quote, found) + agreed_lines(agreed, unlisted) + their_lines,
     to_negotiate,
   }
 }
@@ -256,8 +135,8 @@ fn agreed_lines(agreed: Agreements, features: [Feature]) -> List<Line> {
   }
 
   claim if succeeds {
-    own = for_work(agreed.list, :excavation)
-    result.size == own.size and every at, agreement in own {
+    for_excavation = for_work(agreed.list, :excavation)
+    result.size == for_excavation.size and every at, agreement in for_excavation {
       is_line_for(result[at], agreement, taken(agreement, features, agreed.list))
     }
   }
@@ -317,7 +196,7 @@ spec fn times_recorded(features: [Feature], number: Name) -> Int {
   features.count(feature => feature.number == number)
 }
 
-fn unlisted_lines(quote: Quote, features: [Feature]) -> List<Line> {
+fn left_over_lines(quote: Quote, features: [Feature]) -> List<Line> {
   spec fits = quote_fits(quote) and features_fit(features)
 
   claim if fits {
@@ -326,7 +205,7 @@ fn unlisted_lines(quote: Quote, features: [Feature]) -> List<Line> {
 
   claim if succeeds {
     result.size == features.size
-      and every at, feature in features { is_unlisted_line(result[at], quote, feature) }
+      and every at, feature in features { is_left_over_line(result[at], quote, feature) }
   }
 
   claim if succeeds {
@@ -342,12 +221,12 @@ fn unlisted_lines(quote: Quote, features: [Feature]) -> List<Line> {
     }
 
     invariant lines.size == at
-      and every i in 0..at { is_unlisted_line(lines[i], quote, features[i]) }
+      and every i in 0..at { is_left_over_line(lines[i], quote, features[i]) }
     invariant every number: Name {
       times_measured(lines, number) == times_recorded(features[..at], number)
     }
 
-    lines.push(unlisted_line(quote, feature))
+    lines.push(left_over_line(quote, feature))
   }
 
   lines
@@ -417,12 +296,12 @@ fn agreed_line(agreement: Agreement, features: [Feature]) -> Line {
   agreement.line(quantity, features.map(feature => feature.number))
 }
 
-fn unlisted_line(quote: Quote, feature: Feature) -> Line {
+fn left_over_line(quote: Quote, feature: Feature) -> Line {
   claim if quote_fits(quote) and feature_fits(feature) {
     succeeds and larger_amount(result) <= most_per_extent * extent(feature)
   }
 
-  claim if succeeds { is_unlisted_line(result, quote, feature) }
+  claim if succeeds { is_left_over_line(result, quote, feature) }
 
   candidates = quote.items.map(item => Candidate {
     kinship: quote.comparable.kinship(item.kind, feature.kind, item.also),

@@ -1,6 +1,7 @@
-// Measures and prices the cleaning, reporting and storage that the finds need.
+// Measures and prices the cleaning, reporting and storage that the finds need. A lot is all the
+// bags of one unlisted material, and it's left over if no agreement for the treatment names it.
 
-part proofs/finds
+part specs/finds, proofs/finds
 
 import ./agreements { Agreement, Agreements, applies, for_work, is_agreed_line, is_named }
 import ./amounts { Quantity, TooLarge, Unit }
@@ -23,125 +24,8 @@ import ./quotes { Quote }
 import ./rates { Band, Terms }
 import ./records { Bag, Records }
 
-// The lines are those of the quote's materials, then those of the agreements for this treatment,
-// and then those of other materials that were found.
-pub spec fn is_treatment(
-  lines: [Line],
-  quote: Quote,
-  bags: [Bag],
-  treatment: Treatment,
-  agreements: [Agreement],
-) -> Bool {
-  own = for_work(agreements, treatment.work)
-  lines.size >= quote.materials.size + own.size and every at, line in lines {
-    if at < quote.materials.size {
-      is_material_line(line, quote.materials[at], quote.band, bags, treatment)
-    } else if at < quote.materials.size + own.size {
-      agreement = own[at - quote.materials.size]
-      is_line_for(line, agreement, holding(bags, agreement.covers))
-    } else {
-      is_other_line(line, quote, bags, treatment, agreements)
-    }
-  }
-}
-
-// The line is for a material that has no item, and no agreement for this treatment.
-spec fn is_other_line(
-  line: Line,
-  quote: Quote,
-  bags: [Bag],
-  treatment: Treatment,
-  agreements: [Agreement],
-) -> Bool {
-  (every material in quote.materials { not is_called(material, line.item) })
-    and not is_named(line.item, treatment.work, agreements)
-    and is_unlisted_line(line, quote, holding(bags, line.item), treatment)
-}
-
-// The line lists and measures just these bags, at the agreed price.
-spec fn is_line_for(line: Line, agreement: Agreement, covered: [Bag]) -> Bool {
-  measured = match (agreement.unit, agreement.kg_per_box) {
-    (:sum, _) => 1000
-    (:each, _) => 1000 * pieces_in(covered)
-    (:kg, _) => grams_in(covered)
-    (:box, some(size)) => 1000 * grams_in(covered).ceil_div(size.units)
-    else => return false
-  }
-
-  is_agreed_line(line, agreement, covered.map(bag => bag.number), measured)
-}
-
-spec fn holding(bags: [Bag], material: Name) -> [Bag] {
-  bags.filter(bag => bag.material.key == material.key)
-}
-
-spec fn pieces_in(bags: [Bag]) -> Int { bags.sum(bag => bag.pieces) }
-
-spec fn grams_in(bags: [Bag]) -> Int { bags.sum(bag => bag.kg.units) }
-
-// The line lists and measures just the material's bags, and has its quantity, price and band.
-spec fn is_material_line(
-  line: Line,
-  material: Material,
-  band: Band,
-  bags: [Bag],
-  treatment: Treatment,
-) -> Bool {
-  covered = bags.filter(bag => is_called(material, bag.material))
-  :quoted(price) = line.price else return false
-  terms = price.terms
-  line.item == material.code
-    and line.records == covered.map(bag => bag.number)
-    and terms.unit == treatment.unit
-    and terms.price == rate_for(material, treatment)
-    and terms.band == band
-    and terms.quantity.units == need(material, treatment, material.pieces, material.kg.units)
-    and is_quoted_line(
-      line,
-      terms,
-      need(material, treatment, pieces_in(covered), grams_in(covered)),
-    )
-}
-
-// The bags are unpriced if no material is comparable, and otherwise priced from the closest.
-spec fn is_unlisted_line(line: Line, quote: Quote, bags: [Bag], treatment: Treatment) -> Bool {
-  first = bags.first() else return false
-  materials = likenesses(quote, first.material, pieces_in(bags), grams_in(bags))
-  limit = quote.comparable.max_size_ratio
-  is_priced_right = if why_unpriced(materials, limit) is some(reason) {
-    line.price == :unpriced(reason)
-      and if treatment == :reporting {
-        line.unit == :each and line.quantity.units == pieces_in(bags) * 1000
-      } else {
-        line.unit == :kg and line.quantity.units == grams_in(bags)
-      }
-  } else {
-    any at, material in quote.materials {
-      is_closest(materials, at, limit) and is_derived_line(line, material, bags, treatment)
-    }
-  }
-
-  line.item == first.material and line.records == bags.map(bag => bag.number) and is_priced_right
-}
-
-// Each material is compared with the finds by the mean weight of a piece.
-spec fn likenesses(quote: Quote, name: Name, pieces: Int, grams: Int) -> [Likeness] {
-  quote.materials.map(material => Likeness {
-    kinship: kinship_of(quote.comparable, material.name, name, material.also),
-    gap: gap(material.kg.units * pieces, grams * material.pieces),
-  })
-}
-
-spec fn is_derived_line(line: Line, material: Material, bags: [Bag], treatment: Treatment) -> Bool {
-  line.unit == treatment.unit
-    and line.quantity.units == need(material, treatment, pieces_in(bags), grams_in(bags))
-    and line.price is :derived(price)
-    and price.scale is none
-    and is_derived(price, material.code, rate_for(material, treatment).labor, line.quantity)
-}
-
 // Returns one treatment's line for each material of the quote, then for each of its agreements, and
-// then for each other material.
+// then for each lot that's left over.
 internal fn finds_lines(
   quote: Quote,
   found: Records,
@@ -164,13 +48,7 @@ internal fn finds_lines(
   by_material = found.bags.group_by(bag => bag.material.key)
   material_lines(quote, found, treatment)
     + agreed_lines(agreed, found, by_material, treatment)
-    + unlisted_lines(quote, agreed, found, by_material, treatment)
-}
-
-spec fn groups(by_material: Map<Text, List<Bag>>, bags: [Bag]) -> Bool {
-  (every bag in bags { by_material.has(bag.material.key) }) and every key, group in by_material {
-    group.size > 0 and group == bags.filter(bag => bag.material.key == key)
-  }
+    + left_over_lines(quote, agreed, found, by_material, treatment)
 }
 
 fn material_lines(quote: Quote, found: Records, treatment: Treatment) -> List<Line> {
@@ -229,8 +107,8 @@ fn agreed_lines(
   }
 
   claim if succeeds {
-    own = for_work(agreed.list, treatment.work)
-    result.size == own.size and every at, agreement in own {
+    for_treatment = for_work(agreed.list, treatment.work)
+    result.size == for_treatment.size and every at, agreement in for_treatment {
       is_line_for(result[at], agreement, holding(found.bags, agreement.covers))
     }
   }
@@ -281,16 +159,7 @@ fn agreed_lines(
   lines
 }
 
-spec fn is_left_over(
-  bag: Bag,
-  quote: Quote,
-  treatment: Treatment,
-  agreements: [Agreement],
-) -> Bool {
-  not quote.lists_material(bag.material) and not is_named(bag.material, treatment.work, agreements)
-}
-
-fn unlisted_lines(
+fn left_over_lines(
   quote: Quote,
   agreed: Agreements,
   found: Records,
@@ -307,7 +176,7 @@ fn unlisted_lines(
 
   claim if succeeds {
     every line in result {
-      is_other_line(line, quote, found.bags, treatment, agreed.list)
+      is_for_a_left_over_lot(line, quote, found.bags, treatment, agreed.list)
     }
   }
 
@@ -320,7 +189,7 @@ fn unlisted_lines(
 
   var lines = List<Line>()
   spec var keys_done: [Text] = []
-  for key, group in by_material {
+  for key, lot in by_material {
     invariant if fits {
       lines.sum(larger_amount) <= most_per_thousandth * bulk_of(found.bags, keys_done)
     }
@@ -328,7 +197,7 @@ fn unlisted_lines(
     invariant every done in keys_done { not _rest.has(done) }
 
     invariant every line in lines {
-      is_other_line(line, quote, found.bags, treatment, agreed.list)
+      is_for_a_left_over_lot(line, quote, found.bags, treatment, agreed.list)
     }
 
     invariant every bag in found.bags {
@@ -341,13 +210,13 @@ fn unlisted_lines(
     }
 
     proof listed_once(found.bags, bag => bag.number, bag => bag.material.key == key)
-    prove group == holding(found.bags, group[0].material)
+    prove lot == holding(found.bags, lot[0].material)
     proof one_more_material(found.bags, keys_done, key)
     spec keys_done = keys_done + [key]
     proof chosen_bags_fit(found.bags, bag => bag.material.key == key)
-    if not quote.lists_material(group[0].material)
+    if not quote.lists_material(lot[0].material)
         and not agreed.has(:material(treatment.work, key)) {
-      lines.push(unlisted_line(quote, group, treatment))
+      lines.push(left_over_line(quote, lot, treatment))
     }
   }
 
@@ -421,12 +290,12 @@ fn agreed_line(agreement: Agreement, bags: [Bag]) -> Line {
   agreement.line(quantity, bags.map(bag => bag.number))
 }
 
-// Prices the bags of one unlisted material. Its quantities already allow for the size of its
+// Prices one lot. Its quantities already allow for the size of its
 // pieces, so the labor rate isn't scaled.
-fn unlisted_line(quote: Quote, bags: [Bag], treatment: Treatment) -> Line {
+fn left_over_line(quote: Quote, bags: [Bag], treatment: Treatment) -> Line {
   require bags.size > 0
 
-  claim if succeeds { is_unlisted_line(result, quote, bags, treatment) }
+  claim if succeeds { is_left_over_line(result, quote, bags, treatment) }
   claim if quote_fits(quote) and bags_fit(bags) {
     succeeds and larger_amount(result) <= most_per_thousandth * bags.sum(bulk)
   }
@@ -446,12 +315,12 @@ fn unlisted_line(quote: Quote, bags: [Bag], treatment: Treatment) -> Line {
       proof need_is_at_most(material, treatment, bags)
       proof cost_is_at_most(rate_for(material, treatment).labor, quantity, most_per_thousandth)
       derived = derive(material.code, material.price(treatment).labor, none, quantity)
-      group_line(bags, quantity, treatment.unit, :derived(derived))
+      lot_line(bags, quantity, treatment.unit, :derived(derived))
     }
     // With no item to say how much a box holds, storage is given by weight.
     :no_match(reason) => match treatment {
-      :reporting => group_line(bags, whole(finds.pieces), :each, :unpriced(reason))
-      :cleaning | :storage => group_line(bags, finds.kg, :kg, :unpriced(reason))
+      :reporting => lot_line(bags, whole(finds.pieces), :each, :unpriced(reason))
+      :cleaning | :storage => lot_line(bags, finds.kg, :kg, :unpriced(reason))
     }
   }
 }
@@ -467,8 +336,7 @@ fn candidate(kinship: Kinship, material: Material, finds: Assemblage) -> Candida
   }
 }
 
-// The line for the bags of one unlisted material.
-fn group_line(bags: [Bag], quantity: Quantity, unit: Unit, take price: Price) -> Line {
+fn lot_line(bags: [Bag], quantity: Quantity, unit: Unit, take price: Price) -> Line {
   require bags.size > 0
 
   Line {

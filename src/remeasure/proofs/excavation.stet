@@ -8,9 +8,9 @@ proof fn a_rate_would_take_what_is_left(
   agreements: [Agreement],
   one: Feature,
 ) {
-  require left_over(features, agreements).has(one)
+  require left_over_in(features, agreements).has(one)
 
-  claim left_over(features, agreements).filter(feature => feature.kind.key == one.kind.key)
+  claim left_over_in(features, agreements).filter(feature => feature.kind.key == one.kind.key)
     == for_a_rate(one.kind, features, agreements)
 
   prove not agreements.any(agreement => takes(agreement, one, agreements))
@@ -50,12 +50,12 @@ proof fn one_more_agreement(agreements: [Agreement], at: Int, features: [Feature
   require 0 <= at < agreements.size, every j in 0..at { not compete(agreements[j], agreements[at]) }
 
   spec before = taken_by_any(agreements[..at], features, agreements)
-  spec own = taken(agreements[at], features, agreements)
+  spec added = taken(agreements[at], features, agreements)
   spec after = taken_by_any(agreements[..at + 1], features, agreements)
 
-  claim after.sum(extent) == before.sum(extent) + own.sum(extent)
+  claim after.sum(extent) == before.sum(extent) + added.sum(extent)
   claim every number: Name {
-    times_recorded(after, number) == times_recorded(before, number) + times_recorded(own, number)
+    times_recorded(after, number) == times_recorded(before, number) + times_recorded(added, number)
   }
 
   if features.size > 0 {
@@ -69,11 +69,11 @@ proof fn one_more_agreement(agreements: [Agreement], at: Int, features: [Feature
 
 // Each feature is left to just one of an item, an agreement and a line of its own.
 proof fn shared_out(quote: Quote, found: Records, agreements: [Agreement]) {
-  spec extra = unlisted(quote, found.features)
+  spec unlisted = unlisted_in(quote, found.features)
 
   claim every feature in found.features {
-    times_recorded(taken_by_any(agreements, extra, agreements), feature.number)
-        + times_recorded(left_over(extra, agreements), feature.number)
+    times_recorded(taken_by_any(agreements, unlisted, agreements), feature.number)
+        + times_recorded(left_over_in(unlisted, agreements), feature.number)
       == if quote.items.any(item => falls_under(feature, item)) { 0 } else { 1 }
   }
 
@@ -83,13 +83,13 @@ proof fn shared_out(quote: Quote, found: Records, agreements: [Agreement]) {
     feature => not quote.items.any(item => falls_under(feature, item)),
   )
   prove every number: Name {
-    times_recorded(extra, number) == extra.map(feature => feature.number).count_of(number)
+    times_recorded(unlisted, number) == unlisted.map(feature => feature.number).count_of(number)
   }
 
   prove every number: Name {
-    times_recorded(taken_by_any(agreements, extra, agreements), number)
-        + times_recorded(left_over(extra, agreements), number)
-      == times_recorded(extra, number)
+    times_recorded(taken_by_any(agreements, unlisted, agreements), number)
+        + times_recorded(left_over_in(unlisted, agreements), number)
+      == times_recorded(unlisted, number)
   }
 }
 
@@ -111,14 +111,14 @@ pub proof fn scaling_is_limited(
       scaling_of_one_is_limited(
         line,
         quote,
-        left_over(unlisted(quote, features), agreements)[at - first],
+        left_over_in(unlisted_in(quote, features), agreements)[at - first],
       )
     }
   }
 }
 
 proof fn scaling_of_one_is_limited(line: Line, quote: Quote, feature: Feature) {
-  require is_unlisted_line(line, quote, feature)
+  require is_left_over_line(line, quote, feature)
 
   claim stays_near_its_source(line, quote.comparable.max_size_ratio)
 
@@ -173,18 +173,18 @@ pub proof fn a_sum_has_its_line(
       and price.amount == agreement.price
   }
 
-  extra = unlisted(quote, found.features)
-  own = for_work(agreements, :excavation)
+  unlisted = unlisted_in(quote, found.features)
+  for_excavation = for_work(agreements, :excavation)
   prove every other in found.features {
     if other.number.key == feature.number.key { other == feature }
   }
 
-  prove extra.has(feature)
-  prove taken(agreement, extra, agreements).has(feature)
-  prove own.has(agreement)
-  if own.find(agreement) is some(at) {
+  prove unlisted.has(feature)
+  prove taken(agreement, unlisted, agreements).has(feature)
+  prove for_excavation.has(agreement)
+  if for_excavation.find(agreement) is some(at) {
     line = lines[quote.items.size + at]
-    prove is_line_for(line, agreement, taken(agreement, extra, agreements))
+    prove is_line_for(line, agreement, taken(agreement, unlisted, agreements))
     prove line.records.has(feature.number)
     prove line.price is :agreed(price) and price.amount == agreement.price
   }
@@ -211,20 +211,20 @@ pub proof fn other_features_keep_their_lines(
   }
 
   prove every at, line in without {
-    if line.records.has(feature.number) { is_unlisted_line(line, quote, feature) }
+    if line.records.has(feature.number) { is_left_over_line(line, quote, feature) }
   } by {
     is_in_its_own_line(without, at, quote, found, [], feature)
   }
 
   prove every at, line in lines {
-    if line.records.has(feature.number) { is_unlisted_line(line, quote, feature) }
+    if line.records.has(feature.number) { is_left_over_line(line, quote, feature) }
   } by {
     is_in_its_own_line(lines, at, quote, found, agreements, feature)
   }
 
   prove every a in without {
     every b in lines {
-      if is_unlisted_line(a, quote, feature) and is_unlisted_line(b, quote, feature) {
+      if is_left_over_line(a, quote, feature) and is_left_over_line(b, quote, feature) {
         is_same_line(a, b)
       }
     }
@@ -246,29 +246,29 @@ proof fn is_in_its_own_line(
   require not is_named(feature.number, :excavation, agreements),
     not is_named(feature.kind, :excavation, agreements)
 
-  claim if lines[at].records.has(feature.number) { is_unlisted_line(lines[at], quote, feature) }
+  claim if lines[at].records.has(feature.number) { is_left_over_line(lines[at], quote, feature) }
 
   prove every other in found.features {
     if other.number == feature.number { other == feature }
   }
 
-  extra = unlisted(quote, found.features)
-  own = for_work(agreements, :excavation)
+  unlisted = unlisted_in(quote, found.features)
+  for_excavation = for_work(agreements, :excavation)
   if at < quote.items.size {
     prove not lines[at].records.has(feature.number)
-  } else if at < quote.items.size + own.size {
-    agreement = own[at - quote.items.size]
-    prove is_line_for(lines[at], agreement, taken(agreement, extra, agreements))
+  } else if at < quote.items.size + for_excavation.size {
+    agreement = for_excavation[at - quote.items.size]
+    prove is_line_for(lines[at], agreement, taken(agreement, unlisted, agreements))
     prove not takes(agreement, feature, agreements)
     prove not lines[at].records.has(feature.number)
   } else {
-    other = left_over(extra, agreements)[at - quote.items.size - own.size]
-    prove is_unlisted_line(lines[at], quote, other) and found.features.has(other)
+    other = left_over_in(unlisted, agreements)[at - quote.items.size - for_excavation.size]
+    prove is_left_over_line(lines[at], quote, other) and found.features.has(other)
   }
 }
 
 proof fn the_quote_decides_the_line(a: Line, b: Line, quote: Quote, feature: Feature) {
-  claim if is_unlisted_line(a, quote, feature) and is_unlisted_line(b, quote, feature) {
+  claim if is_left_over_line(a, quote, feature) and is_left_over_line(b, quote, feature) {
     is_same_line(a, b)
   }
 

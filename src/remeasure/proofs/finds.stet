@@ -42,20 +42,21 @@ pub proof fn other_bags_keep_their_lines(
 
   lot = holding(found.bags, bag.material)
   prove every at, line in without {
-    if line.records.has(bag.number) { is_unlisted_line(line, quote, lot, treatment) }
+    if line.records.has(bag.number) { is_left_over_line(line, quote, lot, treatment) }
   } by {
     is_in_its_own_line(without, at, quote, found, treatment, [], bag)
   }
 
   prove every at, line in lines {
-    if line.records.has(bag.number) { is_unlisted_line(line, quote, lot, treatment) }
+    if line.records.has(bag.number) { is_left_over_line(line, quote, lot, treatment) }
   } by {
     is_in_its_own_line(lines, at, quote, found, treatment, agreements, bag)
   }
 
   prove every a in without {
     every b in lines {
-      if is_unlisted_line(a, quote, lot, treatment) and is_unlisted_line(b, quote, lot, treatment) {
+      if is_left_over_line(a, quote, lot, treatment)
+          and is_left_over_line(b, quote, lot, treatment) {
         is_same_line(a, b)
       }
     }
@@ -77,7 +78,7 @@ proof fn is_in_its_own_line(
   require found.bags.has(bag), is_left_over(bag, quote, treatment, agreements)
 
   claim if lines[at].records.has(bag.number) {
-    is_unlisted_line(lines[at], quote, holding(found.bags, bag.material), treatment)
+    is_left_over_line(lines[at], quote, holding(found.bags, bag.material), treatment)
   }
 
   if at < quote.materials.size {
@@ -86,9 +87,9 @@ proof fn is_in_its_own_line(
     return
   }
 
-  own = for_work(agreements, treatment.work)
-  name = if at < quote.materials.size + own.size {
-    own[at - quote.materials.size].covers
+  for_treatment = for_work(agreements, treatment.work)
+  name = if at < quote.materials.size + for_treatment.size {
+    for_treatment[at - quote.materials.size].covers
   } else {
     lines[at].item
   }
@@ -97,7 +98,7 @@ proof fn is_in_its_own_line(
   listed_once(found.bags, each => each.number, each => each.material.key == name.key)
   if lines[at].records.has(bag.number) {
     prove name.key == bag.material.key
-    prove at >= quote.materials.size + own.size
+    prove at >= quote.materials.size + for_treatment.size
     prove holding(found.bags, name) == holding(found.bags, bag.material)
   }
 }
@@ -109,8 +110,8 @@ proof fn the_quote_decides_the_line(
   bags: [Bag],
   treatment: Treatment,
 ) {
-  claim if is_unlisted_line(a, quote, bags, treatment)
-      and is_unlisted_line(b, quote, bags, treatment) {
+  claim if is_left_over_line(a, quote, bags, treatment)
+      and is_left_over_line(b, quote, bags, treatment) {
     is_same_line(a, b)
   }
 
