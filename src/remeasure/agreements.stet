@@ -117,10 +117,14 @@ pub spec fn compete(a: Agreement, b: Agreement) -> Bool {
     and if a.work == :excavation { (a.unit == :sum) == (b.unit == :sum) }
 }
 
-pub spec fn are_compatible(agreements: [Agreement]) -> Bool {
-  are_distinct(agreements.map(agreement => agreement.reference)) and every i in 0..agreements.size {
+pub spec fn none_compete(agreements: [Agreement]) -> Bool {
+  every i in 0..agreements.size {
     every j in 0..i { not compete(agreements[j], agreements[i]) }
   }
+}
+
+pub spec fn are_compatible(agreements: [Agreement]) -> Bool {
+  are_distinct(agreements.map(agreement => agreement.reference)) and none_compete(agreements)
 }
 
 // The agreement isn't for a quoted feature or material, a sum is for something that's recorded, and

@@ -1,10 +1,14 @@
 // A size of dig that's proved never to be refused as too large. Nothing enforces these limits, and
 // a larger dig is still priced if its figures fit in 64 bits.
 
+part proofs/capacity
+
 import ./agreements { Agreement }
 import ./amounts { Cost, Kilograms, Meters, Quantity, pennies }
 import ./comparables { RatioLimit }
 import ./items { FeatureUnit, Item, cubic_mm_per_unit, liters, thousandths }
+import ./lines { Line, is_quoted_line, larger_amount, times_measured }
+import ./names { Name }
 import ./materials { Material, Treatment, need }
 import ./quotes { Quote }
 import ./rates { Terms }
@@ -13,7 +17,7 @@ import ./records { Bag, Feature, Records }
 // The limits, which README.md gives.
 const max_items = 1000  // A quote may have as many materials.
 const max_rate: Cost = 1_000_000
-const max_quantity: Quantity = 10_000_000
+pub const max_quantity: Quantity = 10_000_000
 pub const max_size_ratio: RatioLimit = 100
 const max_length: Meters = 10_000
 const max_width: Meters = 1000
@@ -102,38 +106,6 @@ pub spec fn extent(feature: Feature) -> Int {
   thousandths(:each, feature) + thousandths(:m, feature) + thousandths(:m2, feature)
 }
 
-pub proof fn one_feature_fits(unit: FeatureUnit, feature: Feature) {
-  claim thousandths(unit, feature) <= extent(feature)
-  claim if feature_fits(feature) {
-    thousandths(unit, feature) <= max_quantity.units
-      and cubic_mm_per_unit(unit, feature) <= max_length.units * max_width.units * max_depth.units
-  }
-}
-
-pub proof fn all_features_fit(features: [Feature]) {
-  claim 1000 * features.size <= features.sum(extent)
-  claim every unit: FeatureUnit {
-    features.sum(feature => thousandths(unit, feature)) <= features.sum(extent)
-  }
-
-  claim if features_fit(features) {
-    features.sum(liters) <= most_m3_per_m2 * features.sum(extent)
-  }
-
-  prove every feature in features {
-    if feature_fits(feature) { liters(feature) <= most_m3_per_m2 * extent(feature) }
-  } by {
-    soil_fits(feature)
-  }
-}
-
-proof fn soil_fits(feature: Feature) {
-  claim if feature_fits(feature) { liters(feature) <= most_m3_per_m2 * extent(feature) }
-
-  area = feature.length.units * feature.width.units
-  prove if feature_fits(feature) { area * feature.depth.units <= area * max_depth.units }
-}
-
 pub spec fn bags_fit(bags: [Bag]) -> Bool {
   bags.sum(bag => bag.pieces) <= max_pieces and bags.sum(bag => bag.kg.units) <= max_kg.units
 }
@@ -146,28 +118,4 @@ pub spec fn bulk_of(bags: [Bag], keys: [Text]) -> Int {
   claim 0 <= result <= bags.sum(bulk)
 
   bags.sum(bag => if keys.has(bag.material.key) { bulk(bag) } else { 0 })
-}
-
-pub proof fn one_more_material(bags: [Bag], keys: [Text], key: Text) {
-  require not keys.has(key)
-
-  claim bulk_of(bags, keys + [key])
-    == bulk_of(bags, keys) + bags.filter(bag => bag.material.key == key).sum(bulk)
-}
-
-pub proof fn chosen_bags_fit(bags: [Bag], is_chosen: fn(Bag) -> Bool) {
-  claim if bags_fit(bags) { bags_fit(bags.filter(is_chosen)) }
-}
-
-pub proof fn need_is_at_most(material: Material, treatment: Treatment, bags: [Bag]) {
-  spec needed =
-    need(material, treatment, bags.sum(bag => bag.pieces), bags.sum(bag => bag.kg.units))
-
-  claim if material_fits(material) { needed <= bags.sum(bulk) }
-  claim if material_fits(material) and bags_fit(bags) { needed <= max_quantity.units }
-}
-
-// `most` is in pennies for a thousandth of a unit.
-pub proof fn cost_is_at_most(rate: Cost, quantity: Quantity, most: Int) {
-  claim if rate.units <= 1000 * most { pennies(rate, quantity) <= most * quantity.units }
 }

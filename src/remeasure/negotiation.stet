@@ -19,6 +19,24 @@ pub spec fn measures(figures: Figures, features: [Feature]) -> Bool {
     and figures.m3.units == features.sum(liters)
 }
 
+// Each feature has the line at its position. There are figures for just the kinds that have an
+// unpriced line, once each, and they measure all of the kind's features.
+pub spec fn are_figures_for(kinds: [Figures], features: [Feature], lines: [Line]) -> Bool {
+  lines.size == features.size
+    and are_distinct(kinds.map(each => each.kind))
+    and (every each in kinds {
+      measures(each, features.filter(feature => feature.kind.key == each.kind.key))
+        and any at, feature in features {
+          lines[at].price is :unpriced(_) and feature.kind == each.kind
+        }
+    })
+    and every at, feature in features {
+      if lines[at].price is :unpriced(_) {
+        any each in kinds { each.kind.key == feature.kind.key }
+      }
+    }
+}
+
 // Takes the features that have no item and no agreement, and the line of each. Returns figures for
 // each kind that has an unpriced feature. They count its derived features too, as a rate would.
 internal fn figures_to_negotiate(features: [Feature], lines: [Line]) -> List<Figures>
@@ -26,23 +44,7 @@ internal fn figures_to_negotiate(features: [Feature], lines: [Line]) -> List<Fig
   require lines.size == features.size
 
   claim if features_fit(features) { succeeds }
-  claim if succeeds { are_distinct(result.map(each => each.kind)) }
-  claim if succeeds {
-    every each in result {
-      measures(each, features.filter(feature => feature.kind.key == each.kind.key))
-        and any at, feature in features {
-          lines[at].price is :unpriced(_) and feature.kind == each.kind
-        }
-    }
-  }
-
-  claim if succeeds {
-    every at, feature in features {
-      if lines[at].price is :unpriced(_) {
-        any each in result { each.kind.key == feature.kind.key }
-      }
-    }
-  }
+  claim if succeeds { are_figures_for(result, features, lines) }
 
   by_kind = features.group_by(feature => feature.kind.key)
   var seen = Set<Text>(), figures = List<Figures>()

@@ -2,6 +2,61 @@
 
 part of excavation
 
+// The features that are grouped under an agreement's subject are those that it takes.
+proof fn subject_is_taken(agreed: Agreements, agreement: Agreement, unlisted: [Feature]) {
+  require agreed.list.has(agreement)
+
+  claim unlisted.filter(feature => agreed.subject_of(feature) == agreement.subject())
+    == taken(agreement, unlisted, agreed.list)
+
+  prove every feature in unlisted {
+    (agreed.subject_of(feature) == agreement.subject()) == takes(agreement, feature, agreed.list)
+  }
+}
+
+// The code and the spec agree on which features are unlisted, and which are left over.
+proof fn left_over_is_right(quote: Quote, features: [Feature], agreed: Agreements) {
+  spec unlisted = unlisted_in(quote, features)
+
+  claim features.filter(feature => not quote.lists(feature)) == unlisted
+  claim unlisted.filter(feature => not agreed.has(agreed.subject_of(feature)))
+    == left_over_in(unlisted, agreed.list)
+
+  prove every feature in unlisted {
+    agreed.has(agreed.subject_of(feature))
+      == agreed.list.any(agreement => takes(agreement, feature, agreed.list))
+  }
+}
+
+// The figures for the left-over features, which have these lines, are those to negotiate on.
+proof fn figures_are_right(
+  kinds: [Figures],
+  lines: [Line],
+  quote: Quote,
+  features: [Feature],
+  agreements: [Agreement],
+) {
+  spec unlisted = unlisted_in(quote, features)
+  spec left_over = left_over_in(unlisted, agreements)
+
+  require lines.size == left_over.size
+  require every at, feature in left_over { is_left_over_line(lines[at], quote, feature) }
+  require are_figures_for(kinds, left_over, lines)
+
+  claim is_to_negotiate(kinds, quote, features, agreements)
+
+  prove every at, feature in left_over {
+    (lines[at].price is :unpriced(_)) == is_unpriced(feature, quote)
+  }
+
+  prove every one in left_over {
+    left_over.filter(feature => feature.kind.key == one.kind.key)
+      == for_a_rate(one.kind, unlisted, agreements)
+  } by {
+    a_rate_would_take_what_is_left(unlisted, agreements, one)
+  }
+}
+
 // A kind with a feature left over has no rate, so each of its features without a sum is left over.
 proof fn a_rate_would_take_what_is_left(
   features: [Feature],
@@ -45,21 +100,147 @@ proof fn filter_twice(
   }
 }
 
+// Each feature is in just one line: its item's, an agreement's or one of its own.
+proof fn each_feature_is_measured_once(
+  lines: [Line],
+  quote: Quote,
+  found: Records,
+  agreements: [Agreement],
+) {
+  require is_excavation(lines, quote, found.features, agreements), none_compete(agreements)
+
+  claim every feature in found.features { times_measured(lines, feature.number) == 1 } by {
+    is_measured_once(lines, quote, found, agreements, feature)
+  }
+}
+
+proof fn is_measured_once(
+  lines: [Line],
+  quote: Quote,
+  found: Records,
+  agreements: [Agreement],
+  feature: Feature,
+) {
+  require is_excavation(lines, quote, found.features, agreements), none_compete(agreements)
+  require found.features.has(feature)
+
+  claim times_measured(lines, feature.number) == 1
+
+  unlisted = unlisted_in(quote, found.features)
+  left_over = left_over_in(unlisted, agreements)
+  first_agreed = quote.items.size
+  first_left_over = first_agreed + for_work(agreements, :excavation).size
+  prove lines
+    == lines[..first_agreed] + lines[first_agreed..first_left_over] + lines[first_left_over..]
+  items_measure_their_own(lines[..first_agreed], quote, found, feature)
+  agreements_measure_their_own(
+    lines[first_agreed..first_left_over],
+    agreements,
+    agreements.size,
+    unlisted,
+    feature.number,
+  )
+  left_over_measure_themselves(lines[first_left_over..], quote, left_over, feature.number)
+  listed_once(
+    found.features,
+    each => each.number,
+    each => not quote.items.any(item => falls_under(each, item)),
+  )
+  prove times_recorded(unlisted, feature.number)
+    == unlisted.map(each => each.number).count_of(feature.number)
+  taken_or_left_over(unlisted, agreements, feature.number)
+}
+
+spec fn times_recorded(features: [Feature], number: Name) -> Int {
+  features.count(feature => feature.number == number)
+}
+
+spec fn taken_by_any(
+  chosen: [Agreement],
+  features: [Feature],
+  agreements: [Agreement],
+) -> [Feature] {
+  features.filter(feature => chosen.any(agreement => takes(agreement, feature, agreements)))
+}
+
+proof fn taken_or_left_over(unlisted: [Feature], agreements: [Agreement], number: Name) {
+  claim times_recorded(taken_by_any(agreements, unlisted, agreements), number)
+      + times_recorded(left_over_in(unlisted, agreements), number)
+    == times_recorded(unlisted, number)
+
+  if unlisted.size > 0 {
+    taken_or_left_over(unlisted[..unlisted.size - 1], agreements, number)
+  }
+}
+
+// These are the lines of the quote's first items.
+proof fn items_measure_their_own(lines: [Line], quote: Quote, found: Records, feature: Feature) {
+  require found.features.has(feature), lines.size <= quote.items.size
+  require every at, line in lines {
+    is_item_line(line, quote.items[at], quote.band, found.features)
+  }
+
+  claim times_measured(lines, feature.number)
+    == if quote.items[..lines.size].any(each => falls_under(feature, each)) { 1 } else { 0 }
+
+  if lines.size > 0 {
+    last = lines.size - 1
+    item = quote.items[last]
+    items_measure_their_own(lines[..last], quote, found, feature)
+    listed_once(found.features, each => each.number, each => falls_under(each, item))
+    prove lines[last].records.count_of(feature.number)
+      == if falls_under(feature, item) { 1 } else { 0 }
+    prove if falls_under(feature, item) {
+      every at in 0..last { not falls_under(feature, quote.items[at]) }
+    }
+  }
+}
+
+// These are the lines of the first `count` agreements.
+proof fn agreements_measure_their_own(
+  lines: [Line],
+  agreements: [Agreement],
+  count: Int,
+  unlisted: [Feature],
+  number: Name,
+) {
+  require 0 <= count <= agreements.size, none_compete(agreements)
+  require are_agreed_lines(lines, agreements[..count], unlisted, agreements)
+
+  claim times_measured(lines, number)
+    == times_recorded(taken_by_any(agreements[..count], unlisted, agreements), number)
+
+  decreases count
+
+  if count == 0 { return }
+  (earlier, last) = (agreements[..count - 1], agreements[count - 1])
+  one_more_agreement(agreements, count - 1, unlisted, number)
+  if last.work == :excavation {
+    prove for_work(agreements[..count], :excavation) == for_work(earlier, :excavation) + [last]
+    agreements_measure_their_own(lines[..lines.size - 1], agreements, count - 1, unlisted, number)
+    prove is_line_for(lines[lines.size - 1], last, taken(last, unlisted, agreements))
+    prove lines[lines.size - 1].records.count_of(number)
+      == times_recorded(taken(last, unlisted, agreements), number)
+  } else {
+    prove for_work(agreements[..count], :excavation) == for_work(earlier, :excavation)
+    agreements_measure_their_own(lines, agreements, count - 1, unlisted, number)
+    prove taken(last, unlisted, agreements).size == 0
+  }
+}
+
 // An agreement takes none of the features that the earlier ones took.
-proof fn one_more_agreement(agreements: [Agreement], at: Int, features: [Feature]) {
-  require 0 <= at < agreements.size, every j in 0..at { not compete(agreements[j], agreements[at]) }
+proof fn one_more_agreement(agreements: [Agreement], at: Int, features: [Feature], number: Name) {
+  require 0 <= at < agreements.size, none_compete(agreements)
 
   spec before = taken_by_any(agreements[..at], features, agreements)
   spec added = taken(agreements[at], features, agreements)
   spec after = taken_by_any(agreements[..at + 1], features, agreements)
 
-  claim after.sum(extent) == before.sum(extent) + added.sum(extent)
-  claim every number: Name {
-    times_recorded(after, number) == times_recorded(before, number) + times_recorded(added, number)
-  }
+  claim times_recorded(after, number)
+    == times_recorded(before, number) + times_recorded(added, number)
 
   if features.size > 0 {
-    one_more_agreement(agreements, at, features[..features.size - 1])
+    one_more_agreement(agreements, at, features[..features.size - 1], number)
     last = features[features.size - 1]
     prove if takes(agreements[at], last, agreements) {
       every j in 0..at { not takes(agreements[j], last, agreements) }
@@ -67,29 +248,24 @@ proof fn one_more_agreement(agreements: [Agreement], at: Int, features: [Feature
   }
 }
 
-// Each feature is left to just one of an item, an agreement and a line of its own.
-proof fn shared_out(quote: Quote, found: Records, agreements: [Agreement]) {
-  spec unlisted = unlisted_in(quote, found.features)
+proof fn left_over_measure_themselves(
+  lines: [Line],
+  quote: Quote,
+  left_over: [Feature],
+  number: Name,
+) {
+  require lines.size == left_over.size
+  require every at, feature in left_over { is_left_over_line(lines[at], quote, feature) }
 
-  claim every feature in found.features {
-    times_recorded(taken_by_any(agreements, unlisted, agreements), feature.number)
-        + times_recorded(left_over_in(unlisted, agreements), feature.number)
-      == if quote.items.any(item => falls_under(feature, item)) { 0 } else { 1 }
-  }
+  claim times_measured(lines, number) == times_recorded(left_over, number)
 
-  listed_once(
-    found.features,
-    feature => feature.number,
-    feature => not quote.items.any(item => falls_under(feature, item)),
-  )
-  prove every number: Name {
-    times_recorded(unlisted, number) == unlisted.map(feature => feature.number).count_of(number)
-  }
-
-  prove every number: Name {
-    times_recorded(taken_by_any(agreements, unlisted, agreements), number)
-        + times_recorded(left_over_in(unlisted, agreements), number)
-      == times_recorded(unlisted, number)
+  if lines.size > 0 {
+    left_over_measure_themselves(
+      lines[..lines.size - 1],
+      quote,
+      left_over[..lines.size - 1],
+      number,
+    )
   }
 }
 

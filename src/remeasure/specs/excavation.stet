@@ -38,6 +38,19 @@ spec fn left_over_in(features: [Feature], agreements: [Agreement]) -> [Feature] 
   features.filter(feature => not agreements.any(agreement => takes(agreement, feature, agreements)))
 }
 
+// There's a line for each of the chosen agreements that's for excavation, in their order.
+spec fn are_agreed_lines(
+  lines: [Line],
+  chosen: [Agreement],
+  unlisted: [Feature],
+  agreements: [Agreement],
+) -> Bool {
+  for_excavation = for_work(chosen, :excavation)
+  lines.size == for_excavation.size and every at, agreement in for_excavation {
+    is_line_for(lines[at], agreement, taken(agreement, unlisted, agreements))
+  }
+}
+
 // The line lists and measures just these features, at the agreed price.
 spec fn is_line_for(line: Line, agreement: Agreement, features: [Feature]) -> Bool {
   measured = match agreement.unit {
