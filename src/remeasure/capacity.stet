@@ -112,10 +112,3 @@ pub spec fn bags_fit(bags: [Bag]) -> Bool {
 
 // A bag needs no more than this of any treatment, in thousandths, even in the smallest boxes.
 pub spec fn bulk(bag: Bag) -> Int { 1000 * bag.pieces + most_boxes_per_kg * bag.kg.units }
-
-// The bulk of the bags whose materials have these keys.
-pub spec fn bulk_of(bags: [Bag], keys: [Text]) -> Int {
-  claim 0 <= result <= bags.sum(bulk)
-
-  bags.sum(bag => if keys.has(bag.material.key) { bulk(bag) } else { 0 })
-}

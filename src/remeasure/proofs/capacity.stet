@@ -40,13 +40,6 @@ proof fn soil_fits(feature: Feature) {
   prove if feature_fits(feature) { area * feature.depth.units <= area * max_depth.units }
 }
 
-pub proof fn one_more_material(bags: [Bag], keys: [Text], key: Text) {
-  require not keys.has(key)
-
-  claim bulk_of(bags, keys + [key])
-    == bulk_of(bags, keys) + bags.filter(bag => bag.material.key == key).sum(bulk)
-}
-
 pub proof fn chosen_bags_fit(bags: [Bag], is_chosen: fn(Bag) -> Bool) {
   claim if bags_fit(bags) { bags_fit(bags.filter(is_chosen)) }
 }

@@ -2,6 +2,77 @@
 
 part of finds
 
+// These are the lines of the quote's first materials.
+proof fn materials_measure_their_own(
+  lines: [Line],
+  quote: Quote,
+  found: Records,
+  treatment: Treatment,
+) {
+  require lines.size <= quote.materials.size
+  require every at, line in lines {
+    is_material_line(line, quote.materials[at], quote.band, found.bags, treatment)
+  }
+
+  claim every bag in found.bags {
+    times_measured(lines, bag.number)
+      == if quote.materials[..lines.size].any(each => is_called(each, bag.material)) {
+        1
+      } else {
+        0
+      }
+  }
+
+  if lines.size == 0 { return }
+  last = lines.size - 1
+  material = quote.materials[last]
+  materials_measure_their_own(lines[..last], quote, found, treatment)
+  listed_once(found.bags, bag => bag.number, bag => is_called(material, bag.material))
+  prove every bag in found.bags {
+    lines[last].records.count_of(bag.number)
+      == if is_called(material, bag.material) { 1 } else { 0 }
+  }
+
+  prove every bag in found.bags {
+    if is_called(material, bag.material) {
+      every at in 0..last { not is_called(quote.materials[at], bag.material) }
+    }
+  }
+}
+
+// These are the lines of the first `count` agreements.
+proof fn agreements_measure_their_own(
+  lines: [Line],
+  agreements: [Agreement],
+  count: Int,
+  found: Records,
+  treatment: Treatment,
+) {
+  require 0 <= count <= agreements.size, none_compete(agreements)
+  require are_agreed_lines(lines, agreements[..count], found.bags, treatment)
+
+  claim every bag in found.bags {
+    times_measured(lines, bag.number)
+      == if is_named(bag.material, treatment.work, agreements[..count]) { 1 } else { 0 }
+  }
+
+  decreases count
+
+  if count == 0 { return }
+  (earlier, last) = (agreements[..count - 1], agreements[count - 1])
+  if last.work == treatment.work {
+    prove for_work(agreements[..count], treatment.work)
+      == for_work(earlier, treatment.work) + [last]
+    agreements_measure_their_own(lines[..lines.size - 1], agreements, count - 1, found, treatment)
+    prove is_line_for(lines[lines.size - 1], last, holding(found.bags, last.covers))
+    prove not is_named(last.covers, treatment.work, earlier)
+    listed_once(found.bags, bag => bag.number, bag => bag.material.key == last.covers.key)
+  } else {
+    prove for_work(agreements[..count], treatment.work) == for_work(earlier, treatment.work)
+    agreements_measure_their_own(lines, agreements, count - 1, found, treatment)
+  }
+}
+
 pub proof fn materials_keep_their_lines(
   without: [Line],
   lines: [Line],

@@ -37,6 +37,19 @@ spec fn is_for_a_left_over_lot(
     and is_left_over_line(line, quote, holding(bags, line.item), treatment)
 }
 
+// There's a line for each of these agreements that's for the treatment, in their order.
+spec fn are_agreed_lines(
+  lines: [Line],
+  agreements: [Agreement],
+  bags: [Bag],
+  treatment: Treatment,
+) -> Bool {
+  for_treatment = for_work(agreements, treatment.work)
+  lines.size == for_treatment.size and every at, agreement in for_treatment {
+    is_line_for(lines[at], agreement, holding(bags, agreement.covers))
+  }
+}
+
 // The line lists and measures just these bags, at the agreed price.
 spec fn is_line_for(line: Line, agreement: Agreement, covered: [Bag]) -> Bool {
   measured = match (agreement.unit, agreement.kg_per_box) {
