@@ -3,7 +3,7 @@
 pub module
 
 import json { Json }
-import ./names { Name, is_one_of }
+import ./names { Name, Names, is_one_of }
 
 // How many times larger the larger of two sizes is.
 pub type Ratio = Decimal(3)
@@ -16,22 +16,22 @@ pub Comparables is Json
 
 pub type Kinship = same | alike | unrelated
 
-pub spec fn kinship_of(agreed: Comparables, quoted: Name, found: Name, also: [Name]) -> Kinship {
+pub spec fn kinship_of(agreed: Comparables, quoted: Names, found: Name) -> Kinship {
   share_a_group = any group in agreed.groups {
-    (any member in group { is_one_of(member, quoted, also) })
+    (any member in group { is_one_of(member, quoted) })
       and (any member in group { member.key == found.key })
   }
 
-  if is_one_of(found, quoted, also) { :same } else if share_a_group { :alike } else { :unrelated }
+  if is_one_of(found, quoted) { :same } else if share_a_group { :alike } else { :unrelated }
 }
 
-// An item is as near to what was found as the nearest of its names, which are `quoted` and `also`.
-pub fn Comparables.kinship(self, quoted: Name, found: Name, also: [Name] = []) -> Kinship {
-  claim result == kinship_of(self, quoted, found, also)
+// An item is as near to what was found as the nearest of its names.
+pub fn Comparables.kinship(self, quoted: Names, found: Name) -> Kinship {
+  claim result == kinship_of(self, quoted, found)
 
-  if found.is_any_of(quoted, also) { return :same }
+  if quoted.has(found) { return :same }
   share_a_group = @groups.any(group => {
-    names(group, found) and group.any(member => member.is_any_of(quoted, also))
+    names(group, found) and group.any(member => quoted.has(member))
   })
 
   if share_a_group { :alike } else { :unrelated }

@@ -4,19 +4,25 @@ fn candidate(kinship: Kinship, assumed: Magnitude) -> Candidate {
 
 fn name(text: Str) -> Name { Name.of(text) else panic("a test's names aren't blank") }
 
+// How near an item is to what was found, if pits and wells are one group, and wells and shafts
+// another.
+fn nearness(own: Str, also: [Text], found: Str) -> Kinship {
+  groups: List<List<Name>> = [[name("pit"), name("Well")], [name("well"), name("shaft")]]
+  (own_name, other_names) = (name(own), also.map(text => name(text)))
+  Comparables { groups }.kinship(Names { own: own_name, also: other_names }, name(found))
+}
+
 test "kinds are alike only if one group has both" {
-  agreed = Comparables { groups: [[name("pit"), name("Well")], [name("well"), name("shaft")]] }
-  expect agreed.kinship(name("kiln"), name("Kiln")) == :same
-  expect agreed.kinship(name("well"), name("pit")) == :alike
-  expect agreed.kinship(name("well"), name("shaft")) == :alike
-  expect agreed.kinship(name("pit"), name("shaft")) == :unrelated
+  expect nearness("kiln", [], "Kiln") == :same
+  expect nearness("well", [], "pit") == :alike
+  expect nearness("well", [], "shaft") == :alike
+  expect nearness("pit", [], "shaft") == :unrelated
 }
 
 test "an item is as near as the nearest of its names" {
-  agreed = Comparables { groups: [[name("pit"), name("well")], [name("well"), name("shaft")]] }
-  expect agreed.kinship(name("pit"), name("well"), [name("scoop"), name("Well")]) == :same
-  expect agreed.kinship(name("pit"), name("shaft"), [name("scoop"), name("well")]) == :alike
-  expect agreed.kinship(name("pit"), name("shaft"), [name("scoop")]) == :unrelated
+  expect nearness("pit", ["scoop", "Well"], "well") == :same
+  expect nearness("pit", ["scoop", "well"], "shaft") == :alike
+  expect nearness("pit", ["scoop"], "shaft") == :unrelated
 }
 
 test "sizes are compared by ratio, and not by difference" {

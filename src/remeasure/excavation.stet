@@ -19,7 +19,9 @@ import ./comparables {
   Candidate, Likeness, choose, gap, is_closest, just_one_is_closest, kinship_of, likeness,
   why_unpriced,
 }
-import ./items { FeatureUnit, Item, cubic_mm_per_unit, falls_under, liters, m3_of_all, thousandths }
+import ./items {
+  FeatureUnit, Item, cubic_mm_per_unit, falls_under, liters, m3_of_all, names_of, thousandths,
+}
 import ./lines {
   Line, Price, Scale, derive, is_derived, is_quoted_line, is_same_line, larger_amount, reprice,
   terms_decide_the_price, rounded, stays_near_its_source, times_measured,
@@ -137,7 +139,7 @@ fn left_over_line(quote: Quote, feature: Feature) -> Line {
   claim if quote_fits(quote) and feature_fits(feature) { succeeds }
 
   candidates = quote.items.map(item => Candidate {
-    kinship: quote.comparable.kinship(item.kind, feature.kind, item.also),
+    kinship: quote.comparable.kinship(item.names(), feature.kind),
     assumed: item.m3_per_unit.units,
     found: item.measured_by.volume_per_unit(feature).units,
   })

@@ -20,7 +20,7 @@ import ./lines {
   Line, Price, derive, is_derived, is_quoted_line, is_same_line, larger_amount, reprice,
   terms_decide_the_price, times_measured,
 }
-import ./materials { Assemblage, Material, Treatment, is_called, need, rate_for, whole }
+import ./materials { Assemblage, Material, Treatment, is_called, names_of, need, rate_for, whole }
 import ./names { Name, listed_once }
 import ./quotes { Quote }
 import ./rates { Band, Terms }
@@ -192,7 +192,7 @@ fn left_over_line(quote: Quote, lot: [Bag], treatment: Treatment) -> Line {
 
   finds = Assemblage.of(lot)
   candidates = quote.materials.map(material => {
-    kinship = quote.comparable.kinship(material.name, lot[0].material, material.also)
+    kinship = quote.comparable.kinship(material.names(), lot[0].material)
     candidate(kinship, material, finds)
   })
 

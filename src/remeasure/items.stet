@@ -4,7 +4,7 @@ pub module
 
 import json { Json }
 import ./amounts { Cubic, Measure, Meters, Quantity, TooLarge, Unit, Volume }
-import ./names { Name, is_one_of, share_a_name }
+import ./names { Name, Names, is_one_of, share_a_name }
 import ./rates { Rate }
 import ./records { Feature }
 
@@ -38,6 +38,10 @@ pub data Item {
 
 pub Item is Json { measured_by as "unit" }
 
+pub spec fn names_of(item: Item) -> Names { Names { own: item.kind, also: item.also } }
+
+pub fn Item.names(self) -> Names { Names { own: @kind, also: @also } }
+
 spec fn spans(item: Item, millimeters: Int) -> Bool {
   item.deeper_than.units < millimeters
     and if item.depth_up_to is some(limit) { millimeters <= limit.units }
@@ -50,7 +54,7 @@ pub spec fn outgrows(feature: Feature, item: Item) -> Bool {
 
 // The feature has one of the item's names, is within its range of depths, and isn't too large.
 pub spec fn falls_under(feature: Feature, item: Item) -> Bool {
-  is_one_of(feature.kind, item.kind, item.also)
+  is_one_of(feature.kind, names_of(item))
     and spans(item, feature.depth.units)
     and not outgrows(feature, item)
 }
@@ -58,13 +62,13 @@ pub spec fn falls_under(feature: Feature, item: Item) -> Bool {
 // Two items share a name, and both take the shallowest depth that's deep enough for both.
 pub spec fn clash(a: Item, b: Item) -> Bool {
   depth = max(a.deeper_than.units, b.deeper_than.units) + 1
-  share_a_name(a.kind, a.also, b.kind, b.also) and spans(a, depth) and spans(b, depth)
+  share_a_name(names_of(a), names_of(b)) and spans(a, depth) and spans(b, depth)
 }
 
 pub fn Item.covers(self, feature: Feature) -> Bool {
   claim result == falls_under(feature, self)
 
-  @goes_by(feature.kind)
+  @names().has(feature.kind)
     and feature.depth > @deeper_than
     and @reaches(feature.depth)
     and @has_room_for(feature)
@@ -77,12 +81,10 @@ pub fn Item.overlaps(self, other: Item) -> Bool {
     if falls_under(feature, self) and falls_under(feature, other) { result }
   }
 
-  (other.goes_by(@kind) or @also.any(name => other.goes_by(name)))
+  other.names().has_any(@names())
     and @goes_below(other.deeper_than)
     and other.goes_below(@deeper_than)
 }
-
-fn Item.goes_by(self, kind: Name) -> Bool { kind.is_any_of(@kind, @also) }
 
 fn Item.reaches(self, depth: Meters) -> Bool { depth <= (@depth_up_to else return true) }
 

@@ -4,7 +4,7 @@ pub module
 
 import json { Json }
 import ./amounts { Kilograms, Measure, Quantity, TooLarge, Unit }
-import ./names { Name, is_one_of, share_a_name }
+import ./names { Name, Names, is_one_of, share_a_name }
 import ./rates { Rate }
 import ./records { Bag, Pieces }
 import ./remeasure { Work }
@@ -31,23 +31,27 @@ pub data Material {
 
 pub Material is Json { name as "material" }
 
+pub spec fn names_of(material: Material) -> Names {
+  Names { own: material.name, also: material.also }
+}
+
+pub fn Material.names(self) -> Names { Names { own: @name, also: @also } }
+
 pub spec fn is_called(material: Material, name: Name) -> Bool {
-  is_one_of(name, material.name, material.also)
+  is_one_of(name, names_of(material))
 }
 
 // No two of the materials share a name. One may repeat a name of its own.
 pub spec fn are_named_apart(materials: [Material]) -> Bool {
   every i, later in materials {
-    every earlier in materials[..i] {
-      not share_a_name(later.name, later.also, earlier.name, earlier.also)
-    }
+    every earlier in materials[..i] { not share_a_name(names_of(later), names_of(earlier)) }
   }
 }
 
 pub fn Material.goes_by(self, name: Name) -> Bool {
   claim result == is_called(self, name)
 
-  name.is_any_of(@name, @also)
+  @names().has(name)
 }
 
 // Some finds of one material.

@@ -36,19 +36,27 @@ pub Name is Shown, FromText {
   fn read(text: Str) -> Name? { Name.of(text) }
 }
 
-// The name means the same as `main`, or as one of the other names that go with it.
-pub spec fn is_one_of(name: Name, main: Name, also: [Name]) -> Bool {
-  name.key == main.key or any other in also { name.key == other.key }
+// All that an item or a material goes by: its own name, and those in its `also`.
+pub data Names { own: read Name, also: [Name] }
+
+pub spec fn is_one_of(name: Name, names: Names) -> Bool {
+  name.key == names.own.key or any other in names.also { name.key == other.key }
 }
 
-pub spec fn share_a_name(a: Name, a_also: [Name], b: Name, b_also: [Name]) -> Bool {
-  is_one_of(a, b, b_also) or any other in a_also { is_one_of(other, b, b_also) }
+pub spec fn share_a_name(a: Names, b: Names) -> Bool {
+  is_one_of(a.own, b) or any other in a.also { is_one_of(other, b) }
 }
 
-internal fn Name.is_any_of(self, main: Name, also: [Name]) -> Bool {
-  claim result == is_one_of(self, main, also)
+internal fn Names.has(self, name: Name) -> Bool {
+  claim result == is_one_of(name, self)
 
-  @key == main.key or also.any(other => @key == other.key)
+  name.key == @own.key or @also.any(other => name.key == other.key)
+}
+
+internal fn Names.has_any(self, names: Names) -> Bool {
+  claim result == share_a_name(names, self)
+
+  @has(names.own) or names.also.any(name => @has(name))
 }
 
 pub spec fn are_distinct(names: [Name]) -> Bool {

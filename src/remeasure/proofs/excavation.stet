@@ -455,8 +455,7 @@ proof fn the_quote_decides_the_line(a: Line, b: Line, quote: Quote, feature: Fea
 pub spec fn are_renamed_features(one: [Feature], other: [Feature], item: Item) -> Bool {
   one.size == other.size and every at, feature in one {
     Feature { ..feature, kind: other[at].kind } == other[at]
-      and is_one_of(feature.kind, item.kind, item.also)
-        == is_one_of(other[at].kind, item.kind, item.also)
+      and is_one_of(feature.kind, names_of(item)) == is_one_of(other[at].kind, names_of(item))
   }
 }
 

@@ -92,7 +92,7 @@ spec fn is_left_over_line(line: Line, quote: Quote, feature: Feature) -> Bool {
 // Each item is compared with the feature by the soil in one of the item's units.
 spec fn likenesses(quote: Quote, feature: Feature) -> [Likeness] {
   quote.items.map(item => Likeness {
-    kinship: kinship_of(quote.comparable, item.kind, feature.kind, item.also),
+    kinship: kinship_of(quote.comparable, names_of(item), feature.kind),
     gap: gap(item.m3_per_unit.units, cubic_mm_per_unit(item.measured_by, feature)),
   })
 }

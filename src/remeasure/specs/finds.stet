@@ -119,7 +119,7 @@ spec fn is_left_over_line(line: Line, quote: Quote, bags: [Bag], treatment: Trea
 // Each material is compared with the finds by the mean weight of a piece.
 spec fn likenesses(quote: Quote, name: Name, pieces: Int, grams: Int) -> [Likeness] {
   quote.materials.map(material => Likeness {
-    kinship: kinship_of(quote.comparable, material.name, name, material.also),
+    kinship: kinship_of(quote.comparable, names_of(material), name),
     gap: gap(material.kg.units * pieces, grams * material.pieces),
   })
 }
