@@ -227,29 +227,33 @@ internal fn Agreements.subject_of(self, feature: Feature) -> Subject {
   if @has(own) { own } else { :kind(feature.kind.key) }
 }
 
-// Refuses an agreement for a quoted feature or material, a sum for one that isn't recorded, and a
-// rate for a feature's number that isn't also a recorded kind.
+// Refuses the first agreement that doesn't fit the quote and the records.
 internal fn Agreements.check_against(self, quote: Quote, found: Records) fails Unusable {
   claim succeeds == every agreement in @list { applies(agreement, quote, found) }
 
-  named = found.features.filter(
-    feature => @has(:feature(feature.number.key)) or @has(:kind(feature.number.key))
-  )
-  features = Map.of(named, feature => (feature.number.key, feature))
+  // Most features are in no agreement, so just those whose numbers are named get copied.
+  named = Set.of(@list.map(agreement => agreement.covers.key))
+  named_features = found.features.filter(feature => named.has(feature.number.key))
+  features = Map.of(named_features, feature => (feature.number.key, feature))
   kinds = Set.of(found.features.map(feature => feature.kind.key))
   materials = Set.of(found.bags.map(bag => bag.material.key))
   for agreement in @list {
     (reference, covers) = (agreement.reference, agreement.covers)
-    if agreement.work != :excavation {
-      if quote.lists_material(covers) { fail :already_quoted(reference, covers) }
-      if agreement.unit == :sum and not materials.has(covers.key) {
-        fail :not_recorded(reference, covers)
+    match agreement.subject() {
+      :feature(number) => {
+        feature = features.get(number) else fail :not_recorded(reference, covers)
+        if quote.lists(feature) { fail :already_quoted(reference, covers) }
       }
-    } else if agreement.unit == :sum {
-      feature = features.get(covers.key) else fail :not_recorded(reference, covers)
-      if quote.lists(feature) { fail :already_quoted(reference, covers) }
-    } else if features.has(covers.key) and not kinds.has(covers.key) {
-      fail :rate_for_one_feature(reference, covers)
+      // A rate that names a feature and no kind was meant for that feature, but would find no work.
+      :kind(kind) => if features.has(kind) and not kinds.has(kind) {
+        fail :rate_for_one_feature(reference, covers)
+      }
+      :material(_, material) => {
+        if quote.lists_material(covers) { fail :already_quoted(reference, covers) }
+        if agreement.unit == :sum and not materials.has(material) {
+          fail :not_recorded(reference, covers)
+        }
+      }
     }
   }
 }
