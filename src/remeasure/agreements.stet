@@ -10,7 +10,7 @@ import ./materials { is_called }
 import ./names { Name, are_distinct, first_repeat }
 import ./quotes { Quote }
 import ./records { Feature, JoinedRows, MissingColumn, Records, read_register }
-import ./remeasure { Work }
+import ./work { Work }
 
 pub data Agreement {
   reference: Name,

@@ -7,7 +7,7 @@ import ./amounts { Kilograms, Measure, Quantity, TooLarge, Unit }
 import ./names { Name, Names, is_one_of, share_a_name }
 import ./rates { Rate }
 import ./records { Bag, Pieces }
-import ./remeasure { Work }
+import ./work { Work }
 
 // Finds are cleaned by weight, reported on by the piece, and stored by the box.
 pub table Treatment | unit: Unit | work: Work {

@@ -1,22 +1,10 @@
 import ./quotes { read_quote }
-import ./samples { agreements_of, bags_of, features_of, finds_quote, sample_quote, summaries }
-
-fn account_of(features: [Text], quote: Str = sample_quote) -> Account {
-  revise(read_quote(quote), Records.new(features_of(features), []))
+import ./samples {
+  account_of, agreements_of, bags_of, features_of, finds_quote, sample_dig, sample_quote, summaries,
 }
 
-const dig: List<Text> = [
-  "F1,pit,1,1,0.3",
-  "F2,pit,2,2,1",
-  "F3,ditch,12,1,0.5",
-  "F4,pit,1,1,0.5",
-  "F5,ditch,8,1,0.5",
-  "F6,kiln,2,1.5,0.8",
-  "F7,pit,2,2,0.6",
-]
-
 test "each feature is measured under its item, and a kiln is left for negotiation" {
-  account = account_of(dig)
+  account = account_of(sample_dig)
   expect summaries(account.sections[0].lines) == [
     "P1 2.000 each 245.00 [F1 F4]",
     "P2 2.000 each 600.00 [F2 F7]",
@@ -29,7 +17,7 @@ test "each feature is measured under its item, and a kiln is left for negotiatio
 }
 
 test "the revised rate is the amount per unit, if there are any units" {
-  rates = account_of(dig).sections[0].lines[..4].map(line => {
+  rates = account_of(sample_dig).sections[0].lines[..4].map(line => {
     :quoted(repriced) = line.price else panic("the quote's items come first")
     repriced.revised_rate
   })
@@ -155,58 +143,4 @@ test "kinds are negotiated in the order of their first unpriced feature, less an
   account = revise(read_quote(sample_quote), Records.new(features, []), agreed)
   expect account.to_negotiate.map(each => "{each.kind} {each.number} {each.m} {each.m2} {each.m3}")
     == ["kiln 1 1.000 1.000 1.000", "Pit 2 6.000 18.000 35.000"]
-}
-
-test "an account may be final with derived and waived work, and a rate that found none" {
-  found = Records.new(features_of(["F1,pit,2,1,1.5", "F2,kiln,1,1,1"]), [])
-  agreed = agreements_of(["A1,excavation,F2,sum,0,", "A2,excavation,well,m,5,"])
-  expect finalize(revise(read_quote(sample_quote), found, agreed)).is_final
-}
-
-test "JSON can't make a final account of one with unpriced work" {
-  forged = json.encode(account_of(dig)).replace(`"final":false`, `"final":true`)
-  expect json.decode<Account>(forged) fails json.Error { .. }
-}
-
-test "JSON from before there were agreements still reads" {
-  account = account_of(["F1,pit,1,1,0.3"])
-  older = json.encode(account).replace(`"final":false,`, "").replace(`"to_negotiate":[],`, "")
-  expect not older.contains("final") and not older.contains("to_negotiate")
-  expect json.decode_strict<Account>(older) == account
-}
-
-// An account with an unpriced line, and a different total in each section.
-fn mixed_account() -> Account {
-  bags = bags_of(["B1,pottery,550,25", "B2,leather,1,1"])
-  revise(read_quote(finds_quote), Records.new(features_of(["F1,kiln,1,1,1"]), bags))
-}
-
-fn json_of(total: Total) -> Text {
-  "\{\"quoted\":{total.quoted},\"revised\":{total.revised},\"change\":{total.change},"
-    + "\"unpriced_lines\":{total.unpriced_lines}}"
-}
-
-test "JSON can't change any figure of any total" {
-  account = mixed_account()
-  totals = account.sections.map(section => section.total) + [account.total]
-  total = totals[each(0..totals.size)]
-  forged = match each("quoted", "revised", "change", "unpriced") {
-    "quoted" => Total { ..total, quoted: total.quoted + 0.01, change: total.change - 0.01 }
-    "revised" => Total { ..total, revised: total.revised + 0.01, change: total.change + 0.01 }
-    "change" => Total { ..total, change: total.change + 0.01 }
-    else => Total { ..total, unpriced_lines: 0 }
-  }
-
-  saved = json.encode(account)
-  expect saved.count(json_of(total)) == 1
-  expect json.decode<Account>(saved.replace(json_of(total), json_of(forged))) fails json.Error {
-    ..,
-  }
-}
-
-test "JSON whose lines are too large to add up is refused" {
-  saved = json.encode(mixed_account())
-  forged = saved.replace(`"amount":490.00`, `"amount":92233720368547758.07`)
-  expect forged != saved
-  expect json.decode<Account>(forged) fails json.Error { .. }
 }

@@ -4,10 +4,10 @@ pub module
 
 import printf
 import unicode { Align }
+import ./accounts { Account, Section, Total }
 import ./amounts { Cost, Money, Quantity }
 import ./lines { Derived, Line, Repriced }
 import ./negotiation { Figures }
-import ./remeasure { Account, Section, Total }
 
 // With `lists_records`, the text ends with the features and bags that each line was measured from.
 pub fn text_of(account: Account, lists_records: Bool = false) -> Text {

@@ -2,7 +2,9 @@
 
 import ./agreements { Agreement, read_agreements }
 import ./lines { Line }
-import ./records { Bag, Feature, read_bags, read_features }
+import ./quotes { read_quote }
+import ./records { Bag, Feature, Records, read_bags, read_features }
+import ./remeasure { Account, revise }
 
 pub const sample_quote = `
   {
@@ -41,6 +43,20 @@ pub fn features_of(rows: [Text]) -> List<Feature> {
 }
 
 pub fn feature_of(row: Str) -> Feature { features_of([row])[0] }
+
+pub fn account_of(features: [Text], quote: Str = sample_quote) -> Account {
+  revise(read_quote(quote), Records.new(features_of(features), []))
+}
+
+pub const sample_dig: List<Text> = [
+  "F1,pit,1,1,0.3",
+  "F2,pit,2,2,1",
+  "F3,ditch,12,1,0.5",
+  "F4,pit,1,1,0.5",
+  "F5,ditch,8,1,0.5",
+  "F6,kiln,2,1.5,0.8",
+  "F7,pit,2,2,0.6",
+]
 
 // A piece of pottery is taken to weigh 20 g, and a piece of brick 200 g.
 pub const finds_quote = `
