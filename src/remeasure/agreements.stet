@@ -9,7 +9,8 @@ import ./lines { Agreed, Line }
 import ./materials { is_called }
 import ./names { Name, are_distinct, first_repeat }
 import ./quotes { Quote }
-import ./records { Feature, JoinedRows, MissingColumn, Records, read_register }
+import ./records { Feature, Records }
+import ./registers { JoinedRows, MissingColumn, read_register }
 import ./work { Work }
 
 pub data Agreement {

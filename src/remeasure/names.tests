@@ -1,5 +1,6 @@
 import ./agreements { read_agreements }
 import ./records { read_bags }
+import ./registers { MissingColumn }
 import ./samples { agreements_of }
 
 // `seen` is what a reader makes of a character, whatever its case.
@@ -38,7 +39,7 @@ test "a heading means what a reader sees in it" (before: List<Glyph>, after: Lis
   if seen(before + after).is_empty() {
     expect read_bags(register).map(bag => bag.kg) == [2]
   } else {
-    expect read_bags(register) fails records.MissingColumn { heading: "kg" }
+    expect read_bags(register) fails MissingColumn { heading: "kg" }
   }
 }
 
