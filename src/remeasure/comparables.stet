@@ -9,15 +9,15 @@ import ./names { Name, Names, is_one_of }
 pub type Ratio = Decimal(3)
 pub type RatioLimit = Ratio where it >= 1
 
-// What the parties agreed may be compared: the kinds within each group, up to a ratio of sizes.
+// What the quote says may be compared: the kinds within each group, up to a ratio of sizes.
 pub data Comparables { groups: List<List<Name>> = [], max_size_ratio: RatioLimit = 2 }
 
 pub Comparables is Json
 
 pub type Kinship = same | alike | unrelated
 
-pub spec fn kinship_of(agreed: Comparables, quoted: Names, found: Name) -> Kinship {
-  share_a_group = any group in agreed.groups {
+pub spec fn kinship_of(comparable: Comparables, quoted: Names, found: Name) -> Kinship {
+  share_a_group = any group in comparable.groups {
     (any member in group { is_one_of(member, quoted) })
       and (any member in group { member.key == found.key })
   }
@@ -31,13 +31,13 @@ pub fn Comparables.kinship(self, quoted: Names, found: Name) -> Kinship {
 
   if quoted.has(found) { return :same }
   share_a_group = @groups.any(group => {
-    names(group, found) and group.any(member => quoted.has(member))
+    is_in_group(found, group) and group.any(member => quoted.has(member))
   })
 
   if share_a_group { :alike } else { :unrelated }
 }
 
-fn names(group: [Name], kind: Name) -> Bool { group.any(member => member.key == kind.key) }
+fn is_in_group(kind: Name, group: [Name]) -> Bool { group.any(member => member.key == kind.key) }
 
 pub type Magnitude = Int where it >= 1
 

@@ -114,7 +114,7 @@ pub spec fn is_quoted_line(line: Line, terms: Terms, thousandths: Int) -> Bool {
     and is_repriced(price, terms, line.quantity)
 }
 
-// A derived rate is at most the agreed ratio times the labor rate that it's from, to the penny.
+// A derived rate is at most the quote's ratio times the labor rate that it's from, to the penny.
 pub spec fn stays_near_its_source(line: Line, limit: RatioLimit) -> Bool {
   if line.price is :derived(price) {
     price.rate.units * 1000 <= price.labor.units * limit.units + 500

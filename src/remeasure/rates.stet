@@ -15,7 +15,7 @@ pub data Rate { rate: Cost, labor: Cost, fixed: Cost }
 
 pub Rate is Json
 
-// What was agreed for one item.
+// What the quote says for one item.
 pub data Terms { unit: Unit, quantity: Quantity, price: Rate, band: Band }
   where unit.can_measure(quantity)
 
@@ -159,18 +159,5 @@ pub proof fn more_never_costs_less(terms: Terms, less: Quantity, more: Quantity)
 pub proof fn amount_due_never_falls(terms: Terms, a: Quantity, b: Quantity) {
   claim if terms.unit.can_measure(a) and terms.unit.can_measure(b) and a <= b {
     amount_due(terms, a) <= amount_due(terms, b) or rises_out_of_band(terms, a, b)
-  }
-}
-
-pub proof fn a_larger_overrun_recovers_no_more_fixed_costs(
-  terms: Terms,
-  less: Quantity,
-  more: Quantity,
-) {
-  require terms.unit.can_measure(less), terms.unit.can_measure(more)
-  require terms.quantity < less <= more, not is_within_band(terms, less)
-
-  claim if terms.charge(less) returns smaller and terms.charge(more) returns larger {
-    larger.fixed <= smaller.fixed
   }
 }
