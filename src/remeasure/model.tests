@@ -82,9 +82,23 @@ data Deal {
 data Cut { kind: Kind, length: Side, width: Side, depth: Side }
 data Find { stuff: Stuff, pieces: Few, grams: Grams }
 
+// In the order of the account's sections.
+table Work   | title: Str {
+  excavation | "Excavation"
+  cleaning   | "Cleaning of finds"
+  reporting  | "Reporting on finds"
+  storage    | "Storage of finds"
+}
+
+// The work on finds, in the order of an allowance's `splits`.
+table Task  | work: Work | unit: Str {
+  cleaning  | :cleaning  | "kg"
+  reporting | :reporting | "each"
+  storage   | :storage   | "box"
+}
+
 type Dug = each | m | m2 | m3
 type Handled = sum | each | kg
-type Task = Int where 0 <= it <= 2  // 0 is cleaning, 1 is reporting and 2 is storage.
 type Position = Int where 0 <= it <= 5
 
 // An agreement. `rated_cut` is a rate for a feature's number, and `boxes` a rate for storage, with
@@ -97,8 +111,6 @@ type Scope =
   | kind(Kind, Dug)
   | stuff(Stuff, Task, Handled)
   | boxes(Stuff, Grams)
-
-const works: List<Text> = ["excavation", "cleaning", "reporting", "storage"]
 
 // A line of the account. The quantity is in thousandths.
 data Row {
@@ -234,14 +246,14 @@ fn Deal.json(self) -> Text {
     """
 }
 
-// The position of its work in `works`, the name that it covers, and its unit.
-fn Pact.terms(self) -> (Int, Text, Text) {
+// Its work, the name that it covers, and its unit.
+fn Pact.terms(self) -> (Work, Text, Text) {
   match @scope {
-    :cut(at) => (0, "f{at}", "sum")
-    :rated_cut(at, unit) => (0, "f{at}", unit.name)
-    :kind(kind, unit) => (0, kind.name.upper_ascii(), unit.name)
-    :stuff(stuff, task, unit) => (task + 1, stuff.name.upper_ascii(), unit.name)
-    :boxes(stuff, _) => (3, stuff.name.upper_ascii(), "box")
+    :cut(at) => (:excavation, "f{at}", "sum")
+    :rated_cut(at, unit) => (:excavation, "f{at}", unit.name)
+    :kind(kind, unit) => (:excavation, kind.name.upper_ascii(), unit.name)
+    :stuff(stuff, task, unit) => (task.work, stuff.name.upper_ascii(), unit.name)
+    :boxes(stuff, _) => (:storage, stuff.name.upper_ascii(), "box")
   }
 }
 
@@ -249,7 +261,7 @@ fn Pact.per_box(self) -> Int? {
   if @scope is :boxes(_, grams) { grams } else { none }
 }
 
-fn Pact.is_for(self, work: Int, name: Str) -> Bool {
+fn Pact.is_for(self, work: Work, name: Str) -> Bool {
   @terms().0 == work and @terms().1.lower_ascii() == name.lower_ascii()
 }
 
@@ -258,7 +270,7 @@ fn register_of(pacts: [Pact]) -> List<Agreement> {
   for at, pact in pacts {
     (work, covers, unit) = pact.terms()
     per_box = pact.per_box().map(grams => decimal(grams, 3)) else ""
-    rows.push("A{at},{works[work]},{covers},{unit},{decimal(pact.price, 2)},{per_box}")
+    rows.push("A{at},{work.name},{covers},{unit},{decimal(pact.price, 2)},{per_box}")
   }
 
   agreements_of(rows)
@@ -367,7 +379,7 @@ fn Deal.for_a_rate(self, kind: Kind, cuts: [Cut], pacts: [Pact]) -> List<Int> {
   positions(cuts.size).filter(at => {
     cuts[at].kind == kind
       and not @bids.any(bid => bid.measures(cuts[at]))
-      and not pacts.any(pact => pact.is_for(0, "F{at}"))
+      and not pacts.any(pact => pact.is_for(:excavation, "F{at}"))
   })
 }
 
@@ -442,24 +454,25 @@ fn Deal.unlisted_cut(self, number: Str, cut: Cut) -> Row {
   Row { ..unpriced, quantity, unit: bid.unit.name, basis: :lent(lent) }
 }
 
-fn Allowance.quantities(self, pieces: Int, grams: Int) -> [Int; 3] {
-  [grams, pieces * 1000, grams.ceil_div(@per_box) * 1000]
+fn Allowance.quantity(self, task: Task, pieces: Int, grams: Int) -> Int {
+  match task {
+    :cleaning => grams
+    :reporting => pieces * 1000
+    :storage => grams.ceil_div(@per_box) * 1000
+  }
 }
 
 fn Allowance.apart(self, pieces: Int, grams: Int) -> Int {
   times_apart(grams * @pieces, @grams * pieces)
 }
 
-// `work` is 0 for cleaning, 1 for reporting and 2 for storage.
-fn Deal.finds(self, finds: [Find], work: Int) -> List<Row> {
+fn Deal.finds(self, finds: [Find], task: Task) -> List<Row> {
   var order = @allowances.map(allowance => allowance.stuff)
   for find in finds {
     if not @allows_for(find.stuff) { order.push_unique(find.stuff) }
   }
 
-  units: List<Text> = ["kg", "each", "box"]
-  unit = units[work]
-
+  unit = task.unit
   order.map(stuff => {
     names = @allowances.first_where(each => each.stuff == stuff)?.names() else [stuff]
     var pieces = 0, grams = 0, records = List<Text>()
@@ -473,9 +486,9 @@ fn Deal.finds(self, finds: [Find], work: Int) -> List<Row> {
 
     if @allowances.find_where(each => each.stuff == stuff) is some(at) {
       own = @allowances[at]
-      quantity = own.quantities(pieces, grams)[work]
-      quoted = own.quantities(own.pieces, own.grams)[work]
-      basis = @remeasured(own.splits[work], quoted, quantity, unit)
+      quantity = own.quantity(task, pieces, grams)
+      quoted = own.quantity(task, own.pieces, own.grams)
+      basis = @remeasured(own.splits[Int(task)], quoted, quantity, unit)
       description = stuff.name.upper_ascii()
       return Row { item: "M{at}", description, quantity, unit, basis, records }
     }
@@ -497,24 +510,24 @@ fn Deal.finds(self, finds: [Find], work: Int) -> List<Row> {
     }
 
     if ranked.first() is some(at) {
-      quantity = @allowances[at].quantities(pieces, grams)[work]
-      labor = @allowances[at].splits[work].labor
+      quantity = @allowances[at].quantity(task, pieces, grams)
+      labor = @allowances[at].splits[Int(task)].labor
       amount = nearest(labor * quantity, 1000)
       lent = Lent { lender: "M{at}", labor, soil: none, rate: labor, amount }
       return Row { ..by_weight, quantity, unit, basis: :lent(lent) }
     }
 
-    if work == 1 { Row { ..by_weight, quantity: pieces * 1000, unit } } else { by_weight }
+    if task == :reporting { Row { ..by_weight, quantity: pieces * 1000, unit } } else { by_weight }
   })
 }
 
 // Puts the agreed rows after the quoted ones, in place of their materials' own.
-fn Deal.treatment(self, finds: [Find], pacts: [Pact], task: Int) -> List<Row> {
+fn Deal.treatment(self, finds: [Find], pacts: [Pact], task: Task) -> List<Row> {
   without = @finds(finds, task)
   var rows = without.filter(row => row.basis is :quoted(_))
   for position, pact in pacts {
     (work, _, unit) = pact.terms()
-    if work != task + 1 { continue }
+    if work != task.work { continue }
     taken = positions(finds.size).filter(at => pact.is_for(work, finds[at].stuff.name))
     grams = taken.sum(at => finds[at].grams)
     quantity = match unit {
@@ -528,12 +541,12 @@ fn Deal.treatment(self, finds: [Find], pacts: [Pact], task: Int) -> List<Row> {
   }
 
   rows + without.filter(
-    row => row.basis is not :quoted(_) and not pacts.any(pact => pact.is_for(task + 1, row.item))
+    row => row.basis is not :quoted(_) and not pacts.any(pact => pact.is_for(task.work, row.item))
   )
 }
 
 fn Deal.sections(self, cuts: [Cut], finds: [Find], pacts: [Pact]) -> List<List<Row>> {
-  [@excavation(cuts, pacts)] + positions(3).map(task => @treatment(finds, pacts, task))
+  [@excavation(cuts, pacts)] + Task.all.map(task => @treatment(finds, pacts, task))
 }
 
 fn Row.quoted(self) -> Int {
@@ -799,7 +812,7 @@ fn notes(title: Text, sections: [List<Row>], note_on: fn(Row) -> Text?) -> List<
   var text: List<Text> = [title]
   for at, rows in sections {
     for row in rows {
-      if note_on(row) is some(note) { text.push("{row.item} {works[at]} {note}") }
+      if note_on(row) is some(note) { text.push("{row.item} {Work.all[at].name} {note}") }
     }
   }
 
@@ -835,12 +848,11 @@ fn total_of(title: Str, rows: [Row]) -> Text {
 
 // The lines of the text that aren't blank, with one space between columns.
 fn Deal.printed(self, sections: [List<Row>], figures: List<Text>) -> List<Text> {
-  titles: List<Text> = ["Excavation", "Cleaning of finds", "Reporting on finds", "Storage of finds"]
   var text: List<Text> = ["Revised account"]
   text.push("Quoted rates hold within {short(@band, 2)}% of each quoted quantity.")
   for at, rows in sections {
     if rows.is_empty() { continue }
-    text += [titles[at], "Item Description Unit Quoted Rate Measured New rate Amount Basis"]
+    text += [Work.all[at].title, "Item Description Unit Quoted Rate Measured New rate Amount Basis"]
     text += rows.map(row => row.cells())
   }
 
@@ -850,7 +862,7 @@ fn Deal.printed(self, sections: [List<Row>], figures: List<Text>) -> List<Text> 
   text += figures
   text += notes("Measured from", sections, row => row.sources())
   text += ["Summary", "Quoted Revised Change"]
-  for at, rows in sections { text.push(total_of(titles[at], rows)) }
+  for at, rows in sections { text.push(total_of(Work.all[at].title, rows)) }
   text + [total_of("Total", sections.flat_map(rows => rows))]
 }
 
