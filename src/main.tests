@@ -1,5 +1,7 @@
 // These tests run the real main on a simulated machine.
-import remeasure/samples { with_also, with_size_limit }
+import remeasure/samples {
+  agreement_headings, bag_headings, feature_headings, register, with_also, with_size_limit,
+}
 import server/scenarios { CommandResult, run_command, write_file }
 
 const demo_quote: Str = embed "../demo/quote.json"
@@ -29,17 +31,15 @@ fn failure(exit_code: u8, message: Str) -> CommandResult {
   CommandResult { exit_code, stderr: "remeasure: {message}\n" }
 }
 
-fn write_features(rows: [Text]) {
-  write_file("features", "feature,kind,length,width,depth\n" + rows.join("\n"))
-}
+fn write_features(rows: [Text]) { write_file("features", register(feature_headings, rows)) }
 
-fn write_agreed(rows: [Text]) {
-  write_file("agreed", "agreement,work,covers,unit,price\n" + rows.join("\n"))
-}
+fn write_agreed(rows: [Text]) { write_file("agreed", register(agreement_headings, rows)) }
 
-// The lines of the account that begin with this item, with one space between columns.
-fn printed_for(item: Str, args: Str = files) -> List<Text> {
-  lines = run_command(args).stdout.lines().filter(line => line.starts_with("{item} "))
+// For each item in turn, the lines of the account that begin with it, with one space between
+// columns.
+fn printed_for(items: [Text], args: Str = files) -> List<Text> {
+  output = run_command(args).stdout
+  lines = items.flat_map(item => output.lines().filter(line => line.starts_with("{item} ")))
   lines.map(line => line.words().list().join(" "))
 }
 
@@ -51,11 +51,11 @@ test "the demo's account" with scenarios {
 
 test "one piece past the band, reporting recovers its fixed costs once" with scenarios {
   with_demo(() => {
-    write_file("finds", "bag,material,pieces,kg\nB1,pottery,960,14\n")
-    expect printed_for("M1").has("M1 pottery each 800 1.10 960 1.10 1,056.00 within band")
-    write_file("finds", "bag,material,pieces,kg\nB1,pottery,961,14\n")
-    expect printed_for("M1").has("M1 pottery each 800 1.10 961 1.05 1,008.80 overrun")
-    expect printed_for("M1").has("M1 reporting labor 768.80 + fixed costs 240.00")
+    write_file("finds", "{bag_headings}\nB1,pottery,960,14\n")
+    expect printed_for(["M1"]).has("M1 pottery each 800 1.10 960 1.10 1,056.00 within band")
+    write_file("finds", "{bag_headings}\nB1,pottery,961,14\n")
+    expect printed_for(["M1"]).has("M1 pottery each 800 1.10 961 1.05 1,008.80 overrun")
+    expect printed_for(["M1"]).has("M1 reporting labor 768.80 + fixed costs 240.00")
   })
 }
 
@@ -63,13 +63,13 @@ test "a pit that outgrows its item is priced from the closest, or left unpriced"
   with_demo(() => {
     write_file("quote", with_size_limit(demo_quote, "P1", "1"))
     write_features(["F1,pit,2,1,0.5", "F2,pit,2,1.1,0.5", "F3,pit,20,20,0.5"])
-    expect printed_for("P1")[0] == "P1 Pits to 0.5 m deep each 5 85.00 1 185.00 185.00 underrun"
-    expect printed_for("F1").is_empty()
-    expect printed_for("F2") == [
+    expect printed_for(["P1"])[0] == "P1 Pits to 0.5 m deep each 5 85.00 1 185.00 185.00 underrun"
+    expect printed_for(["F1"]).is_empty()
+    expect printed_for(["F2"]) == [
       "F2 pit, 2 x 1.1 x 0.5 m each - - 1 132.00 132.00 derived",
       "F2 excavation labor rate of P2, 240.00 x 1.1 m3 found / 2 m3 assumed per unit",
     ]
-    expect printed_for("F3") == [
+    expect printed_for(["F3"]) == [
       "F3 pit, 20 x 20 x 0.5 m each - - 1 - - unpriced",
       "F3 excavation pit, 20 x 20 x 0.5 m: it differs too much in size from the comparable items",
     ]
@@ -80,8 +80,8 @@ test "the item that a ditch outgrew may lend it a rate" with scenarios {
   with_demo(() => {
     write_file("quote", with_size_limit(demo_quote, "D1", "1"))
     write_features(["F1,ditch,40,1,0.6", "F2,ditch,10,2,0.6"])
-    expect printed_for("D1") == ["D1 Ditches m 40 50.00 40 50.00 2,000.00 within band"]
-    expect printed_for("F2") == [
+    expect printed_for(["D1"]) == ["D1 Ditches m 40 50.00 40 50.00 2,000.00 within band"]
+    expect printed_for(["F2"]) == [
       "F2 ditch, 10 x 2 x 0.6 m m - - 10 68.57 685.70 derived",
       "F2 excavation labor rate of D1, 40.00 x 1.2 m3 found / 0.7 m3 assumed per unit",
     ]
@@ -92,30 +92,30 @@ test "with no comparable in the quote, only the same kind is, up to twice the si
   with_demo(() => {
     (terms, _) = demo_quote.cut_text(",\n  \"comparable\"")
     write_file("quote", terms + "}")
-    expect printed_for("F112")[1]
+    expect printed_for(["F112"])[1]
       .ends_with(": it differs too much in size from the comparable items")
     for item in ["F203", "F401", "tile"] {
-      expect printed_for(item).last()?.ends_with(": the quote has nothing of a comparable kind")
+      expect printed_for([item]).last()?.ends_with(": the quote has nothing of a comparable kind")
         == true
     }
 
     unpriced: List<Text> = ["Total 5,896.00 7,093.20 +1,197.20 and 11 unpriced lines"]
-    expect printed_for("Total") == unpriced
+    expect printed_for(["Total"]) == unpriced
     write_file("features", demo_features.replace("1.8,1.6,1.5", "2,1,2"))
-    expect printed_for("F112")[0] == "F112 pit, 2 x 1 x 2 m each - - 1 480.00 480.00 derived"
-    expect printed_for("Total") == ["Total 5,896.00 7,573.20 +1,677.20 and 10 unpriced lines"]
+    expect printed_for(["F112"])[0] == "F112 pit, 2 x 1 x 2 m each - - 1 480.00 480.00 derived"
+    expect printed_for(["Total"]) == ["Total 5,896.00 7,573.20 +1,677.20 and 10 unpriced lines"]
     write_file("features", demo_features.replace("1.8,1.6,1.5", "2,1,2.001"))
-    expect printed_for("F112")[0] == "F112 pit, 2 x 1 x 2.001 m each - - 1 - - unpriced"
-    expect printed_for("Total") == unpriced
+    expect printed_for(["F112"])[0] == "F112 pit, 2 x 1 x 2.001 m each - - 1 - - unpriced"
+    expect printed_for(["Total"]) == unpriced
   })
 }
 
 test "an item with no labor costs its fixed costs, and lends a rate of 0" with scenarios {
   with_demo(() => {
     write_file("quote", demo_quote.replace(`"labor": 40, "fixed": 10`, `"labor": 0, "fixed": 50`))
-    expect printed_for("D1")[0] == "D1 Ditches m 40 50.00 49 40.82 2,000.00 overrun"
-    expect printed_for("F203")[0] == "F203 gully, 9 x 0.7 x 0.4 m m - - 9 0.00 0.00 derived"
-    expect final_total() == ["Total 5,896.00 11,616.20 +5,720.20"]
+    expect printed_for(["D1"])[0] == "D1 Ditches m 40 50.00 49 40.82 2,000.00 overrun"
+    expect printed_for(["F203"])[0] == "F203 gully, 9 x 0.7 x 0.4 m m - - 9 0.00 0.00 derived"
+    expect printed_for(["Total"], "{with_agreed} --final") == ["Total 5,896.00 11,616.20 +5,720.20"]
   })
 }
 
@@ -243,22 +243,21 @@ test "the input can't send escapes to the terminal" with scenarios {
   })
 }
 
-// The lines of the account with agreements that begin with any of these items.
-fn agreed_for(items: [Text]) -> List<Text> {
-  items.flat_map(item => printed_for(item, with_agreed))
-}
-
 test "the demo's agreements price all that was left" with scenarios {
   with_demo(() => {
-    expect agreed_for(["A1", "A2", "A3", "A4", "A5", "F402", "F501", "leather", "Total"]) == [
-      "A1 F402 sum - - 1 3,200.00 3,200.00 agreed",
-      "A2 grave each - - 1 450.00 450.00 agreed",
-      "A3 leather each - - 3 35.00 105.00 agreed",
-      "A4 leather sum - - 1 180.00 180.00 agreed",
-      "A5 leather box - - 2 120.00 240.00 agreed",
-      "Total 5,896.00 12,120.20 +6,224.20",
-    ]
-    expect printed_for("A2", "{with_agreed} --records")[1..] == ["A2 excavation F501"]
+    expect printed_for(
+      ["A1", "A2", "A3", "A4", "A5", "F402", "F501", "leather", "Total"],
+      with_agreed,
+    )
+      == [
+        "A1 F402 sum - - 1 3,200.00 3,200.00 agreed",
+        "A2 grave each - - 1 450.00 450.00 agreed",
+        "A3 leather each - - 3 35.00 105.00 agreed",
+        "A4 leather sum - - 1 180.00 180.00 agreed",
+        "A5 leather box - - 2 120.00 240.00 agreed",
+        "Total 5,896.00 12,120.20 +6,224.20",
+      ]
+    expect printed_for(["A2"], "{with_agreed} --records")[1..] == ["A2 excavation F501"]
   })
 }
 
@@ -289,13 +288,13 @@ test "a rate for pits takes the one that no item covers, unless it has a sum" wi
   with_demo(() => {
     (rate, sum) = ("A1,excavation,pit,m3,130", "A2,excavation,f112,sum,600")
     write_agreed([rate])
-    expect agreed_for(["P1", "P2"]) == printed_for("P1") + printed_for("P2")
-    expect agreed_for(["A1", "F112", "Total"]) == [
+    expect printed_for(["P1", "P2"], with_agreed) == printed_for(["P1", "P2"])
+    expect printed_for(["A1", "F112", "Total"], with_agreed) == [
       "A1 pit m3 - - 4.32 130.00 561.60 agreed",
       "Total 5,896.00 7,988.40 +2,092.40 and 5 unpriced lines",
     ]
     write_agreed(if each(true, false) { [rate, sum] } else { [sum, rate] })
-    expect agreed_for(["A1", "A2", "F112", "Total"]) == [
+    expect printed_for(["A1", "A2", "F112", "Total"], with_agreed) == [
       "A1 pit m3 - - 0 130.00 0.00 agreed",
       "A2 f112 sum - - 1 600.00 600.00 agreed",
       "Total 5,896.00 8,026.80 +2,130.80 and 5 unpriced lines",
@@ -306,7 +305,7 @@ test "a rate for pits takes the one that no item covers, unless it has a sum" wi
 test "cleaning tile is agreed, its other work stays derived, and a grave is waived" with scenarios {
   with_demo(() => {
     write_agreed(["A1,cleaning,tile,kg,30", "A2,excavation,F501,sum,0"])
-    expect agreed_for(["A1", "A2", "tile", "Total"]) == [
+    expect printed_for(["A1", "A2", "tile", "Total"], with_agreed) == [
       "A1 tile kg - - 2.6 30.00 78.00 agreed",
       "A2 F501 sum - - 1 0.00 0.00 agreed",
       "tile 1 bag each - - 64 0.80 51.20 derived",
@@ -321,16 +320,17 @@ test "cleaning tile is agreed, its other work stays derived, and a grave is waiv
 test "a rate for ditches takes only one that outgrew its item, and isn't lent" with scenarios {
   with_demo(() => {
     write_agreed(["A1,excavation,ditch,m,10"])
-    expect agreed_for(["A1"]) == ["A1 ditch m - - 0 10.00 0.00 agreed"]
-    expect agreed_for(["D1"])[0] == "D1 Ditches m 40 50.00 49 48.16 2,360.00 overrun"
-    expect agreed_for(["F203"]) == [
+    expect printed_for(["A1"], with_agreed) == ["A1 ditch m - - 0 10.00 0.00 agreed"]
+    expect printed_for(["D1"], with_agreed)[0] == "D1 Ditches m 40 50.00 49 48.16 2,360.00 overrun"
+    expect printed_for(["F203"], with_agreed) == [
       "F203 gully, 9 x 0.7 x 0.4 m m - - 9 16.00 144.00 derived",
       "F203 excavation labor rate of D1, 40.00 x 0.28 m3 found / 0.7 m3 assumed per unit",
     ]
     write_file("quote", with_size_limit(demo_quote, "D1", "0.7"))
-    expect agreed_for(["A1", "F201"]) == ["A1 ditch m - - 31.5 10.00 315.00 agreed"]
-    expect agreed_for(["D1"])[0] == "D1 Ditches m 40 50.00 17.5 62.86 1,100.00 underrun"
-    expect agreed_for(["D1"]) == printed_for("D1")
+    expect printed_for(["A1", "F201"], with_agreed) == ["A1 ditch m - - 31.5 10.00 315.00 agreed"]
+    expect printed_for(["D1"], with_agreed)[0]
+      == "D1 Ditches m 40 50.00 17.5 62.86 1,100.00 underrun"
+    expect printed_for(["D1"], with_agreed) == printed_for(["D1"])
   })
 }
 
@@ -361,7 +361,7 @@ test "an agreement that can't be used is refused by its reference" with scenario
 test "an agreement's reference may be an item's code" with scenarios {
   with_demo(() => {
     write_agreed(["P1,excavation,F402,sum,3200"])
-    expect agreed_for(["P1", "Total"]) == [
+    expect printed_for(["P1", "Total"], with_agreed) == [
       "P1 Pits to 0.5 m deep each 5 85.00 9 73.89 665.00 overrun",
       "P1 F402 sum - - 1 3,200.00 3,200.00 agreed",
       "P1 excavation labor 540.00 + fixed costs 125.00",
@@ -414,9 +414,9 @@ test "the figures for postholes are what a rate for them then takes" with scenar
       demo_features + "F403,posthole,0.25,0.25,0.2,\nF404,posthole,0.3,0.25,0.1,\n",
     )
     write_agreed([])
-    expect printed_for("F403")[0].ends_with("unpriced")
-      and printed_for("F404")[0].ends_with("unpriced")
-    expect agreed_for(["well", "grave", "posthole"])
+    expect printed_for(["F403"])[0].ends_with("unpriced")
+      and printed_for(["F404"])[0].ends_with("unpriced")
+    expect printed_for(["well", "grave", "posthole"], with_agreed)
       == ["well 1 2.2 4.84 21.78", "grave 1 1.9 1.14 0.798", "posthole 3 1.15 0.498 0.165"]
     figures =
       json.parse(run_command("{files} --json").stdout).at("to_negotiate").decode<json.Tree>()
@@ -427,7 +427,7 @@ test "the figures for postholes are what a rate for them then takes" with scenar
       `)
 
     write_agreed(["A1,excavation,Posthole,m3,203"])
-    expect agreed_for(["A1", "F401", "F403", "F404", "posthole", "Total"]) == [
+    expect printed_for(["A1", "F401", "F403", "F404", "posthole", "Total"], with_agreed) == [
       "A1 Posthole m3 - - 0.165 203.00 33.50 agreed",
       "Total 5,896.00 7,957.10 +2,061.10 and 5 unpriced lines",
     ]
@@ -451,7 +451,8 @@ test "--final changes just the heading of a settled account" with scenarios {
 test "--final prints no account while any work is unpriced" with scenarios {
   with_demo(() => {
     write_file("agreed", demo_agreed.replace("A5,storage,leather,box,120,0.25\n", ""))
-    expect agreed_for(["Total"]) == ["Total 5,896.00 11,880.20 +5,984.20 and 1 unpriced line"]
+    expect printed_for(["Total"], with_agreed)
+      == ["Total 5,896.00 11,880.20 +5,984.20 and 1 unpriced line"]
     options = each("--final", "--final --json")
     expect run_command("{with_agreed} {options}") == failure(
       1,
@@ -464,13 +465,10 @@ test "--final prints no account while any work is unpriced" with scenarios {
   })
 }
 
-// The lines of the account that begin with any of these items.
-fn printed_for_all(items: [Text]) -> List<Text> { items.flat_map(item => printed_for(item)) }
-
 test "an item takes a feature that's recorded under one of its other names" with scenarios {
   with_demo(() => {
     write_file("quote", with_also(demo_quote, "P1", `["scoop", " Posthole"]`))
-    expect printed_for_all(["P1", "F401", "Total"]) == [
+    expect printed_for(["P1", "F401", "Total"]) == [
       "P1 Pits to 0.5 m deep each 5 85.00 10 72.50 725.00 overrun",
       "P1 excavation labor 600.00 + fixed costs 125.00",
       "Total 5,896.00 7,983.60 +2,087.60 and 5 unpriced lines",
@@ -483,12 +481,12 @@ test "an item takes a feature that's recorded under one of its other names" with
 test "a material takes the bags under its other names, and they share its boxes" with scenarios {
   with_demo(() => {
     write_file("quote", with_also(demo_quote, "M1", `["tile"]`))
-    expect printed_for("M1")[..3] == [
+    expect printed_for(["M1"])[..3] == [
       "M1 pottery kg 14 22.00 27.5 20.04 551.00 overrun",
       "M1 pottery each 800 1.10 1,564 0.95 1,491.20 overrun",
       "M1 pottery box 3 95.00 5 85.00 425.00 overrun",
     ]
-    expect printed_for_all(["tile", "Total"])
+    expect printed_for(["tile", "Total"])
       == ["Total 5,896.00 7,875.20 +1,979.20 and 5 unpriced lines"]
     expect run_with(["A1,cleaning,Tile,{each("kg", "sum")},30"])
       == failure(1, "agreement A1 is for Tile, which the quote already covers")
@@ -511,7 +509,7 @@ test "with the crew's words as other names, the account is the demo's" with scen
     demo = run_command(args)
     write_file("features", with_pits_renamed(4))
     write_file("finds", demo_finds.replace("B3,F112,pottery", "B3,F112,pot"))
-    expect printed_for("Total") == ["Total 5,896.00 6,862.24 +966.24 and 12 unpriced lines"]
+    expect printed_for(["Total"]) == ["Total 5,896.00 6,862.24 +966.24 and 12 unpriced lines"]
     write_file("quote", with_also(with_also(demo_quote, "P1", `["pits"]`), "M1", `["pot"]`))
     expect run_command(args) == demo
   })
@@ -521,15 +519,15 @@ test "other names belong to just their item, and unlisted work keeps its own" wi
   with_demo(() => {
     write_file("features", with_pits_renamed(12))
     write_file("quote", with_also(demo_quote, "P1", `["pits"]`))
-    expect printed_for("P1")[0] == "P1 Pits to 0.5 m deep each 5 85.00 9 73.89 665.00 overrun"
-    expect printed_for("P2")[0] == "P2 Pits 0.5 to 1.2 m deep each 2 300.00 0 - 120.00 underrun"
+    expect printed_for(["P1"])[0] == "P1 Pits to 0.5 m deep each 5 85.00 9 73.89 665.00 overrun"
+    expect printed_for(["P2"])[0] == "P2 Pits 0.5 to 1.2 m deep each 2 300.00 0 - 120.00 underrun"
     (number, size) =
       each(("F110", "1.6 x 1.5 x 0.9"), ("F111", "1.8 x 1.4 x 1.1"), ("F112", "1.8 x 1.6 x 1.5"))
-    expect printed_for(number) == [
+    expect printed_for([number]) == [
       "{number} pits, {size} m each - - 1 - - unpriced",
       "{number} excavation pits, {size} m: it differs too much in size from the comparable items",
     ]
-    expect printed_for("Total") == ["Total 5,896.00 6,946.80 +1,050.80 and 8 unpriced lines"]
+    expect printed_for(["Total"]) == ["Total 5,896.00 6,946.80 +1,050.80 and 8 unpriced lines"]
     lines = run_command(files).stdout.lines()
     title = lines.find("Figures to negotiate on") else panic("some features are unpriced")
     expect lines[title + 2].words().list() == ["pits", "3", "5.2", "7.8", "9.252"]
@@ -546,12 +544,12 @@ test "an item lends its rate by another name, but an agreement goes by the recor
       "F112 excavation labor rate of P2, 240.00 x 4.32 m3 found / 2 m3 assumed per unit",
       "Total 5,896.00 7,945.20 +2,049.20 and 5 unpriced lines",
     ]
-    expect printed_for_all(["F112", "Total"]) == derived
+    expect printed_for(["F112", "Total"]) == derived
     write_agreed(["A1,excavation,pits,m3,130"])
-    expect agreed_for(["A1", "F112"]) == ["A1 pits m3 - - 4.32 130.00 561.60 agreed"]
+    expect printed_for(["A1", "F112"], with_agreed) == ["A1 pits m3 - - 4.32 130.00 561.60 agreed"]
     write_agreed(["A1,excavation,pit,m3,130"])
-    expect agreed_for(["A1"]) == ["A1 pit m3 - - 0 130.00 0.00 agreed"]
-    expect agreed_for(["F112", "Total"]) == derived
+    expect printed_for(["A1"], with_agreed) == ["A1 pit m3 - - 0 130.00 0.00 agreed"]
+    expect printed_for(["F112", "Total"], with_agreed) == derived
   })
 }
 
@@ -560,11 +558,11 @@ test "an item is in the groups of its other names" with scenarios {
     quote = demo_quote.replace(`"groups": [`, `"groups": [["drain", "culvert"], `)
     write_file("quote", quote)
     write_file("features", demo_features.replace("gully", "culvert"))
-    expect printed_for("F203")[0] == "F203 culvert, 9 x 0.7 x 0.4 m each - - 1 - - unpriced"
-    expect printed_for("Total") == ["Total 5,896.00 7,801.20 +1,905.20 and 6 unpriced lines"]
+    expect printed_for(["F203"])[0] == "F203 culvert, 9 x 0.7 x 0.4 m each - - 1 - - unpriced"
+    expect printed_for(["Total"]) == ["Total 5,896.00 7,801.20 +1,905.20 and 6 unpriced lines"]
     write_file("quote", with_also(quote, "D1", `["drain"]`))
-    expect printed_for("D1")[0] == "D1 Ditches m 40 50.00 49 48.16 2,360.00 overrun"
-    expect printed_for_all(["F203", "Total"]) == [
+    expect printed_for(["D1"])[0] == "D1 Ditches m 40 50.00 49 48.16 2,360.00 overrun"
+    expect printed_for(["F203", "Total"]) == [
       "F203 culvert, 9 x 0.7 x 0.4 m m - - 9 16.00 144.00 derived",
       "F203 excavation labor rate of D1, 40.00 x 0.28 m3 found / 0.7 m3 assumed per unit",
       "Total 5,896.00 7,945.20 +2,049.20 and 5 unpriced lines",
@@ -576,7 +574,7 @@ test "a material is in the groups of its other names" with scenarios {
   with_demo(() => {
     quote = demo_quote.replace(`["pottery", "tile"]`, `["pot", "tile"]`)
     write_file("quote", quote)
-    expect printed_for("tile")[0] == "tile 1 bag kg - - 2.6 - - unpriced"
+    expect printed_for(["tile"])[0] == "tile 1 bag kg - - 2.6 - - unpriced"
     write_file("quote", with_also(quote, "M1", `["pot"]`))
     expect run_command(files) == CommandResult { stdout: demo_account }
   })
@@ -597,8 +595,6 @@ test "an empty also changes nothing, and one that isn't a list of names is refus
     expect run_command(files) == failure(1, "quote: \"{place}.{message}")
   })
 }
-
-const no_finds = "bag,material,pieces,kg\n"
 
 const with_dittos = """
   feature,kind,length,width,depth,area,dug by,date
@@ -673,7 +669,7 @@ test "a register is refused where quote marks join two full lines" with scenario
 test "dittos that are written out or quoted are read, as are shorter lines of a cell"
     with scenarios {
   with_demo(() => {
-    write_file("finds", no_finds)
+    write_file("finds", "{bag_headings}\n")
     write_file(
       "features",
       each(
@@ -683,25 +679,23 @@ test "dittos that are written out or quoted are read, as are shorter lines of a 
         with_long_note.replace("notes", "\"dug\nby\""),
       ),
     )
-    expect printed_for("D1") == ["D1 Ditches m 40 50.00 45 50.00 2,250.00 within band"]
-    expect printed_for("Total", "{files} --final") == ["Total 5,896.00 3,152.00 -2,744.00"]
+    expect printed_for(["D1"]) == ["D1 Ditches m 40 50.00 45 50.00 2,250.00 within band"]
+    expect printed_for(["Total"], "{files} --final") == ["Total 5,896.00 3,152.00 -2,744.00"]
   })
 }
 
 const sum_for_f112 = "A6,excavation,F112,sum,900"
 
-fn final_total() -> List<Text> { printed_for("Total", "{with_agreed} --final") }
-
 test "--agreed is refused a second time, and one file takes all of the agreements" with scenarios {
   with_demo(() => {
-    write_file("more", "agreement,work,covers,unit,price\n{sum_for_f112}\n")
+    write_file("more", "{agreement_headings}\n{sum_for_f112}\n")
     (first, second) = each(("more", "agreed"), ("agreed", "more"), ("agreed", "agreed"))
     result = run_command("{files} --agreed {first} --agreed {second} --final")
     expect result.exit_code == 2 and result.stdout == ""
     expect result.stderr.contains("put all of the agreements in one file")
 
     write_file("agreed", "{demo_agreed}{sum_for_f112},\n")
-    expect final_total() == ["Total 5,896.00 12,501.80 +6,605.80"]
+    expect printed_for(["Total"], "{with_agreed} --final") == ["Total 5,896.00 12,501.80 +6,605.80"]
   })
 }
 
@@ -719,8 +713,8 @@ test "an account has the agreements of every file that was named" (
   after: Arguments,
 ) with scenarios {
   with_demo(() => {
-    write_file("A1", "agreement,work,covers,unit,price\nA1,excavation,F402,sum,3200\n")
-    write_file("A2", "agreement,work,covers,unit,price\nA2,excavation,grave,each,450\n")
+    write_file("A1", "{agreement_headings}\nA1,excavation,F402,sum,3200\n")
+    write_file("A2", "{agreement_headings}\nA2,excavation,grave,each,450\n")
     args = before.map(each => "{each.typed} ").join("")
       + files
       + after.map(each => " {each.typed}").join("")
@@ -743,15 +737,16 @@ test "a rate for a feature's number is refused, with or without --final" with sc
 test "a rate may find no work, or be for a kind that's also a feature's number" with scenarios {
   with_demo(() => {
     write_file("agreed", "{demo_agreed}A6,excavation,kiln,each,900,\n")
-    expect agreed_for(["A6"]) == ["A6 kiln each - - 0 900.00 0.00 agreed"]
-    expect final_total() == ["Total 5,896.00 12,120.20 +6,224.20"]
+    expect printed_for(["A6"], with_agreed) == ["A6 kiln each - - 0 900.00 0.00 agreed"]
+    expect printed_for(["Total"], "{with_agreed} --final") == ["Total 5,896.00 12,120.20 +6,224.20"]
 
     write_file("agreed", demo_agreed)
     write_file("features", demo_features + "grave,pit,1,1,0.4,\n")
-    expect printed_for("A2", "{with_agreed} --records")
+    expect printed_for(["A2"], "{with_agreed} --records")
       == ["A2 grave each - - 1 450.00 450.00 agreed", "A2 excavation F501"]
-    expect agreed_for(["P1"])[0] == "P1 Pits to 0.5 m deep each 5 85.00 10 72.50 725.00 overrun"
-    expect final_total() == ["Total 5,896.00 12,180.20 +6,284.20"]
+    expect printed_for(["P1"], with_agreed)[0]
+      == "P1 Pits to 0.5 m deep each 5 85.00 10 72.50 725.00 overrun"
+    expect printed_for(["Total"], "{with_agreed} --final") == ["Total 5,896.00 12,180.20 +6,284.20"]
   })
 }
 
@@ -773,8 +768,8 @@ test "a control character doesn't get a feature or a bag charged twice" with sce
 test "a control character changes no kind, and isn't a number by itself" with scenarios {
   with_demo(() => {
     write_file("features", demo_features.replace("F201,ditch", "F201,ditch\u{1f}"))
-    expect printed_for("D1", "{files} --records").has("D1 excavation F201, F202")
-    expect final_total() == ["Total 5,896.00 12,120.20 +6,224.20"]
+    expect printed_for(["D1"], "{files} --records").has("D1 excavation F201, F202")
+    expect printed_for(["Total"], "{with_agreed} --final") == ["Total 5,896.00 12,120.20 +6,224.20"]
     write_file("features", demo_features.replace("F201", "\u{1f}"))
     expect run_command(files) == failure(1, "features: feature: can't be blank, on line 14")
   })

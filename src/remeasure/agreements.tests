@@ -1,5 +1,7 @@
 import ./quotes { read_quote }
-import ./samples { agreements_of, bags_of, features_of, finds_quote, sample_quote }
+import ./samples {
+  agreement_headings, agreements_of, bags_of, features_of, finds_quote, sample_quote,
+}
 
 test "work, units and headings are read as names are" {
   typed = "Price, UNIT ,Covers,Work,Agreement,Notes,KG_per_box\r\n"
@@ -9,9 +11,9 @@ test "work, units and headings are read as names are" {
 }
 
 test "the column kg_per_box may be left out, but no other" {
-  expect read_agreements("agreement,work,covers,unit,price\nA1,excavation,F1,sum,5\n")
+  expect read_agreements("{agreement_headings}\nA1,excavation,F1,sum,5\n")
     == agreements_of(["A1,excavation,F1,sum,5,"])
-  expect read_agreements("agreement,work,covers,unit,price\n").is_empty()
+  expect read_agreements("{agreement_headings}\n").is_empty()
   expect read_agreements("agreement,work,covers,unit,kg_per_box\n") fails MissingColumn {
     heading: "price",
   }

@@ -1,11 +1,14 @@
 import ./records { read_bags, read_features }
+import ./samples { bag_headings, feature_headings }
 
-const feature_headings = "feature,kind,length,width,depth\n"
-const bag_headings = "bag,material,pieces,kg\n"
-
-const feature_columns: List<Text> = ["feature", "kind", "length", "width", "depth"]
+const feature_columns: List<Text> = feature_headings.split(',').map(heading => copy heading)
 
 type Column = Int where 0 <= it <= 5
+
+// A row, with further cells put in before the column `at`.
+fn with_cells(cells: [Text], at: Column, more: [Text]) -> List<Text> {
+  cells[..at] + more + cells[at..]
+}
 
 // Headings and columns
 
@@ -18,12 +21,12 @@ test "a register is read as a spreadsheet saves it" {
 }
 
 test "a register may have no rows" {
-  expect read_features(feature_headings).is_empty()
-  expect read_bags(bag_headings).is_empty()
+  expect read_features("{feature_headings}\n").is_empty()
+  expect read_bags("{bag_headings}\n").is_empty()
 }
 
 test "a register without its headings is refused, and not taken for an empty one" {
-  text = each("", "F1,pit,3,2,1\n", "F1,pit,1,1,1\n", bag_headings)
+  text = each("", "F1,pit,3,2,1\n", "F1,pit,1,1,1\n", "{bag_headings}\n")
   expect read_features(text) fails MissingColumn { heading: "feature" }
 }
 
@@ -44,7 +47,7 @@ table Extra | heading: Str {
 test "other columns change nothing, but a second column of weights is refused" (
   extras: List<(Column, Extra)>,
 ) {
-  var headings: List<Text> = ["bag", "material", "pieces", "kg"]
+  var headings: List<Text> = bag_headings.split(',').map(heading => copy heading)
   var cells: List<Text> = ["B1", "bone", "3", "0.5"]
   for (column, extra) in extras {
     at = min(column, headings.size)
@@ -61,7 +64,7 @@ test "other columns change nothing, but a second column of weights is refused" (
     return
   }
 
-  expect read_bags(text) == read_bags("{bag_headings}B1,bone,3,0.5\n")
+  expect read_bags(text) == read_bags("{bag_headings}\nB1,bone,3,0.5\n")
   expect read_bags(text.replace("0.5", "heavy")) fails csv.RecordError(mistake)
     and mistake.line == text.lines().size
 }
@@ -111,21 +114,16 @@ table Jotting | typed: Str {
   quoted      | `"ash, bone"`
 }
 
-fn with_cell(take cells: List<Text>, at: Column, cell: Str) -> List<Text> {
-  cells.insert(at, cell)
-  cells
-}
-
 test "each typed line is read as its own feature, or else the register is refused" (
   at: Column,
   is_in_kind: Bool,
   jottings: List<Jotting>,
 ) {
-  var lines: List<Text> = [with_cell(feature_columns, at, "notes").join(",")]
+  var lines: List<Text> = [with_cells(feature_columns, at, ["notes"]).join(",")]
   var expected = List<Text>()
   for row, jotting in jottings {
     (kind, note) = if is_in_kind { (jotting.typed, "") } else { ("pit", jotting.typed) }
-    lines.push(with_cell(["F{row}", kind, "{row + 1}", "1", "0.5"], at, note).join(","))
+    lines.push(with_cells(["F{row}", kind, "{row + 1}", "1", "0.5"], at, [note]).join(","))
     expected.push("F{row} {row + 1}.000")
   }
 
@@ -140,18 +138,18 @@ test "each typed line is read as its own feature, or else the register is refuse
 // What's typed in the three columns that aren't used.
 type Margin = [Jotting; 3]
 
-fn typed_line(cells: [Text], at: Column, margin: Margin) -> Text {
-  (cells[..at] + margin.map(jotting => copy jotting.typed) + cells[at..]).join(",")
-}
+fn jotted(margin: Margin) -> List<Text> { margin.map(jotting => copy jotting.typed) }
 
 test "no full line is lost, whatever is jotted in the headings and the rows" (
   at: Column,
   headings: Margin?,
   margins: List<Margin>,
 ) {
-  var lines: List<Text> = [typed_line(feature_columns, at, headings else [:word, :word, :word])]
+  var lines: List<Text> = [
+    with_cells(feature_columns, at, jotted(headings else [:word, :word, :word])).join(","),
+  ]
   for row, margin in margins {
-    lines.push(typed_line(["F{row}", "pit", "1", "1", "0.5"], at, margin))
+    lines.push(with_cells(["F{row}", "pit", "1", "1", "0.5"], at, jotted(margin)).join(","))
   }
 
   typed = lines.join(each("\n", "\r\n"))
@@ -182,9 +180,9 @@ test "a spreadsheet's notes and headings are read, unless two lines of a row hav
   heading: List<Scrap>,
   notes: List<List<Scrap>>,
 ) {
-  var rows: List<List<Text>> = [with_cell(feature_columns, at, note_of(heading))]
+  var rows: List<List<Text>> = [with_cells(feature_columns, at, [note_of(heading)])]
   for row, scraps in notes {
-    rows.push(with_cell(["F{row}", "pit", "1", "1", "0.5"], at, note_of(scraps)))
+    rows.push(with_cells(["F{row}", "pit", "1", "1", "0.5"], at, [note_of(scraps)]))
   }
 
   var sheet = "", first_joined: Int? = none

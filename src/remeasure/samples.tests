@@ -6,6 +6,12 @@ import ./quotes { read_quote }
 import ./records { Bag, Feature, Records, read_bags, read_features }
 import ./remeasure { Account, revise }
 
+pub const feature_headings = "feature,kind,length,width,depth"
+pub const bag_headings = "bag,material,pieces,kg"
+pub const agreement_headings = "agreement,work,covers,unit,price"  // kg_per_box may follow.
+
+pub fn register(headings: Str, rows: [Text]) -> Text { "{headings}\n" + rows.join("\n") }
+
 pub const sample_quote = `
   {
     "title": "Test dig",
@@ -39,7 +45,7 @@ pub fn with_also(quote: Str, code: Str, also: Str) -> Text {
 }
 
 pub fn features_of(rows: [Text]) -> List<Feature> {
-  read_features("feature,kind,length,width,depth\n" + rows.join("\n"))
+  read_features(register(feature_headings, rows))
 }
 
 pub fn feature_of(row: Str) -> Feature { features_of([row])[0] }
@@ -77,12 +83,10 @@ pub const finds_quote = `
   }
   `
 
-pub fn bags_of(rows: [Text]) -> List<Bag> {
-  read_bags("bag,material,pieces,kg\n" + rows.join("\n"))
-}
+pub fn bags_of(rows: [Text]) -> List<Bag> { read_bags(register(bag_headings, rows)) }
 
 pub fn agreements_of(rows: [Text]) -> List<Agreement> {
-  read_agreements("agreement,work,covers,unit,price,kg_per_box\n" + rows.join("\n"))
+  read_agreements(register("{agreement_headings},kg_per_box", rows))
 }
 
 // One short text for each line, such as "P1 2.000 each 245.00 [F1 F2]".
