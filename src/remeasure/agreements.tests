@@ -3,6 +3,19 @@ import ./samples {
   agreement_headings, agreements_of, bags_of, features_of, finds_quote, sample_quote,
 }
 
+// The reason for which these agreements are refused, if they are.
+fn refusal(rows: [Text], quote: Str = sample_quote) -> Text? {
+  features = features_of(["F1,pit,1,1,0.3", "F2,pit,2,2,2", "kiln,kiln,1,1,1"])
+  found = Records.new(features, bags_of(["B1,leather,1,1", "B2,pottery,1,1"]))
+  Agreements.new(agreements_of(rows)).check_against(read_quote(quote), found) catch Unusable(e) {
+    return "{e}"
+  }
+
+  none
+}
+
+// Reading the register
+
 test "work, units and headings are read as names are" {
   typed = "Price, UNIT ,Covers,Work,Agreement,Notes,KG_per_box\r\n"
     + "120, Box\u{200b},leather, STORAGE ,A1,by phone,0.25\r\n,,,,,,\r\n0,M3,pit,Excavation,A2,, \r\n"
@@ -51,24 +64,7 @@ test "a row with a cell that's missing, impossible or out of place is refused" {
   expect agreements_of(["A0,cleaning,leather,kg,1,", row]) fails csv.RecordError { line: 3, .. }
 }
 
-test "ditto marks don't hide an agreement" {
-  expect agreements_of([
-    "A1,cleaning,leather,each,35,",
-    `A2,reporting,",sum,180,`,
-    `A3,storage,",kg,120,`,
-  ]) fails JoinedRows { line: 3 }
-}
-
-// The reason for which these agreements are refused, if they are.
-fn refusal(rows: [Text], quote: Str = sample_quote) -> Text? {
-  features = features_of(["F1,pit,1,1,0.3", "F2,pit,2,2,2", "kiln,kiln,1,1,1"])
-  found = Records.new(features, bags_of(["B1,leather,1,1", "B2,pottery,1,1"]))
-  Agreements.new(agreements_of(rows)).check_against(read_quote(quote), found) catch Unusable(e) {
-    return "{e}"
-  }
-
-  none
-}
+// Checking agreements against each other
 
 test "a reference is used once, however it's typed" {
   expect refusal(["A1,excavation,F2,sum,1,", "a1 ,cleaning,leather,kg,1,"])
@@ -89,6 +85,8 @@ test "a feature, a kind and a material may share a name" {
   expect refusal(["A1,excavation,kiln,sum,1,", "A2,excavation,kiln,m,1,", "A3,storage,kiln,kg,1,"])
     is none
 }
+
+// Checking them against the quote and the records
 
 test "a sum needs its feature or material, and a rate doesn't" {
   (work, covers) = each(("excavation", "F3"), ("excavation", "leather"), ("storage", "F2"))

@@ -13,6 +13,12 @@ fn all_lines(rows: [Text], agreements: [Text]) -> List<Line> {
   Treatment.all.flat_map(each => finds_lines(quote, found, each, agreed))
 }
 
+fn beyond_the_quote(rows: [Text], agreements: [Text]) -> List<Text> {
+  summaries(all_lines(rows, agreements).filter(line => line.price is not :quoted(_)))
+}
+
+// Quoted materials
+
 test "the finds that were assumed cost what was quoted" {
   expect summaries(lines_of("M1", ["B1,pottery,300,6", "B2,brick,1,1", "B3,Pottery,200,4"])) == [
     "M1 10.000 kg 220.00 [B1 B3]",
@@ -34,6 +40,12 @@ test "bags share boxes, and one gram more needs another box" {
   expect lines_of("M1", ["B1,pottery,1,2", "B2,pottery,1,4"])[2].quantity == 1
   expect lines_of("M1", ["B1,pottery,1,2", "B2,pottery,1,4.001"])[2].quantity == 2
 }
+
+test "a count that doesn't fit is refused" {
+  expect lines_of("M1", ["B1,pottery,{Int.max_value()},1"]) fails TooLarge {}
+}
+
+// Lots that are left over
 
 test "an unlisted material takes the labor rates and boxes of the one with the closest pieces" {
   expect summaries(lines_of("tile", ["B1,tile,300,9"])) == [  // 30 g a piece, as for pottery
@@ -67,13 +79,7 @@ test "a material with nothing comparable is measured, and left unpriced" {
     ]
 }
 
-test "a count that doesn't fit is refused" {
-  expect lines_of("M1", ["B1,pottery,{Int.max_value()},1"]) fails TooLarge {}
-}
-
-fn beyond_the_quote(rows: [Text], agreements: [Text]) -> List<Text> {
-  summaries(all_lines(rows, agreements).filter(line => line.price is not :quoted(_)))
-}
+// Agreements
 
 test "an agreement prices just its own work, and its line comes before the other unlisted ones" {
   bags: List<Text> = ["B1,iron,1,1", "B2,tile,200,6", "B3,Tile,100,3"]

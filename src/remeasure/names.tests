@@ -1,7 +1,7 @@
 import ./agreements { read_agreements }
 import ./records { read_bags }
 import ./registers { MissingColumn }
-import ./samples { agreements_of }
+import ./samples { account_of, agreements_of }
 
 // `seen` is what a reader makes of a character, whatever its case.
 table Glyph   | typed: Str | seen: Str {
@@ -41,6 +41,14 @@ test "a heading means what a reader sees in it" (before: List<Glyph>, after: Lis
   } else {
     expect read_bags(register) fails MissingColumn { heading: "kg" }
   }
+}
+
+test "a feature isn't charged twice because one copy of its number has an invisible mark" {
+  expect account_of(["F1,pit,1,1,0.3", "F1\u{200e},pit,1,1,0.3"]) fails :feature(_)
+}
+
+test "a pit with an invisible mark in its kind is still a pit" {
+  expect account_of(["F1,pit\u{200b},1,1,0.3"]).total == account_of(["F1,pit,1,1,0.3"]).total
 }
 
 // Tab, line feed, vertical tab, form feed, carriage return and next line.

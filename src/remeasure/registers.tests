@@ -1,5 +1,5 @@
 import ./records { read_bags, read_features }
-import ./samples { bag_headings, feature_headings }
+import ./samples { agreements_of, bag_headings, feature_headings }
 
 const feature_columns: List<Text> = feature_headings.split(',').map(heading => copy heading)
 
@@ -80,6 +80,14 @@ test "ditto marks, which CSV takes for quotes, don't hide a bag" {
     """
 
   expect read_bags(typed) fails JoinedRows { line: 3 }
+}
+
+test "ditto marks don't hide an agreement" {
+  expect agreements_of([
+    "A1,cleaning,leather,each,35,",
+    `A2,reporting,",sum,180,`,
+    `A3,storage,",kg,120,`,
+  ]) fails JoinedRows { line: 3 }
 }
 
 test "a note may fill out one of its lines with commas, but not two" {

@@ -3,6 +3,15 @@ import ./samples {
   account_of, agreements_of, bags_of, features_of, finds_quote, sample_dig, sample_quote, summaries,
 }
 
+// The lines that follow the quote's four items.
+fn beyond_the_quote(features: [Text], agreed: [Text]) -> List<Text> {
+  found = Records.new(features_of(features), [])
+  account = revise(read_quote(sample_quote), found, agreements_of(agreed))
+  summaries(account.sections[0].lines[4..])
+}
+
+// Quoted items, and totals
+
 test "each feature is measured under its item, and a kiln is left for negotiation" {
   account = account_of(sample_dig)
   expect summaries(account.sections[0].lines) == [
@@ -36,18 +45,15 @@ test "an empty site costs the fixed costs" {
     == Total { quoted: 1765, revised: 385, change: -1380, unpriced_lines: 0 }
 }
 
-test "a quantity that doesn't fit is refused" {
-  expect account_of(["F1,layer,9000000000000,9000000000000,1"]) fails TooLarge {}
-  expect account_of([
-    "F1,ditch,9000000000000000,1,1", "F2,ditch,9000000000000000,1,1",
-  ]) fails TooLarge {}
+test "the extra cleaning, reporting and storage each have a total" {
+  bags = bags_of(["B1,pottery,550,25", "B2,brick,100,20", "B3,leather,1,1"])
+  account = revise(read_quote(finds_quote), Records.new([], bags))
+  expect account.sections.map(section => (section.work, section.total.change))
+    == [(:excavation, 0), (:cleaning, 270), (:reporting, 55), (:storage, 210)]
+  expect account.total == Total { quoted: 1380, revised: 1915, change: 535, unpriced_lines: 3 }
 }
 
-test "a vast layer at a vast rate is still priced to the penny" {
-  dear = sample_quote.replace(`"rate": 12, "labor": 10,`, `"rate": 1000000, "labor": 999998,`)
-  expect summaries(account_of(["F1,layer,9999.999,998.999,100"], dear).sections[0].lines[3..])
-    == ["L1 9989989.001 m2 9989969021062.00 [F1]"]  // 9,989,989.001 x 999,998.00 + 40.00
-}
+// Unlisted features with no agreement
 
 test "an unlisted feature is measured as its closest item is, at that item's labor for its size" {
   account = account_of([
@@ -76,28 +82,22 @@ test "a feature with no comparable item has no price, and says why" {
   expect account.total == Total { ..account_of([]).total, unpriced_lines: 3 }
 }
 
-test "the extra cleaning, reporting and storage each have a total" {
-  bags = bags_of(["B1,pottery,550,25", "B2,brick,100,20", "B3,leather,1,1"])
-  account = revise(read_quote(finds_quote), Records.new([], bags))
-  expect account.sections.map(section => (section.work, section.total.change))
-    == [(:excavation, 0), (:cleaning, 270), (:reporting, 55), (:storage, 210)]
-  expect account.total == Total { quoted: 1380, revised: 1915, change: 535, unpriced_lines: 3 }
+test "kinds are negotiated in the order of their first unpriced feature, less any with a sum" {
+  features = features_of([
+    "F1,pit,2,1,1.5",  // derived
+    "F2,kiln,1,1,1",
+    "F3,pit,1,1,0.3",  // quoted
+    "F4,Pit,4,4,2",
+    "F5,pit,5,5,5",
+    "F6,well,9,9,9",
+  ])
+  agreed = agreements_of(["A1,excavation,F5,sum,1,", "A2,excavation,F6,sum,1,"])
+  account = revise(read_quote(sample_quote), Records.new(features, []), agreed)
+  expect account.to_negotiate.map(each => "{each.kind} {each.number} {each.m} {each.m2} {each.m3}")
+    == ["kiln 1 1.000 1.000 1.000", "Pit 2 6.000 18.000 35.000"]
 }
 
-test "a feature isn't charged twice because one copy of its number has an invisible mark" {
-  expect account_of(["F1,pit,1,1,0.3", "F1\u{200e},pit,1,1,0.3"]) fails :feature(_)
-}
-
-test "a pit with an invisible mark in its kind is still a pit" {
-  expect account_of(["F1,pit\u{200b},1,1,0.3"]).total == account_of(["F1,pit,1,1,0.3"]).total
-}
-
-// The lines that follow the quote's four items.
-fn beyond_the_quote(features: [Text], agreed: [Text]) -> List<Text> {
-  found = Records.new(features_of(features), [])
-  account = revise(read_quote(sample_quote), found, agreements_of(agreed))
-  summaries(account.sections[0].lines[4..])
-}
+// Agreements
 
 test "a rate takes what no item covers, but not a feature that has a sum" {
   pits: List<Text> = [
@@ -118,6 +118,21 @@ test "a rate that finds no work keeps its line" {
     == ["A1 0.000 m3 0.00 []", "F1 1.000 each unpriced [F1]"]
 }
 
+// Figures that are too large
+
+test "a quantity that doesn't fit is refused" {
+  expect account_of(["F1,layer,9000000000000,9000000000000,1"]) fails TooLarge {}
+  expect account_of([
+    "F1,ditch,9000000000000000,1,1", "F2,ditch,9000000000000000,1,1",
+  ]) fails TooLarge {}
+}
+
+test "a vast layer at a vast rate is still priced to the penny" {
+  dear = sample_quote.replace(`"rate": 12, "labor": 10,`, `"rate": 1000000, "labor": 999998,`)
+  expect summaries(account_of(["F1,layer,9999.999,998.999,100"], dear).sections[0].lines[3..])
+    == ["L1 9989989.001 m2 9989969021062.00 [F1]"]  // 9,989,989.001 x 999,998.00 + 40.00
+}
+
 test "an agreed line is refused only if its own figures don't fit" {
   vast = "F1,cave,100000,100000,100000"
   expect beyond_the_quote([vast], ["A1,excavation,cave,m3,1,"])
@@ -128,19 +143,4 @@ test "an agreed line is refused only if its own figures don't fit" {
     ["F1,cave,{side},{side},{side}"],
     ["A1,excavation,cave,m3,0,"],
   ) fails TooLarge {}
-}
-
-test "kinds are negotiated in the order of their first unpriced feature, less any with a sum" {
-  features = features_of([
-    "F1,pit,2,1,1.5",  // derived
-    "F2,kiln,1,1,1",
-    "F3,pit,1,1,0.3",  // quoted
-    "F4,Pit,4,4,2",
-    "F5,pit,5,5,5",
-    "F6,well,9,9,9",
-  ])
-  agreed = agreements_of(["A1,excavation,F5,sum,1,", "A2,excavation,F6,sum,1,"])
-  account = revise(read_quote(sample_quote), Records.new(features, []), agreed)
-  expect account.to_negotiate.map(each => "{each.kind} {each.number} {each.m} {each.m2} {each.m3}")
-    == ["kiln 1 1.000 1.000 1.000", "Pit 2 6.000 18.000 35.000"]
 }
