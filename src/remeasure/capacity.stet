@@ -8,8 +8,8 @@ import ./amounts { Cost, Kilograms, Meters, Quantity, pennies }
 import ./comparables { RatioLimit }
 import ./items { FeatureUnit, Item, cubic_mm_per_unit, liters, thousandths }
 import ./lines { Line, is_quoted_line, larger_amount, times_measured }
-import ./names { Name }
 import ./materials { Material, Treatment, need }
+import ./names { Name }
 import ./quotes { Quote }
 import ./rates { Terms }
 import ./records { Bag, Feature, Records }
@@ -44,11 +44,10 @@ pub const most_per_extent = most_per_thousandth * max(most_m3_per_m2, max_size_r
 
 // A quoted line costs no more than its measured and its quoted quantities would together.
 pub const most_per_line = 2 * most_per_thousandth * max_quantity.units
-pub const most_for_quoted_lines = max_items * most_per_line
 
-// A section has its quoted lines, its agreed ones and its derived ones. Four sections still fit in
-// 64 bits, which hold about 9.2 x 10^18.
-pub const most_per_section = most_for_quoted_lines + 2 * most_per_extent * max_quantity.units
+// A section has its quoted lines, and its unlisted work, which costs more for features than it can
+// for finds. Four sections still fit in 64 bits, which hold about 9.2 x 10^18.
+pub const most_per_section = max_items * most_per_line + most_per_extent * max_quantity.units
 
 pub spec fn is_within_capacity(quote: Quote, found: Records, agreements: [Agreement]) -> Bool {
   quote_fits(quote)

@@ -4,16 +4,14 @@
 part specs/excavation, proofs/excavation, proofs/excavation_capacity
 
 import ./agreements {
-  Agreement, Agreements, applies, compete, for_work, has_sum, is_agreed_line, is_named,
-  none_compete, takes,
+  Agreement, Agreements, applies, for_work, has_sum, is_agreed_line, is_named, none_compete, takes,
 }
-import ./amounts { Quantity, Unit, pennies }
+import ./amounts { Quantity, Unit }
 import ./capacity {
-  all_features_fit, chosen_features_fit, cost_is_at_most, section_is_at_most, max_quantity,
-  share_is_at_least, share_of, quoted_line_is_at_most, terms_fit, extent, feature_fits,
-  features_fit, most_per_line, item_fits, max_size_ratio, most_for_quoted_lines, most_m3_per_m2,
-  most_per_extent, most_per_thousandth, price_fits, most_per_section, one_feature_fits, prices_fit,
-  quote_fits,
+  all_features_fit, chosen_features_fit, cost_is_at_most, extent, feature_fits, features_fit,
+  item_fits, max_quantity, max_size_ratio, most_m3_per_m2, most_per_extent, most_per_line,
+  most_per_section, most_per_thousandth, one_feature_fits, price_fits, prices_fit, quote_fits,
+  quoted_line_is_at_most, section_is_at_most, share_is_at_least, share_of,
 }
 import ./comparables {
   Candidate, Likeness, choose, gap, is_closest, just_one_is_closest, kinship_of, likeness,
@@ -24,7 +22,7 @@ import ./items {
 }
 import ./lines {
   Line, Price, Scale, derive, is_derived, is_quoted_line, is_same_line, larger_amount, reprice,
-  terms_decide_the_price, rounded, stays_near_its_source, times_measured,
+  rounded, stays_near_its_source, terms_decide_the_price, times_measured,
 }
 import ./names { Name, are_distinct, is_one_of, listed_once }
 import ./negotiation { Figures, are_figures_for, figures_to_negotiate, measures }

@@ -10,7 +10,7 @@ import ./amounts { Quantity, TooLarge, Unit }
 import ./capacity {
   bags_fit, bulk, chosen_bags_fit, cost_is_at_most, material_fits, max_quantity, most_boxes_per_kg,
   most_per_line, most_per_section, most_per_thousandth, need_is_at_most, price_fits, prices_fit,
-  quote_fits, quoted_line_is_at_most, section_is_at_most, share_is_at_least, share_of, terms_fit,
+  quote_fits, quoted_line_is_at_most, section_is_at_most, share_is_at_least, share_of,
 }
 import ./comparables {
   Candidate, Kinship, Likeness, choose, gap, is_closest, just_one_is_closest, kinship_of, likeness,

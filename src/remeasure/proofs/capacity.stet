@@ -119,7 +119,6 @@ pub proof fn section_is_at_most<Row: Exact>(
   prove lines == lines[..quoted] + lines[quoted..]
 
   quoted_lines_are_at_most(lines[..quoted])
-
   sum_le(lines[quoted..], larger_amount, line => share_of(line, rows, number, most))
   prove every row in rows { times_measured(lines[quoted..], number(row)) <= 1 }
   shares_add_up(lines[quoted..], rows, number, most)

@@ -132,6 +132,12 @@ proof fn agreed_line_is_at_most(
   prove line.quantity.units <= most_m3_per_m2 * covered.sum(extent)
   cost_is_at_most(agreement.price, line.quantity, most_per_thousandth)
   prove covered.sum(most_for) == most_per_extent * covered.sum(extent)
+  prove every feature in unlisted {
+    if takes(agreement, feature, agreements) { line.records.has(feature.number) }
+  } by {
+    prove covered.has(feature)
+  }
+
   share_is_at_least(
     line,
     unlisted,
