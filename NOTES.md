@@ -22,52 +22,29 @@ None.
     feature, or else it's refused.
 
 ## Other rules that a user would notice
-- An underrun recovers its fixed costs, even on an empty site, but never costs more than the bottom of
-  the band.
-- The quote says what's comparable: which kinds are alike, and how far apart in size they may be.
-- Unlisted work carries labor only, and goes by its soil. So it may cost less than a listed feature,
-  and an item with no labor lends a rate of 0.
-- An unlisted material's bags are compared as one lot, even though another bag may lower its price or
-  leave it for negotiation.
-- An item's `m3_up_to` is compared exactly with the soil in one unit of a feature, and a feature at the
-  limit is covered. A larger one is unlisted work, and the item that it outgrew may lend it a rate.
 - Codes, numbers, kinds, materials and headings, and an agreement's reference, work and unit, are
   compared without regard to case, outer spaces or invisible characters, and any run of spaces counts
-  as one. Nothing else is guessed, so "F 1" isn't "F1", and "pits" isn't "pit", except to an item
-  that has it in `also`.
-- Control characters are invisible in a name, except for tabs, line breaks and form feeds, which are
-  spaces. A name with nothing but spaces and invisible characters is blank, and is refused.
-- A feature or bag number that's recorded twice is refused. Give each slot through a ditch its own.
-- A quote is refused if two items share any name at the same depth, whatever their size limits, or if
-  two materials share any name, since a record would then be in two lines. It's also refused if an
-  item's `m3_up_to` is less than its `m3_per_unit`, if a code is repeated, or if it has an unknown field.
+  as one. Control characters are invisible, except for tabs, line breaks and form feeds, which are
+  spaces. A name with nothing else in it is blank, and is refused. Nothing is guessed beyond that, so
+  "F 1" isn't "F1", and "SERAMİK" isn't "seramik".
 - An item or a material may repeat one of its own names in `also`, which changes nothing. An `also` of
   `null` isn't a list, and is refused.
-- A quoted line with no description is described by its `kind` or `material`, never by another name.
-- An item may be quoted with a quantity of 0 only if its rate has no fixed part. A material has to
-  assume some pieces and some weight, which give its size of piece.
 - Money has two decimal places, and lengths and weights three. Finer input is refused, and so is a
-  feature or a bag that measures 0.
+  quantity or an amount that doesn't fit in 64 bits, even if it's only a figure to negotiate on.
+- A feature or a bag that measures 0 is refused, as is a material that assumes no pieces or no weight. An
+  item may be quoted with a quantity of 0 only if its rate has no fixed part.
 - Amounts, derived rates and each feature's area and m3 are rounded half up. A ratio of sizes is
-  rounded up to three places before it's compared.
-- Beyond the band, labor and fixed costs are rounded separately, so an overrun can cost a penny more
-  than it would at the quoted rate, or a penny less than was quoted.
-- Beyond the band, the new rate is the amount divided by the quantity, to the penny. The amount is
-  what's charged, so the two may not multiply out exactly.
-- The band of a counted item holds whole numbers only: 7 pits with a band of 20% is 6 to 8.
-- Cleaning, reporting and storage are each held against the band separately.
-- Materials don't share boxes, and part of a box is charged as a whole one.
-- Unlisted work doesn't count toward the quantity of the item that lends its rate.
-- An unpriced feature is listed as 1 each, and an unpriced material's storage by weight.
-- An agreement's unit says whether `covers` is a feature's number or a kind. So a sum for "grave" is
-  refused as not recorded.
+  rounded up to three places before it's compared, but soil is compared with `m3_up_to` exactly.
+- Beyond the band, labor and fixed costs are rounded separately. The amount is what's charged, and the
+  new rate is the amount divided by the quantity, to the penny, so the two may not multiply out exactly.
+- Cleaning, reporting and storage are each held against the band separately. The band of anything that's
+  counted holds whole numbers only, so 7 pits with a band of 20% is 6 to 8.
+- Work at a derived rate doesn't count toward the quantity of the item that lends the rate, and may cost
+  less than that item's own work. An item with no labor lends a rate of 0.
+- An unlisted material's bags are compared as one lot, even though another bag may lower its price or
+  leave it for negotiation.
+- An unpriced feature is listed as 1 each, and an unpriced material's storage by weight. The figures to
+  negotiate on spell a kind as its first unpriced feature does.
 - An agreement's reference only has to differ from the other references. It may be an item's code.
-- A rate for a kind that the quote lists is accepted, and takes just what no item covers. Any agreement
-  for a quoted material is refused, under any of its names, even if none of it was found.
-- A rate that finds no work doesn't stop a final account, and nor does a derived rate.
-- A saved account is refused if any figure of a total isn't that of its lines: quoted, revised, change
-  or the count of unpriced lines. Its lines aren't priced again.
-- The figures to negotiate on leave out a feature that has its own sum, and spell a kind as its first
-  unpriced feature does.
-- A quantity or an amount that doesn't fit in 64 bits is refused, even if it's only a figure to
-  negotiate on.
+- If several agreements can't be used, a repeated reference is named first, then two for the same work,
+  and then the first in the register that doesn't fit the quote or the records.
